@@ -1,0 +1,114 @@
+// What a mobile is, and what it means for one to balance. Everything here is a whole number.
+//
+// Cups are numbered from left to right, so whatever hangs from one end of an arm is a run of
+// neighboring cups. The arms, cords and cups themselves weigh nothing.
+
+pub type Weight = Int where 1 <= it <= 9
+
+// How many notches lie between an arm's pivot and one of its ends.
+pub type Distance = Int where 1 <= it <= 9
+
+// The cups `first..middle` hang from the left end, and the cups `middle..end` from the right.
+pub data Arm { first: Size, middle: Size, end: Size, left: Distance, right: Distance }
+  where first < middle < end
+
+// How much weight hangs from each end of an arm, and how hard that turns it.
+pub data Pull { left_load: Int, right_load: Int, left: Int, right: Int }
+
+// `loads` has the weight in each cup, and 0 for an empty one.
+pub fn Arm.pull(self, loads: [Int]) -> Pull {
+  require @end <= loads.size
+
+  left_load = loads[@first..@middle].sum()
+  right_load = loads[@middle..@end].sum()
+  Pull { left_load, right_load, left: left_load * @left, right: right_load * @right }
+}
+
+pub fn Arm.is_balanced(self, loads: [Int]) -> Bool {
+  require @end <= loads.size
+  claim result == balances(self, loads)
+
+  pull = @pull(loads)
+  pull.left == pull.right
+}
+
+// The rule of the game: weight times distance is the same on both sides.
+pub spec fn balances(arm: Arm, loads: [Int]) -> Bool {
+  arm.end <= loads.size
+    and loads[arm.first..arm.middle].sum() * arm.left
+      == loads[arm.middle..arm.end].sum() * arm.right
+}
+
+pub const least_tilt = 4
+pub const most_tilt = 18
+
+// The angle at which an arm comes to rest, in degrees. It's positive when the right end is down.
+pub fn Pull.tilt(self) -> Int {
+  require @left >= 0 and @right >= 0
+  claim (result == 0) == (@left == @right)
+  claim (result > 0) == (@right > @left)
+
+  // A near miss never passes for level.
+  claim result == 0 or least_tilt <= result.abs() <= most_tilt
+
+  if @left == @right { return 0 }
+  excess = (@right - @left).abs()
+  degrees = least_tilt + (most_tilt - least_tilt) * excess / (@left + @right)
+  if @right > @left { degrees } else { -degrees }
+}
+
+// `answer` is the arrangement that the mobile was built from, with a weight for each cup. An arm
+// comes before those that hang from it, and the left branch comes before the right.
+pub type Mobile { pub readonly arms: List<Arm>, pub readonly answer: List<Int> }
+  claim @answer.size == @arms.size + 1
+  claim every weight in @answer { 1 <= weight <= 9 }
+  claim every arm in @arms { balances(arm, @answer) }
+
+// The smallest mobile is a lone cup.
+pub fn Mobile.cup(weight: Weight) -> Mobile {
+  claim result.answer == [weight]
+
+  Mobile { arms: [], answer: [weight] }
+}
+
+// Hangs two mobiles from a new arm, with the left one at `distance` and the right one wherever it
+// balances. It's none if that isn't on a notch.
+pub fn Mobile.join(left: Mobile, distance: Distance, right: Mobile) -> Mobile? {
+  claim if result is some(joined) { joined.answer == left.answer + right.answer }
+
+  pull = left.answer.sum() * distance
+  right_load = right.answer.sum()
+  if pull % right_load != 0 { return none }
+
+  middle = left.cup_count()
+  end = middle + right.cup_count()
+  top = Arm { first: 0, middle, end, left: distance, right: try Distance.of(pull / right_load) }
+  var arms: List<Arm> = [top]
+  arms.extend(left.arms)
+  arms.extend(right.arms.map(arm => arm.shifted(middle)))
+  Mobile { arms, answer: left.answer + right.answer }
+}
+
+fn Arm.shifted(self, cups: Size) -> Arm {
+  Arm { ..self, first: @first + cups, middle: @middle + cups, end: @end + cups }
+}
+
+pub fn Mobile.cup_count(self) -> Size { @answer.size }
+
+// The weights that the player is given. They're sorted, so that their order gives nothing away.
+pub fn Mobile.weights(self) -> List<Int> {
+  claim is_permutation(result, @answer)
+
+  @answer.sorted()
+}
+
+pub fn Mobile.is_level(self, loads: [Int]) -> Bool {
+  require loads.size == @answer.size
+  claim result == every arm in @arms { balances(arm, loads) }
+
+  @arms.all(arm => arm.is_balanced(loads))
+}
+
+pub fn Mobile.tilts(self, loads: [Int]) -> List<F64> {
+  @arms.map(arm => F64(arm.pull(loads).tilt()))
+}
