@@ -1,0 +1,129 @@
+// One attempt at one mobile: where each weight is, and how many throws are left.
+import ./mobile { Mobile, balances }
+
+// The player gets a throw for each weight, and this many more.
+pub const spare_throws = 6
+
+pub type Landing = caught(cup: Size) | missed
+pub type Outcome = playing | won | lost
+
+// `loads` has the weight in each cup, and 0 for an empty one. A weight stays in `tray` until its
+// throw has landed.
+pub type Game {
+  pub readonly mobile: Mobile,
+  pub readonly loads: List<Int>,
+  pub readonly tray: List<Int>,
+  pub readonly throws_left: Int,
+  pub readonly was_hinted: Bool,
+}
+  claim @loads.size == @mobile.answer.size
+  claim every load in @loads { load >= 0 }
+  claim every weight in @tray { weight > 0 }
+  claim 0 <= @throws_left <= @loads.size + spare_throws
+  // No weight is ever lost or copied.
+  claim every weight: Int {
+    weight == 0 or copies(@tray, weight) + copies(@loads, weight) == copies(@mobile.answer, weight)
+  }
+  // There's an empty cup for each weight in the tray, so an empty tray means a full mobile.
+  claim @tray.size == copies(@loads, 0)
+
+spec fn copies(weights: [Int], weight: Int) -> Int { weights.count(other => other == weight) }
+
+pub fn Game.new(mobile: Mobile) -> Game {
+  claim result.mobile == mobile and is_permutation(result.tray, mobile.answer)
+  claim result.throws_left == mobile.answer.size + spare_throws
+
+  Game {
+    mobile,
+    loads: List.filled(mobile.cup_count(), 0),
+    tray: mobile.weights(),
+    throws_left: mobile.cup_count() + spare_throws,
+    was_hinted: false,
+  }
+}
+
+pub fn Game.outcome(self) -> Outcome {
+  // An empty mobile hangs level too, but that's no win.
+  spec is_full = every load in @loads { load > 0 }
+  spec is_level = every arm in @mobile.arms { balances(arm, @loads) }
+  claim (result == :won) == (is_full and is_level)
+  claim (result == :lost) == (@throws_left == 0 and not (is_full and is_level))
+
+  if @tray.is_empty() and @mobile.is_level(@loads) { return :won }
+  if @throws_left == 0 { :lost } else { :playing }
+}
+
+pub fn Game.can_throw(self, weight: Int) -> Bool { @throws_left > 0 and @tray.has(weight) }
+
+// Records a throw. It's refused, at no cost, if it couldn't have happened.
+pub fn Game.throw(edit self, weight: Int, landing: Landing) -> Bool {
+  spec has_room = if landing is :caught(cup) { (old @loads).get(cup) == 0 }
+  claim result == (old @throws_left > 0 and (old @tray).has(weight) and has_room)
+  claim if result { @throws_left == old @throws_left - 1 } else { identical(self, old self) }
+  claim @mobile == old @mobile and @was_hinted == old @was_hinted
+
+  // A miss costs its throw and nothing else.
+  claim if landing is :missed { @tray == old @tray and @loads == old @loads }
+
+  // A catch fills that cup and no other.
+  claim if result and landing is :caught(cup) {
+    every i in 0..@loads.size {
+      @loads[i] == if i == cup { weight } else { (old @loads)[i] }
+    }
+  }
+
+  if @throws_left == 0 { return false }
+  slot = @tray.find(weight) else return false
+  if landing is :caught(cup) {
+    if @loads.get(cup) != 0 { return false }
+    @loads[cup] = weight
+    @tray.remove(slot)
+  }
+
+  @throws_left -= 1
+  true
+}
+
+// Empties a cup into the tray. That's free, but the weight then has to be thrown again.
+pub fn Game.tip_out(edit self, cup: Size) -> Bool {
+  claim result == (old @outcome() == :playing and cup < @loads.size and (old @loads)[cup] > 0)
+  claim if not result { identical(self, old self) }
+  claim @throws_left == old @throws_left
+  claim @mobile == old @mobile and @was_hinted == old @was_hinted
+  claim if result {
+    every i in 0..@loads.size {
+      @loads[i] == if i == cup { 0 } else { (old @loads)[i] }
+    }
+  }
+
+  weight = @loads.get(cup) else return false
+  if weight == 0 or @outcome() != :playing { return false }
+  @loads[cup] = 0
+  @tray.push(weight)
+  true
+}
+
+pub fn Game.note_hint(edit self) { @was_hinted = true }
+
+// How many more throws can go wrong. It's negative once there are too few to empty the tray.
+pub fn Game.throws_to_spare(self) -> Int { @throws_left - @tray.size }
+
+pub fn Game.throws_made(self) -> Int { @loads.size + spare_throws - @throws_left }
+
+pub fn Game.tilts(self) -> List<F64> { @mobile.tilts(@loads) }
+
+pub type Stars = Int where 0 <= it <= 3
+
+// One star is for winning, one for needing no hint, and one for wasting no throw.
+pub fn Game.stars(self) -> Stars {
+  claim (result > 0) == (@outcome() == :won)
+  claim if result == 3 { not @was_hinted and @throws_left == spare_throws }
+
+  if @outcome() != :won { return 0 }
+  1 + (if @was_hinted { 0 } else { 1 }) + (if @throws_to_spare() == spare_throws { 1 } else { 0 })
+}
+
+// Every mobile can be won: a game whose cups hold the arrangement that it was built from is won.
+pub proof fn the_answer_wins(game: Game) {
+  claim if game.loads == game.mobile.answer { game.outcome() == :won }
+}

@@ -1,0 +1,51 @@
+import ./mobile { three_cups }
+
+// Throws each weight into the next cup.
+fn filled_with(weights: [Int]) -> Game {
+  var game = Game(three_cups())
+  for cup, weight in weights { expect game.throw(weight, :caught(cup)) }
+  game
+}
+
+test "an empty mobile is level, but isn't won" {
+  game = Game(three_cups())
+  expect game.mobile.is_level(game.loads) and game.outcome() == :playing
+  expect game.tray == [1, 2, 6] and game.throws_left == 9
+}
+
+test "a full mobile is won only if it's level" {
+  expect filled_with([1, 2, 6]).outcome() == :won
+  expect filled_with([2, 1, 6]).outcome() == :playing
+}
+
+test "a weight can't be thrown twice, or into a full cup" {
+  var game = filled_with([1])
+  expect not game.throw(1, :caught(1))
+  expect not game.throw(2, :caught(0))
+  expect game.throws_left == 8
+}
+
+test "the last throw can still win" {
+  var game = filled_with([1, 2])
+  for _ in 0..6 { expect game.throw(6, :missed) }
+  expect game.throws_to_spare() == 0
+  expect game.throw(6, :caught(2))
+  expect game.outcome() == :won and game.throws_made() == 9
+}
+
+test "nothing moves once the throws have run out" {
+  var game = filled_with([1, 2])
+  for _ in 0..7 { expect game.throw(6, :missed) }
+  expect game.outcome() == :lost and game.stars() == 0
+  expect not game.throw(6, :caught(2)) and not game.tip_out(0)
+}
+
+test "a hint and a wasted throw each cost a star" {
+  is_hinted = each(false, true)
+  is_wasteful = each(false, true)
+  var game = filled_with([1, 2])
+  if is_hinted { game.note_hint() }
+  if is_wasteful { expect game.tip_out(0) and game.throw(1, :caught(0)) }
+  expect game.throw(6, :caught(2))
+  expect game.stars() == 3 - [is_hinted, is_wasteful].count(it => it)
+}
