@@ -1,0 +1,27 @@
+import ./mobile { three_cups }
+
+pub fn three_cup_rig() -> Rig {
+  Rig {
+    mobile: three_cups(),
+    notch: 50.0,
+    arm_cords: [100.0, 80.0],
+    cup_cords: [120.0, 130.0, 140.0],
+    hook_x: 500.0,
+    thrower_x: 480.0,
+  }
+}
+
+fn mouths(pose: Pose) -> List<(F64, F64)> {
+  pose.cups.map(cup => (cup.mouth.x.round(), cup.mouth.y.round()))
+}
+
+test "a level mobile hangs its cups by their distances and cords" {
+  pose = three_cup_rig().at_rest([1, 2, 6])
+  expect mouths(pose) == [(200.0, 300.0), (350.0, 310.0), (600.0, 240.0)]
+}
+
+// The sine of 18° is 0.309, and its cosine is 0.951.
+test "a catch lowers its own cup and lifts the whole of the other branch" {
+  pose = three_cup_rig().at_rest([0, 0, 6])
+  expect mouths(pose) == [(210.0, 238.0), (360.0, 248.0), (595.0, 271.0)]
+}
