@@ -1,0 +1,129 @@
+// The flight of a thrown weight. It's worked out in full at the moment of the throw, in fixed
+// steps, so the same aim gives the same result on any screen.
+import ./game { Landing }
+import ./rig { Pose }
+import ./room
+import ./vector { Vector }
+
+pub const steps_a_second = 120.0
+const step_time = 1.0 / steps_a_second
+const gravity = 1300.0
+
+// The share of its speed that a weight keeps when it bounces.
+const springiness = 0.45
+
+// How near the middle of a weight comes to an arm or a cup before they touch.
+const touching = room.weight_radius
+
+// After this many knocks a weight slips off in front of the mobile, so that none can get stuck.
+const most_knocks = 7
+
+// The player aims by choosing the top of the arc, which has to be within these limits.
+const highest_peak = room.weight_radius + 5.0
+const lowest_peak = room.throwing_line - 90.0
+
+pub fn nearest_allowed(peak: Vector) -> Vector {
+  Vector { x: peak.x.clamp(0.0, room.width), y: peak.y.clamp(highest_peak, lowest_peak) }
+}
+
+// What a weight can hit. Cords are too fine to stop it.
+type Obstacle = rod(start: Vector, end: Vector) | bowl(mouth: Vector) | knob(center: Vector)
+
+fn Obstacle.nearest_point(self, to: Vector) -> Vector {
+  match self {
+    :rod(start, end) => to.nearest_between(start, end)
+    :knob(center) => center.toward(to, room.weight_radius / center.distance_to(to))
+    :bowl(mouth) if to.y > mouth.y => mouth.toward(to, room.cup_radius / mouth.distance_to(to))
+    :bowl(mouth) => Vector { x: mouth.x + room.cup_radius.copysign(to.x - mouth.x), y: mouth.y }
+  }
+}
+
+// A mobile at rest, as a thrown weight meets it.
+pub type Course {
+  pub readonly origin: Vector,
+  obstacles: List<Obstacle>,
+  empty_cups: List<(Size, Vector)>,
+}
+
+pub fn Course.new(origin: Vector, pose: Pose, loads: [Int]) -> Course {
+  var obstacles: List<Obstacle> = pose.beams.map(beam => Obstacle.rod(beam.left, beam.right))
+  var empty_cups = List<(Size, Vector)>()
+  half_mouth = Vector { x: room.cup_radius }
+  for i, cup in pose.cups {
+    obstacles.push(:bowl(cup.mouth))
+    if loads[i] == 0 {
+      empty_cups.push((i, cup.mouth))
+    } else {
+      obstacles.push(:rod(cup.mouth - half_mouth, cup.mouth + half_mouth))
+      obstacles.push(:knob(cup.mouth.lowered(-room.weight_lift)))
+    }
+  }
+
+  Course { origin, obstacles, empty_cups }
+}
+
+// The cup that a weight at `position` has dropped into, if any.
+fn Course.cup_around(self, position: Vector) -> Size? {
+  for (cup, mouth) in @empty_cups {
+    if position.y >= mouth.y and position.distance_to(mouth) < room.cup_radius { return cup }
+  }
+
+  none
+}
+
+// The point that a weight at `position` is touching, if any.
+fn Course.contact(self, position: Vector) -> Vector? {
+  for obstacle in @obstacles {
+    point = obstacle.nearest_point(position)
+    if point.distance_to(position) < touching { return point }
+  }
+
+  none
+}
+
+data Body { position: Vector, velocity: Vector }
+
+// A weight that leaves `origin` so as to be at its highest at `peak`.
+fn Body.new(origin: Vector, peak: Vector) -> Body {
+  rise_time = (2.0 * (origin.y - peak.y) / gravity).sqrt()
+  Body {
+    position: origin,
+    velocity: Vector { x: (peak.x - origin.x) / rise_time, y: -gravity * rise_time },
+  }
+}
+
+fn Body.advance(edit self) {
+  @position = (@position + @velocity * step_time).lowered(gravity * step_time * step_time / 2.0)
+  @velocity.y += gravity * step_time
+}
+
+fn Body.bounce_off(edit self, point: Vector) {
+  outward = (@position - point) / point.distance_to(@position)
+  @position = point + outward * touching
+  @velocity -= outward * (min(@velocity.dot(outward), 0.0) * (1.0 + springiness))
+}
+
+fn Body.is_on_floor(self) -> Bool { @position.y >= room.floor - room.weight_radius }
+
+// `path` has the weight's position at each step, and `knocks` has the steps at which it bounced.
+pub data Flight { path: List<Vector>, knocks: List<Size>, landing: Landing }
+
+pub fn Course.throw(self, peak: Vector) -> Flight {
+  var body = Body(@origin, nearest_allowed(peak))
+  var flight = Flight { path: [body.position], knocks: [], landing: :missed }
+  while flight.landing == :missed and not body.is_on_floor() {
+    body.advance()
+    if flight.knocks.size < most_knocks {
+      if @contact(body.position) is some(point) {
+        body.bounce_off(point)
+        flight.knocks.push(flight.path.size)
+      }
+
+      if @cup_around(body.position) is some(cup) { flight.landing = :caught(cup) }
+    }
+
+    flight.path.push(body.position)
+  }
+
+  flight
+}

@@ -1,0 +1,48 @@
+import ./rig { three_cup_rig }
+
+// The thrower is at (480, 655). While the mobile is level, its cups are at (200, 300), (350, 310)
+// and (600, 240).
+fn course(loads: [Int]) -> Course {
+  rig = three_cup_rig()
+  Course(rig.origin(), rig.pose([0.0, 0.0]), loads)
+}
+
+const into_third_cup = Vector { x: 565.0, y: 150.0 }
+
+test "a lob peaks where it was aimed" {
+  flight = course([0, 0, 0]).throw(Vector { x: 700.0, y: 400.0 })
+  top = flight.path.min_by(point => point.y) else panic("a path is never empty")
+  expect top.distance_to(Vector { x: 700.0, y: 400.0 }) < 2.0
+  expect flight.landing == :missed and flight.knocks.is_empty()
+}
+
+test "a weight that drops through a cup's mouth is caught" {
+  flight = course([0, 0, 0]).throw(into_third_cup)
+  expect flight.landing == :caught(2) and flight.knocks.is_empty()
+}
+
+test "a weight can rattle in off the rim" {
+  flight = course([0, 0, 0]).throw(Vector { x: 580.0, y: 150.0 })
+  expect flight.landing == :caught(2) and flight.knocks.size == 1
+}
+
+test "a full cup takes no second weight" {
+  flight = course([0, 0, 6]).throw(into_third_cup)
+  expect flight.landing == :missed and flight.knocks.size > 0
+}
+
+test "a weight that hits a cup from below isn't caught" {
+  flight = course([0, 0, 0]).throw(Vector { x: 680.0, y: 170.0 })
+  expect flight.landing == :missed and flight.knocks.size > 0
+}
+
+test "any throw comes down within a few seconds, in an empty cup or on the floor" (x: u16, y: u16) {
+  loads = [each(0, 1), each(0, 2), 0]
+  flight = course(loads).throw(Vector { x: F64(x % 1000), y: F64(y % 900) })
+  end = flight.path.last() else panic("a path is never empty")
+  expect F64(flight.path.size) < 6.0 * steps_a_second
+  match flight.landing {
+    :caught(cup) => expect loads[cup] == 0
+    :missed => expect end.y >= room.floor - room.weight_radius
+  }
+}
