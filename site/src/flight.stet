@@ -127,3 +127,15 @@ pub fn Course.throw(self, peak: Vector) -> Flight {
 
   flight
 }
+
+// Whether a throw reaches `cup` without touching anything first.
+pub fn Course.drops_cleanly_into(self, cup: Size, peak: Vector) -> Bool {
+  var body = Body(@origin, nearest_allowed(peak))
+  while not body.is_on_floor() {
+    body.advance()
+    if @contact(body.position) is not none { return false }
+    if @cup_around(body.position) is some(reached) { return reached == cup }
+  }
+
+  false
+}
