@@ -1,0 +1,62 @@
+// Finds an order in which the weights can be thrown, and from that, a hint.
+import ./rig { Rig }
+import ./shelter { clear_lob }
+import ./vector { Vector }
+
+pub data Toss { weight: Int, cup: Size, peak: Vector }
+
+// Clear lobs that put the rest of the answer into the empty cups, in order. It's none if every
+// order runs into a sheltered cup.
+pub fn find_route(rig: Rig, loads: [Int]) -> List<Toss>? {
+  var dead_ends = Set<List<Int>>()
+  search(rig, loads, edit dead_ends)
+}
+
+fn search(rig: Rig, loads: [Int], edit dead_ends: Set<List<Int>>) -> List<Toss>? {
+  if not loads.has(0) { return [] }
+  if dead_ends.has(loads) { return none }
+  for cup, weight in rig.mobile.answer {
+    peak = clear_lob(rig, loads, cup) else continue
+    rest = search(rig, with_load(loads, cup, weight), edit dead_ends) else continue
+    return [Toss { weight, cup, peak }] + rest
+  }
+
+  dead_ends.add(loads)
+  none
+}
+
+pub fn with_load(loads: [Int], cup: Size, weight: Int) -> List<Int> {
+  List.filled_by(loads.size, i => if i == cup { weight } else { loads[i] })
+}
+
+pub type Hint = toss(Toss) | wrong_cup(cup: Size) | too_soon(cup: Size)
+
+// The next step toward the answer. It's none if the answer is in place, or can't be thrown at all.
+pub fn hint_for(rig: Rig, loads: [Int]) -> Hint? {
+  for cup, load in loads {
+    if load != 0 and load != rig.mobile.answer[cup] { return :wrong_cup(cup) }
+  }
+
+  if find_route(rig, loads) is some(route) { return :toss(try route.first()) }
+  :too_soon(try cup_to_empty(rig, loads))
+}
+
+// One of the fewest cups that have to be emptied for there to be a route again.
+fn cup_to_empty(rig: Rig, loads: [Int]) -> Size? {
+  var dead_ends = Set<List<Int>>()
+  for emptied in sets_of_full_cups(loads).sorted_by(cups => cups.size) {
+    kept = List.filled_by(loads.size, cup => if emptied.has(cup) { 0 } else { loads[cup] })
+    if search(rig, kept, edit dead_ends) is not none { return emptied.first() }
+  }
+
+  none
+}
+
+fn sets_of_full_cups(loads: [Int]) -> List<List<Size>> {
+  var sets: List<List<Size>> = [[]]
+  for cup, load in loads {
+    if load != 0 { sets.append(sets.map(cups => cups + [cup])) }
+  }
+
+  sets
+}
