@@ -15,8 +15,8 @@ const springiness = 0.45
 // How near the middle of a weight comes to an arm or a cup before they touch.
 const touching = room.weight_radius
 
-// After this many knocks a weight slips off in front of the mobile, so that none can get stuck.
-const most_knocks = 7
+// A weight that rattles more often than this falls off, so that none can stay perched on a rim.
+const most_rattles = 4
 
 // The player aims by choosing the top of the arc, which has to be within these limits.
 const highest_peak = room.weight_radius + 5.0
@@ -71,6 +71,12 @@ fn Course.cup_around(self, position: Vector) -> Size? {
   none
 }
 
+fn Course.is_open_rim(self, point: Vector) -> Bool {
+  @empty_cups.any(
+    ((_, mouth)) => point.y == mouth.y and (point.x - mouth.x).abs() < room.cup_radius + 1.0
+  )
+}
+
 // The point that a weight at `position` is touching, if any.
 fn Course.contact(self, position: Vector) -> Vector? {
   for obstacle in @obstacles {
@@ -108,34 +114,26 @@ fn Body.is_on_floor(self) -> Bool { @position.y >= room.floor - room.weight_radi
 // `path` has the weight's position at each step, and `knocks` has the steps at which it bounced.
 pub data Flight { path: List<Vector>, knocks: List<Size>, landing: Landing }
 
+// A weight can rattle in off the rim of an empty cup. Anything else that it hits knocks it clear of
+// the mobile, since lucky rebounds would otherwise make nonsense of a cup's shelter.
 pub fn Course.throw(self, peak: Vector) -> Flight {
   var body = Body(@origin, nearest_allowed(peak))
   var flight = Flight { path: [body.position], knocks: [], landing: :missed }
+  var is_knocked_clear = false
   while flight.landing == :missed and not body.is_on_floor() {
     body.advance()
-    if flight.knocks.size < most_knocks {
-      if @contact(body.position) is some(point) {
-        body.bounce_off(point)
-        flight.knocks.push(flight.path.size)
-      }
+    if not is_knocked_clear and @contact(body.position) is some(point) {
+      body.bounce_off(point)
+      flight.knocks.push(flight.path.size)
+      is_knocked_clear = not @is_open_rim(point) or flight.knocks.size > most_rattles
+    }
 
-      if @cup_around(body.position) is some(cup) { flight.landing = :caught(cup) }
+    if not is_knocked_clear and @cup_around(body.position) is some(cup) {
+      flight.landing = :caught(cup)
     }
 
     flight.path.push(body.position)
   }
 
   flight
-}
-
-// Whether a throw reaches `cup` without touching anything first.
-pub fn Course.drops_cleanly_into(self, cup: Size, peak: Vector) -> Bool {
-  var body = Body(@origin, nearest_allowed(peak))
-  while not body.is_on_floor() {
-    body.advance()
-    if @contact(body.position) is not none { return false }
-    if @cup_around(body.position) is some(reached) { return reached == cup }
-  }
-
-  false
 }

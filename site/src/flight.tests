@@ -26,6 +26,11 @@ test "a weight can rattle in off the rim" {
   expect flight.landing == :caught(2) and flight.knocks.size == 1
 }
 
+test "a weight that hits an arm is knocked clear, and touches nothing else" {
+  flight = course([0, 0, 0]).throw(Vector { x: 550.0, y: 60.0 })
+  expect flight.landing == :missed and flight.knocks.size == 1
+}
+
 test "a full cup takes no second weight" {
   flight = course([0, 0, 6]).throw(into_third_cup)
   expect flight.landing == :missed and flight.knocks.size > 0

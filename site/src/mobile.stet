@@ -39,8 +39,8 @@ pub spec fn balances(arm: Arm, loads: [Int]) -> Bool {
       == loads[arm.middle..arm.end].sum() * arm.right
 }
 
-pub const least_tilt = 4
-pub const most_tilt = 18
+pub const least_tilt = 3
+pub const most_tilt = 15
 
 // The angle at which an arm comes to rest, in degrees. It's positive when the right end is down.
 pub fn Pull.tilt(self) -> Int {

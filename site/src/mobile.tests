@@ -38,6 +38,6 @@ test "a level top arm isn't enough" {
 test "the heavier end goes down, and further for a bigger difference" {
   mobile = three_cups()
   expect mobile.tilts([0, 0, 0]) == [0.0, 0.0]
-  expect mobile.tilts([0, 2, 0]) == [-18.0, 18.0]
-  expect mobile.tilts([0, 2, 6]) == [6.0, 18.0]
+  expect mobile.tilts([0, 2, 0]) == [-15.0, 15.0]
+  expect mobile.tilts([0, 2, 6]) == [5.0, 15.0]
 }

@@ -20,8 +20,8 @@ test "a level mobile hangs its cups by their distances and cords" {
   expect mouths(pose) == [(200.0, 300.0), (350.0, 310.0), (600.0, 240.0)]
 }
 
-// The sine of 18° is 0.309, and its cosine is 0.951.
+// The sine of 15° is 0.259, and its cosine is 0.966.
 test "a catch lowers its own cup and lifts the whole of the other branch" {
   pose = three_cup_rig().at_rest([0, 0, 6])
-  expect mouths(pose) == [(210.0, 238.0), (360.0, 248.0), (595.0, 271.0)]
+  expect mouths(pose) == [(207.0, 248.0), (357.0, 258.0), (597.0, 266.0)]
 }

@@ -1,14 +1,14 @@
-// Which cups can be thrown into. A cup is open if some lob drops into it without touching anything
-// on the way, even when it's aimed a little off. Otherwise it's sheltered.
+// Which cups can be thrown into. A cup is open if some lob drops into it without touching anything,
+// and is still caught when it's aimed a little off. Otherwise it's sheltered, and only a fluke will
+// get in.
 import ./flight { Course }
 import ./rig { Rig }
 import ./vector { Vector }
 
 // How far off the aim can be, in any of the four directions.
-pub const leeway = 5.0
+pub const leeway = 6.0
 
 const slips = [
-  Vector {},
   Vector { x: leeway },
   Vector { x: -leeway },
   Vector { y: leeway },
@@ -21,12 +21,21 @@ pub fn clear_lob(rig: Rig, loads: [Int], cup: Size) -> Vector? {
   pose = rig.at_rest(loads)
   course = Course(rig.origin(), pose, loads)
   mouth = pose.cups[cup].mouth
-  for rise in 30..mouth.y.to_int_clamped() by 6 {
-    peak = peak_above(course.origin, mouth, F64(rise))
-    if slips.all(slip => course.drops_cleanly_into(cup, peak + slip)) { return peak }
+  for offset in [0.0, -16.0, 16.0] {
+    for rise in 40..mouth.y.to_int_clamped() by 8 {
+      peak = peak_above(course.origin, mouth + Vector { x: offset }, F64(rise))
+      if is_clear(course, peak, cup) { return peak }
+    }
   }
 
   none
+}
+
+fn is_clear(course: Course, peak: Vector, cup: Size) -> Bool {
+  flight = course.throw(peak)
+  flight.knocks.is_empty()
+    and flight.landing == :caught(cup)
+    and slips.all(slip => course.throw(peak + slip).landing == :caught(cup))
 }
 
 // The peak of the arc that climbs to `rise` above `mouth`, and then falls through it. The time

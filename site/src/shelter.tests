@@ -5,9 +5,10 @@ pub fn tight_rig() -> Rig {
   Rig { ..three_cup_rig(), cup_cords: [80.0, 90.0, 140.0], thrower_x: 300.0 }
 }
 
-test "a catch opens some cups and shelters others" {
-  expect sheltered_cups(tight_rig(), [0, 0, 0]) == [true, true, false]
+test "a catch changes which cups are sheltered" {
+  expect sheltered_cups(tight_rig(), [0, 0, 0]) == [false, true, false]
   expect sheltered_cups(tight_rig(), [1, 0, 0]) == [false, true, true]
+  expect sheltered_cups(tight_rig(), [0, 0, 6]) == [true, true, false]
 }
 
 test "a full cup has no lob, and doesn't count as sheltered" {
@@ -21,9 +22,9 @@ test "a clear lob is caught when it's really thrown, even a little off" {
   course = Course(rig.origin(), rig.at_rest(loads), loads)
   for cup in 0..3 {
     peak = clear_lob(rig, loads, cup) else continue
-    for slip in slips {
-      flight = course.throw(peak + slip)
-      expect flight.landing == :caught(cup) and flight.knocks.is_empty()
+    expect course.throw(peak).knocks.is_empty()
+    for (x, y) in [(0.0, 0.0), (6.0, 0.0), (-6.0, 0.0), (0.0, 6.0), (0.0, -6.0)] {
+      expect course.throw(peak + Vector { x, y }).landing == :caught(cup)
     }
   }
 }
