@@ -27,11 +27,24 @@ pub fn nearest_allowed(peak: Vector) -> Vector {
 }
 
 // What a weight can hit. Cords are too fine to stop it.
-type Obstacle = rod(start: Vector, end: Vector) | bowl(mouth: Vector) | knob(center: Vector)
+type Obstacle = rod(left: Vector, right: Vector) | bowl(mouth: Vector) | knob(center: Vector)
+
+// A quick test that rules out most obstacles, since finding shelter takes thousands of flights.
+fn Obstacle.is_near(self, position: Vector) -> Bool {
+  reach = room.cup_radius + touching
+  match self {
+    :rod(left, right) => {
+      left.x - touching < position.x < right.x + touching
+        and min(left.y, right.y) - touching < position.y < max(left.y, right.y) + touching
+    }
+    :bowl(center) | :knob(center) =>
+      (position.x - center.x).abs() < reach and (position.y - center.y).abs() < reach
+  }
+}
 
 fn Obstacle.nearest_point(self, to: Vector) -> Vector {
   match self {
-    :rod(start, end) => to.nearest_between(start, end)
+    :rod(left, right) => to.nearest_between(left, right)
     :knob(center) => center.toward(to, room.weight_radius / center.distance_to(to))
     :bowl(mouth) if to.y > mouth.y => mouth.toward(to, room.cup_radius / mouth.distance_to(to))
     :bowl(mouth) => Vector { x: mouth.x + room.cup_radius.copysign(to.x - mouth.x), y: mouth.y }
@@ -80,6 +93,7 @@ fn Course.is_open_rim(self, point: Vector) -> Bool {
 // The point that a weight at `position` is touching, if any.
 fn Course.contact(self, position: Vector) -> Vector? {
   for obstacle in @obstacles {
+    if not obstacle.is_near(position) { continue }
     point = obstacle.nearest_point(position)
     if point.distance_to(position) < touching { return point }
   }
