@@ -1,0 +1,42 @@
+import random
+import ./clearance { has_gaps }
+import ./shelter { tight_rig }
+
+fn permutations(items: [Int]) -> List<List<Int>> {
+  if items.is_empty() { return [[]] }
+  items.flat_map(
+    first => permutations(items.filter(item => item != first)).map(rest => [first] + rest)
+  )
+}
+
+test "counting answers agrees with trying every arrangement" {
+  cups = each(4, 5)
+  var counts = Set<Int>()
+  for seed in 0..1500 {
+    mobile = draft(cups, seed)?.mobile else continue
+    count = permutations(mobile.answer).count(loads => mobile.is_level(loads))
+    expect count_answers(mobile) == count
+    counts.add(count)
+  }
+
+  expect counts.has(1) and not counts.has(0)
+}
+
+test "a mobile that can't be thrown in any order isn't fair" {
+  expect swings_freely(tight_rig()) and not is_fair(tight_rig())
+  expect is_fair(Rig { ..tight_rig(), thrower_x: 750.0 })
+}
+
+test "nothing clashes in a fair mobile, wherever the weights land" {
+  var rng = random.new(1), tried = 0
+  for seed in 0..1500 {
+    rig = fair_draft(5, seed) else continue
+    tried += 1
+    for _ in 0..200 {
+      loads = rng.sample(rig.mobile.answer + [0, 0, 0, 0], 5)
+      expect has_gaps(rig.at_rest(loads), 4.0)
+    }
+  }
+
+  expect tried > 0
+}
