@@ -1,0 +1,70 @@
+// The mobiles of the permanent collection, from the easiest to the hardest. Each is a draft from
+// the workshop, picked by hand, and the tests check that it's fair.
+import ./rig { Rig }
+import ./workshop { CupCount, draft }
+
+pub data Exhibit { title: Text, caption: Text, rig: Rig }
+
+pub const exhibits: List<Exhibit> = [
+  exhibit(
+    "First Pair",
+    2,
+    5,
+    "Weight × distance has to match on both sides, so the lighter weight goes further out.",
+  ),
+  exhibit(
+    "Small Family",
+    3,
+    38,
+    "An arm feels everything that hangs below it. Work out the lowest arm first.",
+  ),
+  exhibit(
+    "Shy Red",
+    3,
+    76,
+    "A cup with an umbrella has no clear lob. Fill another, and it may swing into the open.",
+  ),
+  exhibit(
+    "After You",
+    3,
+    11,
+    "The right weight at the wrong time can shelter a cup for good. Think one catch ahead.",
+  ),
+  exhibit(
+    "Two by Two",
+    4,
+    312,
+    "Tap an empty cup to pencil a weight on it. Pencil marks cost nothing.",
+  ),
+  exhibit("Low Branch", 4, 716, "A cup in the shadow of its neighbor is best filled early."),
+  exhibit(
+    "Trailing Vine",
+    4,
+    60,
+    "Each arm hangs from the one before, so every catch moves them all.",
+  ),
+  exhibit(
+    "Five Finches",
+    5,
+    1481,
+    "Start with the two pairs. Only a few of these weights suit each.",
+  ),
+  exhibit("Changeable Weather", 5, 138, "The umbrellas come and go with every catch."),
+  exhibit(
+    "Sunday Orchard",
+    6,
+    55709,
+    "Two boughs, and the top arm says how to share the fruit between them.",
+  ),
+  exhibit(
+    "Monsoon",
+    6,
+    24429,
+    "Half of the cups begin under cover, and few orders get you to them all.",
+  ),
+  exhibit("Constellation", 7, 35210, "Seven cups, six arms and one answer."),
+]
+
+fn exhibit(title: Str, cups: CupCount, seed: Int, caption: Str) -> Exhibit {
+  Exhibit { title, caption, rig: draft(cups, seed) else panic("{title} has a seed with no draft") }
+}
