@@ -1,0 +1,66 @@
+.room {
+  --ceiling-height: 3.25rem;
+  --floor-height: 5.25rem;
+  --side-width: 21rem;
+  display: grid;
+  grid-template-rows: var(--ceiling-height) 1fr;
+  min-height: 100dvh;
+  overflow-x: clip;
+}
+
+.ceiling {
+  display: flex;
+  align-items: center;
+  gap: 0.25rem;
+  padding: 0 1.25rem;
+  background: var(--ceiling);
+  color: var(--chalk);
+}
+
+h1 { margin: 0 auto 0 0; font-size: 1.25rem; font-weight: 500; white-space: nowrap }
+
+main {
+  --wall-height: max(26rem, 100dvh - var(--ceiling-height) - var(--floor-height));
+  --stage-width: min(100vw - var(--side-width) - 2rem, var(--wall-height) * 9 / 8);
+  display: grid;
+  grid-template:
+    ". wall . placard ." auto
+    ". wall . side ." minmax(0, 1fr)
+    "floor floor floor floor floor" auto
+    / 2fr var(--stage-width) 1fr var(--side-width) minmax(1rem, 2fr);
+  background: radial-gradient(ellipse 55% 75% at 38% 32%, var(--spotlight), transparent);
+}
+
+.wall { grid-area: wall; grid-row: 1 / 3; height: calc(var(--stage-width) * 8 / 9) }
+
+.placard { grid-area: placard; margin: 1.5rem 0 1rem }
+.placard h2 { margin: 0; font-size: 2rem; font-style: italic; font-weight: 500; line-height: 1.15 }
+.placard p { margin: 0.35rem 0 0; color: var(--faint-ink) }
+
+.floor {
+  grid-area: floor;
+  position: relative;
+  min-height: var(--floor-height);
+  background: var(--floor);
+  color: var(--chalk);
+}
+
+@media (max-width: 860px) {
+  .ceiling { padding: 0 0.5rem 0 1rem }
+  h1 { font-size: 1rem }
+
+  main {
+    --stage-width: min(100vw, max(20rem, 100dvh - 12rem) * 9 / 8);
+    grid-template:
+      ". wall ." auto
+      "floor floor floor" auto
+      "placard placard placard" auto
+      "side side side" 1fr
+      / 1fr var(--stage-width) 1fr;
+    background: radial-gradient(ellipse 70% 45vw at 50% 40vw, var(--spotlight), transparent);
+  }
+
+  .wall { grid-row: 1 }
+  .placard { margin: 1rem 1rem 0.75rem }
+  .placard h2 { font-size: 1.5rem }
+}

@@ -1,0 +1,37 @@
+.paint-0 { --paint: #d63a26; --on-paint: #fff }
+.paint-1 { --paint: light-dark(#1f55b5, #3b72d9); --on-paint: #fff }
+.paint-2 { --paint: #f2b10c; --on-paint: #23201d }
+.paint-3 { --paint: light-dark(#23201d, #ece5d6); --on-paint: light-dark(#fff, #23201d) }
+.paint-4 { --paint: #f07a1d; --on-paint: #23201d }
+.paint-5 { --paint: #13827d; --on-paint: #fff }
+.paint-6 { --paint: #9a4590; --on-paint: #fff }
+
+text { text-anchor: middle; font-weight: 700 }
+
+.cord { fill: none; stroke: var(--faint-ink); stroke-width: 1.3 }
+.rod { stroke: var(--ink); stroke-width: 4; stroke-linecap: round }
+.bead { fill: var(--ink) }
+.pivot { fill: var(--spotlight); stroke: var(--ink); stroke-width: 3 }
+.distance { fill: var(--ink); font: italic 700 25px var(--font-heading) }
+.rod, .bead, .pivot { transition: stroke 0.6s, fill 0.6s }
+.balanced .rod, .balanced .pivot { stroke: var(--level) }
+.balanced .bead, .balanced .pivot { fill: var(--level) }
+
+.bowl { fill: var(--paint); stroke: var(--paint); stroke-width: 3; stroke-linejoin: round }
+.letter { fill: var(--on-paint); font-size: 20px }
+
+.weight circle { fill: var(--brass); stroke: var(--dark-brass); stroke-width: 2 }
+.weight text { fill: #23201d; font-size: 22px }
+
+.coat { fill: light-dark(#3b4453, #8793a8) }
+.crease { fill: none; stroke: rgb(0 0 0 / 0.35); stroke-width: 2; stroke-linecap: round }
+.collar { fill: none; stroke: #d63a26; stroke-width: 8; stroke-linecap: round }
+.eye { fill: light-dark(#fff, #14161d) }
+.ground-shadow { fill: rgb(0 0 0 / 0.25) }
+
+/* The whole picture is small on a phone, so its figures are drawn larger. */
+@media (max-width: 600px) {
+  .cord { stroke-width: 2 }
+  .distance { font-size: 34px }
+  .letter, .weight text { font-size: 27px }
+}
