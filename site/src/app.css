@@ -40,6 +40,11 @@ main {
 .floor {
   grid-area: floor;
   position: relative;
+  display: grid;
+  grid-template: "news tray throws" / 1fr auto 1fr;
+  align-items: center;
+  gap: 0.5rem 1.5rem;
+  padding: 0.5rem max(1.25rem, 50vw - 38rem);
   min-height: var(--floor-height);
   background: var(--floor);
   color: var(--chalk);
@@ -61,6 +66,7 @@ main {
   }
 
   .wall { grid-row: 1 }
+  .floor { grid-template: "tray tray" "news throws" / 1fr auto; gap: 0.5rem 1rem; padding: 0.75rem 1rem }
   .placard { margin: 1rem 1rem 0.75rem }
   .placard h2 { font-size: 1.5rem }
 }

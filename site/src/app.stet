@@ -1,4 +1,5 @@
 // The page's frame: a ceiling, a wall with the mobile and its placard, and a floor.
+import ./floor { Floor }
 import ./play
 import ./stage { Stage }
 
@@ -11,7 +12,7 @@ view Page() {
         <p>{play.exhibit.caption}</p>
       </hgroup>
       <div class="wall"><Stage/></div>
-      <div class="floor"></div>
+      <div class="floor"><Floor/></div>
     </main>
   </div>
 }

@@ -36,8 +36,11 @@ const rim = room.cup_radius
 const bail_height = 56.0
 pub const bowl_outline = "M {-rim} 0 A {rim} {rim} 0 0 0 {rim} 0 Z"
 
-pub view CupFigure(index: Int, cup: Cup, load: Int) {
-  <g class="cup paint-{index}" transform={moved_to(cup.mouth)}>
+pub view CupFigure(index: Int, cup: Cup, load: Int, sway: F64) {
+  <g
+    class="cup paint-{index}"
+    transform="rotate({sway} {cup.hook.x} {cup.hook.y}) {moved_to(cup.mouth)}"
+  >
     <path
       class="cord"
       d="M 0 {cup.hook.y - cup.mouth.y} V {-bail_height} M {2.0 - rim} 0 L 0 {-bail_height} L {rim - 2.0} 0"

@@ -101,14 +101,21 @@ fn Course.contact(self, position: Vector) -> Vector? {
   none
 }
 
+fn rise_time(origin: Vector, peak: Vector) -> F64 { (2.0 * (origin.y - peak.y) / gravity).sqrt() }
+
+// How many steps a throw takes to reach its peak, if nothing is in the way.
+pub fn Course.steps_to(self, peak: Vector) -> Int {
+  (rise_time(@origin, peak) * steps_a_second).to_int_clamped()
+}
+
 data Body { position: Vector, velocity: Vector }
 
 // A weight that leaves `origin` so as to be at its highest at `peak`.
 fn Body.new(origin: Vector, peak: Vector) -> Body {
-  rise_time = (2.0 * (origin.y - peak.y) / gravity).sqrt()
+  seconds = rise_time(origin, peak)
   Body {
     position: origin,
-    velocity: Vector { x: (peak.x - origin.x) / rise_time, y: -gravity * rise_time },
+    velocity: Vector { x: (peak.x - origin.x) / seconds, y: -gravity * seconds },
   }
 }
 

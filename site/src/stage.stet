@@ -1,23 +1,93 @@
 // The picture of the room.
-import ./figures { ArmFigure, CupFigure, Seal }
+import ./aim
+import ./figures { ArmFigure, CupFigure, Seal, WeightFigure }
+import ./motion
 import ./play
 import ./room
+import ./vector { Vector }
 
 pub view Stage() {
-  live rig = play.exhibit.rig
-  live pose = @rig.at_rest(play.game.loads)
-
   <svg class="stage" viewBox="0 0 {room.width} {room.height}" role="group" aria-label="The mobile">
     // The floor runs on past the picture, to the edges of the window.
     <rect class="floor-edge" x="-3000" y={room.floor} width="7000" height="100"/>
-    <g class="mobile">
-      for i, cup in @pose.cups key i {
-        <CupFigure index={i} cup={cup} load={play.game.loads[i]}/>
-      }
-      for i, arm in @rig.mobile.arms key i {
-        <ArmFigure arm={arm} beam={@pose.beams[i]} is_balanced={false}/>
-      }
-    </g>
-    <Seal nose={@rig.origin()} faces_left={@rig.thrower_x > room.width / 2.0}/>
+    <rect
+      class="aiming-area"
+      width={room.width}
+      height={room.height}
+      on.pointerdown={aim.begin(event)}
+      on.pointermove={aim.follow(event)}
+      on.pointerup={aim.release(event)}
+      on.pointercancel={aim.cancel()}
+    />
+    if not play.last_miss.is_empty() {
+      <polyline class="last-miss" points={points(play.last_miss)}/>
+    }
+    <HangingMobile/>
+    if play.is_ready and play.held is not none and aim.peak is some(peak) { <Guide peak={peak}/> }
+    <Thrower/>
   </svg>
+}
+
+fn points(path: [Vector]) -> Text {
+  path.map(point => "{point.x.to_fixed(1)},{point.y.to_fixed(1)}").join(" ")
+}
+
+view HangingMobile() {
+  live pose = play.exhibit.rig.pose(motion.tilts)
+  live loads = play.game.loads
+
+  <g class="mobile">
+    for i, cup in @pose.cups key i {
+      <CupFigure index={i} cup={cup} load={@loads[i]} sway={motion.sway}/>
+    }
+    for i, arm in play.game.mobile.arms key i {
+      pull = arm.pull(@loads)
+      <ArmFigure
+        arm={arm}
+        beam={@pose.beams[i]}
+        is_balanced={pull.left == pull.right and pull.left > 0}
+      />
+    }
+  </g>
+}
+
+view Thrower() {
+  live nose = play.exhibit.rig.origin()
+
+  <Seal nose={@nose} faces_left={@nose.x > room.width / 2.0}/>
+  if play.held is some(weight) {
+    <WeightFigure weight={weight} at={motion.airborne else @nose}/>
+  }
+}
+
+// How many steps of the flight the guide shows after the peak, and how many lie between its dots.
+const glimpse = 24
+const dot_spacing = 4
+
+// The guide fades out soon after the peak, so that judging the fall is left to the player.
+view Guide(peak: Vector) {
+  live flight = play.course.throw(peak)
+  live top = play.course.steps_to(peak)
+
+  <g class="guide">
+    end = min(min(@top + glimpse, @flight.path.size), @flight.knocks.first() else @flight.path.size)
+    for step in dot_spacing..end by dot_spacing {
+      point = @flight.path[step]
+      <circle
+        cx={point.x}
+        cy={point.y}
+        r="4"
+        opacity={min(1.0, F64(@top + glimpse - step) / F64(glimpse))}
+      />
+    }
+    if @flight.knocks.first() is some(knock) and knock == end {
+      <circle
+        class="blocked"
+        cx={@flight.path[knock].x}
+        cy={@flight.path[knock].y}
+        r={room.weight_radius}
+      />
+    }
+    <circle class="peak" cx={peak.x} cy={peak.y} r={room.weight_radius}/>
+  </g>
 }

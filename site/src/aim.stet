@@ -1,0 +1,53 @@
+// Turns a drag on the wall into a throw. The pointer marks the top of the arc.
+import ./flight { nearest_allowed }
+import ./play
+import ./room
+import ./vector { Vector }
+import ./words
+
+// A press that moves fewer pixels than this is a stray click, and mustn't cost a throw.
+const least_drag = 8.0
+
+// A finger would hide the cup that it's aiming for, so the arc peaks this far above it.
+const finger_room = 100.0
+
+// Letting go below this line puts the weight down again.
+const cancel_line = room.throwing_line - 50.0
+
+data Press { pointer: Int, start: Vector, is_drag: Bool = false }
+
+var press: Press? = none
+pub var peak: Vector? = none
+
+pub fn begin(event: PointerEvent) {
+  if @press is not none or event.button != 0 { return }
+  @press = Press { pointer: event.id, start: Vector { x: event.x, y: event.y } }
+}
+
+pub fn follow(event: PointerEvent) {
+  current = @press else return
+  if current.pointer != event.id { return }
+  pixels = Vector { x: event.x, y: event.y }
+  if not current.is_drag and pixels.distance_to(current.start) < least_drag { return }
+  @press = Press { ..current, is_drag: true }
+  point =
+    (pixels * (room.width / event.width)).lowered(if event.touch { -finger_room } else { 0.0 })
+  @peak = if point.y < cancel_line { nearest_allowed(point) } else { none }
+}
+
+pub fn release(event: PointerEvent) {
+  current = @press else return
+  if current.pointer != event.id { return }
+  if not current.is_drag {
+    if play.is_ready { play.say(words.how_to_aim) }
+  } else if @peak is some(target) {
+    play.throw(target)
+  }
+
+  cancel()
+}
+
+pub fn cancel() {
+  @press = none
+  @peak = none
+}

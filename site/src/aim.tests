@@ -1,0 +1,82 @@
+import test_tabs { css, wait }
+import ./helpers {
+  at_nothing, cups, drag_to, into_a, lob, news, open_game, point_to, throws_left, top_arm_dip, tray,
+  wall,
+}
+
+with test_tabs
+
+test "a catch moves the weight from the tray to the cup, and that end goes down" {
+  tab = open_game()
+  expect (tray(tab), cups(tab), throws_left(tab)) == ("3 6", "A B", "8")
+  expect top_arm_dip(tab) == 0.0
+  lob(tab, into_a)
+  expect (tray(tab), cups(tab), throws_left(tab)) == ("6", "3A B", "7")
+  expect news(tab) == "Cup A caught the 3."
+
+  // The arm is 210 long, and tilts by 15°.
+  expect top_arm_dip(tab).is_near(-54.35, 0.01)
+}
+
+test "the weight that's picked is the one that's thrown" {
+  tab = open_game()
+  tab.click("Weight 6")
+  lob(tab, into_a)
+  expect (tray(tab), cups(tab)) == ("3", "6A B")
+}
+
+test "a missed weight returns to the tray, costs one throw and leaves its trail" {
+  tab = open_game()
+  lob(tab, at_nothing)
+  expect (tray(tab), cups(tab), throws_left(tab)) == ("3 6", "A B", "7")
+  expect news(tab) == "Missed. The 3 is back in the tray."
+  expect tab.count(css(".last-miss")) == 1
+  lob(tab, into_a)
+  expect tab.count(css(".last-miss")) == 0
+}
+
+test "a click, or a drag that's brought back to the floor, throws nothing" {
+  tab = open_game()
+  point_to(tab, into_a)
+  tab.pointer_down()
+  tab.pointer_up()
+  drag_to(tab, into_a)
+  expect tab.count(css(".guide")) == 1
+  point_to(tab, Vector { x: 400.0, y: 720.0 })
+  expect tab.count(css(".guide")) == 0
+  tab.pointer_up()
+  wait(4s)
+  expect throws_left(tab) == "8"
+}
+
+test "the guide warns of a lob that's blocked on its way up" {
+  tab = open_game()
+  drag_to(tab, into_a)
+  expect tab.count(css(".blocked")) == 0
+  point_to(tab, Vector { x: 250.0, y: 200.0 })
+  expect tab.count(css(".blocked")) == 1
+}
+
+test "while a weight is in the air, it can't be swapped and no other can be thrown" {
+  tab = open_game()
+  drag_to(tab, into_a)
+  tab.pointer_up()
+  wait(300ms)
+  expect tray(tab) == "6"
+  tab.click("Weight 6")
+  lob(tab, at_nothing)
+  expect (cups(tab), throws_left(tab)) == ("3A B", "7")
+}
+
+test "a finger aims above itself, and a touch that's interrupted throws nothing" {
+  tab = open_game()
+  scale = tab.bounding_box(wall()).width / 900.0
+  for is_interrupted in [true, false] {
+    tab.finger_down(wall(), 450.0 * scale, 740.0 * scale)
+    tab.finger_move(wall(), into_a.x * scale, (into_a.y + 100.0) * scale)
+    if is_interrupted { tab.cancel_touch() } else { tab.finger_up() }
+    wait(4s)
+  }
+
+  expect (cups(tab), throws_left(tab)) == ("3A B", "7")
+}

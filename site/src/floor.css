@@ -1,0 +1,49 @@
+p { margin: 0 }
+
+.news { grid-area: news; font-size: 1rem; line-height: 1.3 }
+.throws { grid-area: throws; justify-self: end; white-space: nowrap }
+.throws strong { font: 700 1.9rem var(--font-heading) }
+
+.tray {
+  grid-area: tray;
+  display: flex;
+  gap: clamp(0.3rem, 1.4vw, 0.6rem);
+  justify-self: center;
+  padding: 0.5rem 0.6rem;
+  border-radius: 3rem;
+  background: rgb(0 0 0 / 0.35);
+  box-shadow: inset 0 2px 5px rgb(0 0 0 / 0.5), 0 1px 0 rgb(255 255 255 / 0.12);
+}
+
+.slot {
+  display: grid;
+  place-content: center;
+  width: min(2.9rem, 11.4vw);
+  min-height: 0;
+  aspect-ratio: 1;
+  padding: 0;
+  border-radius: 50%;
+  background: radial-gradient(circle at 35% 30%, #ffe7a3, var(--brass) 45%, #c48d25);
+  color: #23201d;
+  font-size: 1.4rem;
+  font-weight: 700;
+  cursor: pointer;
+  transition: translate 0.15s, box-shadow 0.15s;
+}
+
+.slot[aria-pressed="true"] { translate: 0 -0.3rem; box-shadow: 0 0 0 3px var(--floor), 0 0 0 5px var(--chalk) }
+.slot:focus-visible { outline: 3px solid #8fc1ff; outline-offset: 5px }
+
+.slot:disabled {
+  translate: none;
+  background: rgb(0 0 0 / 0.3);
+  box-shadow: none;
+  color: rgb(255 255 255 / 0.3);
+  opacity: 1;
+  cursor: default;
+}
+
+@media (max-width: 860px) {
+  .news { min-height: 2.6em; font-size: 0.9rem }
+  .throws strong { font-size: 1.4rem }
+}

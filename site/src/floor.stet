@@ -1,0 +1,30 @@
+// The strip along the bottom: the latest news, the tray of weights and the throws that are left.
+import ./motion
+import ./play
+
+pub view Floor() {
+  <p class="news" role="status">{play.news}</p>
+  <div class="tray" role="group" aria-label="Tray">
+    for weight in play.game.mobile.weights() { <Slot weight={weight}/> }
+  </div>
+  <p class="throws">
+    <strong>"{play.game.throws_left}"</strong>
+    if play.game.throws_left == 1 { " throw left" } else { " throws left" }
+  </p>
+}
+
+// Each weight keeps its own place in the tray, which is left empty while it's away.
+view Slot(weight: Int) {
+  live is_held = play.held == weight
+  live is_away = not play.game.tray.has(weight) or (@is_held and motion.airborne is not none)
+
+  <button
+    class="plain slot"
+    aria-label="Weight {weight}"
+    aria-pressed={@is_held}
+    disabled={@is_away}
+    on.click={play.pick(weight)}
+  >
+    "{weight}"
+  </button>
+}

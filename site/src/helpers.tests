@@ -1,0 +1,59 @@
+// Steps and questions that the page tests share.
+import test_tabs { BrowserTab, css, wait }
+import ./vector { Vector }
+
+// Lobs for the first mobile, whose answer is 3 in A and 6 in B.
+pub const into_a = Vector { x: 375.0, y: 241.0 }
+pub const then_into_b = Vector { x: 523.0, y: 250.0 }
+pub const at_nothing = Vector { x: 600.0, y: 520.0 }
+
+pub fn wall() -> Text { css(".aiming-area") }
+
+// Moves the pointer to a point in the picture's own units.
+pub fn point_to(tab: BrowserTab, point: Vector) {
+  scale = tab.bounding_box(wall()).width / 900.0
+  tab.point_at(wall(), point.x * scale, point.y * scale)
+}
+
+pub fn drag_to(tab: BrowserTab, peak: Vector) {
+  point_to(tab, Vector { x: 450.0, y: 700.0 })
+  tab.pointer_down()
+  point_to(tab, peak)
+}
+
+// Throws, and waits for everything to settle.
+pub fn lob(tab: BrowserTab, peak: Vector) {
+  drag_to(tab, peak)
+  tab.pointer_up()
+  wait(4s)
+}
+
+pub fn open_game() -> BrowserTab {
+  tab = test_tabs.open_tab("/")
+  tab.set_frame_rate(10)
+  tab
+}
+
+pub fn news(tab: BrowserTab) -> Text { tab.texts(css(".news")).join("") }
+pub fn throws_left(tab: BrowserTab) -> Text { tab.texts(css(".throws strong")).join("") }
+pub fn tray(tab: BrowserTab) -> Text { tab.texts(css(".slot:enabled")).join(" ") }
+
+// Each cup's weight and letter, as in "3A B".
+pub fn cups(tab: BrowserTab) -> Text {
+  tab.texts(css(".cup .weight text, .cup .letter"))
+    .join("")
+    .replace("A", "A ")
+    .replace("B", "B ")
+    .replace("C", "C ")
+    .trim()
+}
+
+// How far the top arm's right end is below its left.
+pub fn top_arm_dip(tab: BrowserTab) -> F64 {
+  rod = css(".mobile .arm:nth-child(1 of .arm) .rod")
+  height(tab, rod, "y2") - height(tab, rod, "y1")
+}
+
+fn height(tab: BrowserTab, target: Str, name: Str) -> F64 {
+  tab.attribute(target, name)?.to_float() else panic("{name} isn't a number")
+}

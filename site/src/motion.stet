@@ -1,0 +1,77 @@
+// What's moving at the moment. None of this decides anything: it only plays out what has happened.
+import ./flight { steps_a_second }
+import ./gallery { exhibits }
+import ./vector { Vector }
+
+const swing_seconds = 1.4
+const hop_seconds = 0.55
+
+// Each arm's angle as it's drawn, and the angle of the cups' cords, in degrees.
+pub var tilts = List.filled(exhibits[0].rig.mobile.arms.size, 0.0)
+pub var sway = 0.0
+
+// Where the weight is that's in the air.
+pub var airborne: Vector? = none
+
+pub fn reset(arm_count: Size) {
+  swing_to.stop()
+  @tilts = List.filled(arm_count, 0.0)
+  @sway = 0.0
+  @airborne = none
+}
+
+pub fn prefers_stillness() -> Bool { Window.matches_media("(prefers-reduced-motion: reduce)") }
+
+// Calls `show` on each frame, with a share that rises to exactly 1 over `seconds`.
+fn animate(seconds: F64, show: fn(F64)) {
+  var elapsed = 0.0, last_frame = await Window.next_frame()
+  while elapsed < seconds {
+    now = await Window.next_frame()
+
+    // A hidden tab gets no frames, so a long gap counts as a short one.
+    elapsed += min(now - last_frame, 100.0) / 1000.0
+    last_frame = now
+    show(min(elapsed / seconds, 1.0))
+  }
+}
+
+// The arms overshoot and settle, like a damped spring.
+pub action swing_to(target: List<F64>) {
+  restart if running
+
+  start = copy @tilts
+  if not prefers_stillness() {
+    await animate(swing_seconds, share => {
+      fading = (1.0 - share) * (-2.5 * share).exp()
+      remaining = fading * (11.0 * share).cos()
+      @tilts = List.filled_by(target.size, i => target[i] + (start[i] - target[i]) * remaining)
+      @sway = 4.0 * fading * (14.0 * share).sin()
+    })
+  }
+
+  @tilts = target
+}
+
+pub fn wait_until_still() {
+  while swing_to.running { _ = await Window.next_frame() }
+}
+
+// Moves the weight along a stretch of its flight.
+pub fn fly_along(path: [Vector]) {
+  steps = F64(path.size - 1)
+  await animate(
+    steps / steps_a_second,
+    share => @airborne = path[(steps * share).round().to_int_clamped()],
+  )
+}
+
+// A weight that has missed bounces back to where it was thrown from.
+pub fn hop_to(home: Vector) {
+  start = @airborne else return
+  await animate(
+    hop_seconds,
+    share => @airborne = start.toward(home, share).lowered(-420.0 * share * (1.0 - share)),
+  )
+}
+
+pub fn land() { @airborne = none }
