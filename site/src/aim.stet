@@ -21,6 +21,7 @@ pub var peak: Vector? = none
 
 pub fn begin(event: PointerEvent) {
   if @press is not none or event.button != 0 { return }
+  play.look_at(none)
   @press = Press { pointer: event.id, start: Vector { x: event.x, y: event.y } }
 }
 

@@ -20,6 +20,15 @@ text { text-anchor: middle; font-weight: 700 }
 .bowl { fill: var(--paint); stroke: var(--paint); stroke-width: 3; stroke-linejoin: round }
 .letter { fill: var(--on-paint); font-size: 20px }
 
+.bowl, .letter { transition: fill 0.5s }
+.sheltered .bowl { fill: color-mix(in srgb, var(--paint) 22%, var(--spotlight)) }
+.sheltered .letter { fill: var(--ink) }
+.umbrella { fill: light-dark(#6c7686, #98a3b8); transform-origin: 0 -60px; animation: unfurl 0.5s }
+@keyframes unfurl { from { scale: 0 0.6 } }
+
+.mark circle { fill: var(--spotlight); stroke: var(--pencil); stroke-width: 2; stroke-dasharray: 4 3 }
+.mark text { fill: var(--pencil); font: italic 700 24px var(--font-heading) }
+
 .weight circle { fill: var(--brass); stroke: var(--dark-brass); stroke-width: 2 }
 .weight text { fill: #23201d; font-size: 22px }
 

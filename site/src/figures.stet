@@ -36,9 +36,10 @@ const rim = room.cup_radius
 const bail_height = 56.0
 pub const bowl_outline = "M {-rim} 0 A {rim} {rim} 0 0 0 {rim} 0 Z"
 
-pub view CupFigure(index: Int, cup: Cup, load: Int, sway: F64) {
+pub view CupFigure(index: Int, cup: Cup, load: Int, mark: Int, is_sheltered: Bool, sway: F64) {
   <g
     class="cup paint-{index}"
+    class.sheltered={is_sheltered}
     transform="rotate({sway} {cup.hook.x} {cup.hook.y}) {moved_to(cup.mouth)}"
   >
     <path
@@ -48,9 +49,21 @@ pub view CupFigure(index: Int, cup: Cup, load: Int, sway: F64) {
     if load > 0 {
       <WeightFigure weight={load} at={Vector { y: -room.weight_lift }}/>
     }
+    if mark > 0 {
+      <g class="mark"><circle cy="-19" r="16"/><text y="-11">"{mark}"</text></g>
+    }
+    if is_sheltered { <Umbrella/> }
     <path class="bowl" d={bowl_outline}/>
     <text class="letter" y="25">{letter(index)}</text>
   </g>
+}
+
+// The sign that a cup has no clear lob.
+pub view Umbrella() {
+  <path
+    class="umbrella"
+    d="M -30 -46 A 30 27 0 0 1 30 -46 q -10 -10 -20 0 q -10 -10 -20 0 q -10 -10 -20 0 Z"
+  />
 }
 
 pub view WeightFigure(weight: Int, at: Vector) {

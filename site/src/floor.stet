@@ -1,9 +1,12 @@
 // The strip along the bottom: the latest news, the tray of weights and the throws that are left.
 import ./motion
 import ./play
+import ./words
 
 pub view Floor() {
-  <p class="news" role="status">{play.news}</p>
+  <p class="news" role="status">
+    if play.forecast is some(forecast) { {words.forecast(forecast)} } else { {play.news} }
+  </p>
   <div class="tray" role="group" aria-label="Tray">
     for weight in play.game.mobile.weights() { <Slot weight={weight}/> }
   </div>

@@ -3,6 +3,8 @@ import ./flight { Course }
 import ./gallery { exhibits }
 import ./game { Game, Landing }
 import ./motion
+import ./plan
+import ./shelter
 import ./vector { Vector }
 import ./words
 
@@ -16,6 +18,8 @@ pub var news: Text = words.how_to_aim
 pub var last_miss = List<Vector>()
 
 var picked: Int? = none
+var penciled = List.filled(exhibits[0].rig.mobile.cup_count(), 0)
+var cup_in_view: Size? = none
 
 // The weight that will be thrown next.
 pub live held = @game.tray.first_where(weight => weight == @picked) else @game.tray.min()
@@ -23,10 +27,37 @@ pub live held = @game.tray.first_where(weight => weight == @picked) else @game.t
 pub live course = Course(@exhibit.rig.origin(), @exhibit.rig.at_rest(@game.loads), @game.loads)
 pub live is_ready = @game.outcome() == :playing and not throw.running
 
+pub live sheltered = shelter.sheltered_cups(@exhibit.rig, @game.loads)
+pub live marks = plan.open_marks(@penciled, @game.loads)
+pub live forecast = forecast_in_view()
+
+fn forecast_in_view() -> plan.Forecast? {
+  cup = try @cup_in_view
+  if not @is_ready or @game.loads[cup] != 0 { return none }
+  plan.forecast(@exhibit.rig, @game.loads, cup, try @held)
+}
+
 pub fn say(sentence: Str) { @news = sentence }
 
 pub fn pick(weight: Int) {
   if @is_ready and @game.tray.has(weight) { @picked = weight }
+}
+
+pub fn look_at(cup: Size?) { @cup_in_view = cup }
+
+// A full cup is tipped out, and an empty one has the held weight penciled on it.
+pub fn press_cup(cup: Size) {
+  if not @is_ready { return }
+  load = @game.loads[cup]
+  if @game.tip_out(cup) {
+    @picked = load
+    @cup_in_view = none
+    @last_miss = []
+    @news = words.tipped(load, cup)
+    motion.swing_to(@game.tilts())
+  } else if @held is some(weight) {
+    @penciled = plan.toggle_mark(@penciled, cup, weight)
+  }
 }
 
 pub action throw(peak: Vector) {
@@ -36,6 +67,7 @@ pub action throw(peak: Vector) {
   if not @game.can_throw(weight) { return }
   flight = @course.throw(peak)
   @last_miss = []
+  @cup_in_view = none
 
   // The flight was worked out for a mobile at rest, so it mustn't be shown against a swinging one.
   await motion.wait_until_still()

@@ -1,6 +1,7 @@
 // The picture of the room.
 import ./aim
-import ./figures { ArmFigure, CupFigure, Seal, WeightFigure }
+import ./cups { CupButton, Ghost }
+import ./figures { ArmFigure, Seal, WeightFigure }
 import ./motion
 import ./play
 import ./room
@@ -22,6 +23,7 @@ pub view Stage() {
     if not play.last_miss.is_empty() {
       <polyline class="last-miss" points={points(play.last_miss)}/>
     }
+    if play.forecast is some(forecast) { <Ghost forecast={forecast}/> }
     <HangingMobile/>
     if play.is_ready and play.held is not none and aim.peak is some(peak) { <Guide peak={peak}/> }
     <Thrower/>
@@ -38,7 +40,7 @@ view HangingMobile() {
 
   <g class="mobile">
     for i, cup in @pose.cups key i {
-      <CupFigure index={i} cup={cup} load={@loads[i]} sway={motion.sway}/>
+      <CupButton index={i} cup={cup}/>
     }
     for i, arm in play.game.mobile.arms key i {
       pull = arm.pull(@loads)

@@ -1,5 +1,6 @@
 // How the page puts things.
 import ./game { Landing }
+import ./plan { Forecast }
 
 pub const how_to_aim = "Drag to where the lob should peak, and let go."
 
@@ -12,3 +13,30 @@ pub fn landed(weight: Int, landing: Landing) -> Text {
     :missed => "Missed. The {weight} is back in the tray."
   }
 }
+
+pub fn tipped(weight: Int, cup: Int) -> Text {
+  "You tipped the {weight} out of cup {letter(cup)}, and back into the tray."
+}
+
+pub fn cup_state(load: Int, mark: Int, is_sheltered: Bool) -> Text {
+  if load > 0 { return "Holds the {load}. Press to tip it out." }
+  state = if is_sheltered { "Empty and sheltered" } else { "Empty and open" }
+  if mark > 0 { "{state}, with {mark} penciled on it." } else { "{state}." }
+}
+
+pub fn forecast(next: Forecast) -> Text {
+  var changes = List<Text>()
+  if not next.opened.is_empty() { changes.push("open {letters(next.opened)}") }
+  if not next.closed.is_empty() { changes.push("shelter {letters(next.closed)}") }
+  if changes.is_empty() { changes.push("open or shelter no other cup") }
+  "The {next.weight} in cup {letter(next.cup)} would {changes.join(", and ")}."
+}
+
+fn letters(cups: [Size]) -> Text {
+  names = cups.map(cup => "{letter(cup)}")
+  if names.size == 1 { return names[0] }
+  "{names[..names.size - 1].join(", ")} and {names[names.size - 1]}"
+}
+
+expect forecast(Forecast { cup: 2, weight: 4, loads: [], opened: [0], closed: [1, 3, 4] })
+  == "The 4 in cup C would open A, and shelter B, D and E."

@@ -1,0 +1,56 @@
+// The cups as things to point at and press.
+import ./figures { CupFigure, Line, Umbrella, bowl_outline, moved_to }
+import ./motion
+import ./plan { Forecast }
+import ./play
+import ./rig { Cup }
+import ./words
+
+pub view CupButton(index: Size, cup: Cup) {
+  live load = play.game.loads[index]
+  live mark = play.marks[index]
+  live is_sheltered = play.sheltered[index]
+
+  <g
+    class="cup-button"
+    role="button"
+    tabindex="0"
+    aria-label="Cup {words.letter(index)}"
+    aria-description={words.cup_state(@load, @mark, @is_sheltered)}
+    on.click={play.press_cup(index)}
+    on.keydown.enter.prevent={play.press_cup(index)}
+    on.keydown.space.prevent={play.press_cup(index)}
+    on.pointerenter={play.look_at(index)}
+    on.pointerleave={if not event.touch { play.look_at(none) }}
+    on.focus={play.look_at(index)}
+    on.blur={play.look_at(none)}
+  >
+    <circle class="halo" cx={cup.mouth.x} cy={cup.mouth.y + 4.0} r="48"/>
+    <CupFigure
+      index={index}
+      cup={cup}
+      load={@load}
+      mark={@mark}
+      is_sheltered={@is_sheltered}
+      sway={motion.sway}
+    />
+  </g>
+}
+
+// An outline of the mobile as it would hang after a catch.
+pub view Ghost(forecast: Forecast) {
+  live pose = play.exhibit.rig.at_rest(forecast.loads)
+
+  <g class="ghost-mobile">
+    for i, beam in @pose.beams key i {
+      <Line class="outline" from={beam.hook} to={beam.pivot}/>
+      <Line class="outline" from={beam.left} to={beam.right}/>
+    }
+    for i, cup in @pose.cups key i {
+      <g transform={moved_to(cup.mouth)}>
+        <path class="outline" d={bowl_outline}/>
+        if forecast.closed.has(i) { <Umbrella/> }
+      </g>
+    }
+  </g>
+}

@@ -1,0 +1,44 @@
+// Two aids to thinking, neither of which changes the game: pencil marks, and a forecast of a catch.
+import ./rig { Rig }
+import ./route { with_load }
+import ./shelter { is_sheltered }
+
+// Pencils `weight` on a cup, and rubs it off any other. Doing the same again rubs it out.
+pub fn toggle_mark(marks: [Int], cup: Size, weight: Int) -> List<Int> {
+  List.filled_by(marks.size, i => {
+    if marks[i] == weight { 0 } else if i == cup { weight } else { marks[i] }
+  })
+}
+
+// The marks that still apply, since their cup is empty and their weight isn't in another.
+pub fn open_marks(marks: [Int], loads: [Int]) -> List<Int> {
+  List.filled_by(marks.size, i => if loads[i] == 0 and not loads.has(marks[i]) {
+    marks[i]
+  } else {
+    0
+  })
+}
+
+// What would follow if `cup` caught `weight`. `opened` and `closed` are the other cups whose
+// shelter would change.
+pub data Forecast {
+  cup: Size,
+  weight: Int,
+  loads: List<Int>,
+  opened: List<Size>,
+  closed: List<Size>,
+}
+
+pub fn forecast(rig: Rig, loads: [Int], cup: Size, weight: Int) -> Forecast {
+  var next = Forecast { cup, weight, loads: with_load(loads, cup, weight), opened: [], closed: [] }
+  for other in 0..loads.size {
+    if other == cup { continue }
+    match (is_sheltered(rig, loads, other), is_sheltered(rig, next.loads, other)) {
+      (true, false) => next.opened.push(other)
+      (false, true) => next.closed.push(other)
+      else => {}
+    }
+  }
+
+  next
+}

@@ -1,0 +1,20 @@
+import ./gallery { exhibits }
+import ./shelter { tight_rig }
+
+test "a weight is penciled on one cup at a time" {
+  expect toggle_mark([0, 0, 0], 1, 4) == [0, 4, 0]
+  expect toggle_mark([2, 4, 0], 0, 4) == [4, 0, 0]
+  expect toggle_mark([2, 4, 0], 1, 4) == [2, 0, 0]
+}
+
+test "a mark lapses while its cup is full, or its weight is in another" {
+  expect open_marks([1, 2, 6], [0, 0, 0]) == [1, 2, 6]
+  expect open_marks([1, 2, 6], [2, 0, 0]) == [0, 0, 6]
+}
+
+test "a forecast lists just the cups that change" {
+  closing = forecast(tight_rig(), [0, 0, 0], 0, 1)
+  expect closing.opened.is_empty() and closing.closed == [2]
+  opening = forecast(exhibits[2].rig, [0, 0, 0], 1, 6)
+  expect opening.opened == [0] and opening.closed.is_empty()
+}
