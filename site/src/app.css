@@ -37,6 +37,8 @@ main {
 .placard h2 { margin: 0; font-size: 2rem; font-style: italic; font-weight: 500; line-height: 1.15 }
 .placard p { margin: 0.35rem 0 0; color: var(--faint-ink) }
 
+.sidebar { grid-area: side; position: relative; padding-bottom: 3rem; overflow-y: auto; contain: size }
+
 .floor {
   grid-area: floor;
   position: relative;
@@ -66,6 +68,7 @@ main {
   }
 
   .wall { grid-row: 1 }
+  .sidebar { padding: 0 1rem 1.5rem; contain: none }
   .floor { grid-template: "tray tray" "news throws" / 1fr auto; gap: 0.5rem 1rem; padding: 0.75rem 1rem }
   .placard { margin: 1rem 1rem 0.75rem }
   .placard h2 { font-size: 1.5rem }

@@ -1,5 +1,6 @@
 // The page's frame: a ceiling, a wall with the mobile and its placard, and a floor.
 import ./floor { Floor }
+import ./ledger { Ledger }
 import ./play
 import ./stage { Stage }
 
@@ -13,6 +14,7 @@ view Page() {
       </hgroup>
       <div class="wall"><Stage/></div>
       <div class="floor"><Floor/></div>
+      <div class="sidebar"><Ledger/></div>
     </main>
   </div>
 }

@@ -1,11 +1,3 @@
-.paint-0 { --paint: #d63a26; --on-paint: #fff }
-.paint-1 { --paint: light-dark(#1f55b5, #3b72d9); --on-paint: #fff }
-.paint-2 { --paint: #f2b10c; --on-paint: #23201d }
-.paint-3 { --paint: light-dark(#23201d, #ece5d6); --on-paint: light-dark(#fff, #23201d) }
-.paint-4 { --paint: #f07a1d; --on-paint: #23201d }
-.paint-5 { --paint: #13827d; --on-paint: #fff }
-.paint-6 { --paint: #9a4590; --on-paint: #fff }
-
 text { text-anchor: middle; font-weight: 700 }
 
 .cord { fill: none; stroke: var(--faint-ink); stroke-width: 1.3 }

@@ -39,6 +39,9 @@ pub spec fn balances(arm: Arm, loads: [Int]) -> Bool {
       == loads[arm.middle..arm.end].sum() * arm.right
 }
 
+// An empty arm is level too, but it isn't one that the player has balanced.
+pub fn Pull.is_holding_level(self) -> Bool { @left == @right and @left > 0 }
+
 pub const least_tilt = 3
 pub const most_tilt = 15
 

@@ -1,4 +1,5 @@
 // Two aids to thinking, neither of which changes the game: pencil marks, and a forecast of a catch.
+import ./mobile { Arm, Pull }
 import ./rig { Rig }
 import ./route { with_load }
 import ./shelter { is_sheltered }
@@ -17,6 +18,13 @@ pub fn open_marks(marks: [Int], loads: [Int]) -> List<Int> {
   } else {
     0
   })
+}
+
+// An arm's sums with the pencil marks counted in. It's none unless the marks complete that arm.
+pub fn penciled_pull(arm: Arm, loads: [Int], marks: [Int]) -> Pull? {
+  planned = List.filled_by(loads.size, i => if loads[i] > 0 { loads[i] } else { marks[i] })
+  is_completed = loads[arm.first..arm.end].has(0) and not planned[arm.first..arm.end].has(0)
+  if is_completed { arm.pull(planned) } else { none }
 }
 
 // What would follow if `cup` caught `weight`. `opened` and `closed` are the other cups whose

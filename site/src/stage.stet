@@ -36,18 +36,16 @@ fn points(path: [Vector]) -> Text {
 
 view HangingMobile() {
   live pose = play.exhibit.rig.pose(motion.tilts)
-  live loads = play.game.loads
 
   <g class="mobile">
     for i, cup in @pose.cups key i {
       <CupButton index={i} cup={cup}/>
     }
     for i, arm in play.game.mobile.arms key i {
-      pull = arm.pull(@loads)
       <ArmFigure
         arm={arm}
         beam={@pose.beams[i]}
-        is_balanced={pull.left == pull.right and pull.left > 0}
+        is_balanced={arm.pull(play.game.loads).is_holding_level()}
       />
     }
   </g>

@@ -1,0 +1,25 @@
+import test_tabs { css }
+import ./helpers { into_a, lob, open_game, then_into_b }
+
+with test_tabs
+
+test "the ledger follows each catch, and marks an arm only once it holds level" {
+  tab = open_game()
+  expect tab.texts(css(".real")) == ["0 × 2 = 0 = 0 × 1 = 0"]
+  expect tab.count(css(".balanced")) == 0
+  lob(tab, into_a)
+  expect tab.texts(css(".real")) == ["3 × 2 = 6 > 0 × 1 = 0"]
+  lob(tab, then_into_b)
+  expect tab.texts(css(".real")) == ["3 × 2 = 6 = 6 × 1 = 6"]
+  expect tab.count(css("li.balanced")) == 1 and tab.count(css(".arm.balanced")) == 1
+}
+
+test "pencil marks are added up once they complete an arm, apart from the real sums" {
+  tab = open_game()
+  tab.click("Cup B")
+  expect tab.count(css(".penciled")) == 0
+  tab.click("Weight 6")
+  tab.click("Cup A")
+  expect tab.texts(css(".penciled")) == ["In pencil: 6 × 2 = 12 > 3 × 1 = 3"]
+  expect tab.texts(css(".real")) == ["0 × 2 = 0 = 0 × 1 = 0"]
+}
