@@ -33,11 +33,13 @@ main {
 
 .wall { grid-area: wall; grid-row: 1 / 3; height: calc(var(--stage-width) * 8 / 9) }
 
-.placard { grid-area: placard; margin: 1.5rem 0 1rem }
-.placard h2 { margin: 0; font-size: 2rem; font-style: italic; font-weight: 500; line-height: 1.15 }
+.placard { grid-area: placard; margin: 1.5rem 0 0.75rem }
+.placard h2 { margin: 0; font: italic 500 2.1rem / 1.15 var(--font-heading) }
 .placard p { margin: 0.35rem 0 0; color: var(--faint-ink) }
 
 .sidebar { grid-area: side; position: relative; padding-bottom: 3rem; overflow-y: auto; contain: size }
+
+.tools { display: flex; gap: 0.5rem; padding: 0.25rem 0.25rem 1rem }
 
 .floor {
   grid-area: floor;

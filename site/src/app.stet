@@ -1,4 +1,5 @@
 // The page's frame: a ceiling, a wall with the mobile and its placard, and a floor.
+import icons { Icon }
 import ./floor { Floor }
 import ./ledger { Ledger }
 import ./play
@@ -14,7 +15,12 @@ view Page() {
       </hgroup>
       <div class="wall"><Stage/></div>
       <div class="floor"><Floor/></div>
-      <div class="sidebar"><Ledger/></div>
+      <div class="sidebar">
+        <div class="tools">
+          <button on.click={play.start_over()}><Icon name={icons.rotate_ccw}/>"Start over"</button>
+        </div>
+        <Ledger/>
+      </div>
     </main>
   </div>
 }

@@ -4,6 +4,8 @@ p { margin: 0 }
 .throws { grid-area: throws; justify-self: end; white-space: nowrap }
 .throws strong { font: 700 1.9rem var(--font-heading) }
 
+.tight strong { color: #ff9d8a }
+
 .tray {
   grid-area: tray;
   display: flex;

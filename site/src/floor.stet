@@ -1,16 +1,24 @@
 // The strip along the bottom: the latest news, the tray of weights and the throws that are left.
 import ./motion
 import ./play
+import ./verdict { Verdict }
 import ./words
 
 pub view Floor() {
-  <p class="news" role="status">
-    if play.forecast is some(forecast) { {words.forecast(forecast)} } else { {play.news} }
-  </p>
+  <p class="news" role="status">{report()}</p>
+  if play.game.outcome() == :playing { <Tray/> } else { <Verdict/> }
+}
+
+fn report() -> Text {
+  if play.forecast is some(forecast) { return words.forecast(forecast) }
+  words.summary(play.game) else "{play.news} {words.trouble(play.game, play.sheltered)}".trim()
+}
+
+view Tray() {
   <div class="tray" role="group" aria-label="Tray">
     for weight in play.game.mobile.weights() { <Slot weight={weight}/> }
   </div>
-  <p class="throws">
+  <p class="throws" class.tight={play.game.throws_to_spare() <= 1}>
     <strong>"{play.game.throws_left}"</strong>
     if play.game.throws_left == 1 { " throw left" } else { " throws left" }
   </p>

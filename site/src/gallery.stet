@@ -68,3 +68,8 @@ pub const exhibits: List<Exhibit> = [
 fn exhibit(title: Str, cups: CupCount, seed: Int, caption: Str) -> Exhibit {
   Exhibit { title, caption, rig: draft(cups, seed) else panic("{title} has a seed with no draft") }
 }
+
+// The next one along. It's none for the last, and for a mobile that isn't in the collection.
+pub fn after(current: Exhibit) -> Exhibit? {
+  exhibits.get(1 + try exhibits.find_where(exhibit => exhibit.title == current.title))
+}

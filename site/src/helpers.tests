@@ -1,5 +1,6 @@
 // Steps and questions that the page tests share.
 import test_tabs { BrowserTab, css, wait }
+import ./gallery { exhibits }
 import ./vector { Vector }
 
 // Lobs for the first mobile, whose answer is 3 in A and 6 in B.
@@ -56,4 +57,18 @@ pub fn top_arm_dip(tab: BrowserTab) -> F64 {
 
 fn height(tab: BrowserTab, target: Str, name: Str) -> F64 {
   tab.attribute(target, name)?.to_float() else panic("{name} isn't a number")
+}
+
+pub fn win_first_mobile(tab: BrowserTab) {
+  lob(tab, into_a)
+  lob(tab, then_into_b)
+}
+
+// Opens the page as someone who has won a star on each of the first `solved` mobiles.
+pub fn open_after(solved: Int) -> BrowserTab {
+  tab = open_game()
+  stars = exhibits[..solved].map(exhibit => "\"{exhibit.title}\":1").join(",")
+  tab.store(:local, "progress", "\{\"stars\":\{{stars}}}")
+  tab.reload()
+  tab
 }

@@ -1,21 +1,22 @@
 // What's moving at the moment. None of this decides anything: it only plays out what has happened.
 import ./flight { steps_a_second }
-import ./gallery { exhibits }
+import ./workshop { most_cups }
 import ./vector { Vector }
 
+const most_arms = most_cups - 1
 const swing_seconds = 1.4
 const hop_seconds = 0.55
 
 // Each arm's angle as it's drawn, and the angle of the cups' cords, in degrees.
-pub var tilts = List.filled(exhibits[0].rig.mobile.arms.size, 0.0)
+pub var tilts = List.filled(most_arms, 0.0)
 pub var sway = 0.0
 
 // Where the weight is that's in the air.
 pub var airborne: Vector? = none
 
-pub fn reset(arm_count: Size) {
+pub fn reset() {
   swing_to.stop()
-  @tilts = List.filled(arm_count, 0.0)
+  @tilts = List.filled(most_arms, 0.0)
   @sway = 0.0
   @airborne = none
 }

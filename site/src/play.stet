@@ -1,15 +1,16 @@
 // The game that's being played, and the things that the player can do to it.
 import ./flight { Course }
-import ./gallery { exhibits }
+import ./gallery { Exhibit }
 import ./game { Game, Landing }
 import ./motion
 import ./plan
+import ./progress
 import ./shelter
 import ./vector { Vector }
 import ./words
 
-pub var exhibit = exhibits[0]
-pub var game = Game(exhibits[0].rig.mobile)
+pub var exhibit = progress.first_unsolved()
+pub var game = Game(@exhibit.rig.mobile)
 
 // A sentence about what has just happened.
 pub var news: Text = words.how_to_aim
@@ -18,7 +19,7 @@ pub var news: Text = words.how_to_aim
 pub var last_miss = List<Vector>()
 
 var picked: Int? = none
-var penciled = List.filled(exhibits[0].rig.mobile.cup_count(), 0)
+var penciled = List.filled(@game.loads.size, 0)
 var cup_in_view: Size? = none
 
 // The weight that will be thrown next.
@@ -35,6 +36,23 @@ fn forecast_in_view() -> plan.Forecast? {
   cup = try @cup_in_view
   if not @is_ready or @game.loads[cup] != 0 { return none }
   plan.forecast(@exhibit.rig, @game.loads, cup, try @held)
+}
+
+pub fn start(next: Exhibit) {
+  @penciled = List.filled(next.rig.mobile.cup_count(), 0)
+  @exhibit = next
+  start_over()
+}
+
+// The pencil marks are kept, since the sums haven't changed.
+pub fn start_over() {
+  throw.stop()
+  motion.reset()
+  @game = Game(@exhibit.rig.mobile)
+  @picked = none
+  @cup_in_view = none
+  @last_miss = []
+  @news = words.how_to_aim
 }
 
 pub fn say(sentence: Str) { @news = sentence }
@@ -85,4 +103,5 @@ fn record(weight: Int, landing: Landing) {
   if not @game.throw(weight, landing) { panic("the game changed while a weight was in the air") }
   @news = words.landed(weight, landing)
   if landing is :caught(_) { motion.swing_to(@game.tilts()) }
+  if @game.outcome() == :won { progress.record(@exhibit.title, @game.stars()) }
 }

@@ -1,5 +1,5 @@
 // How the page puts things.
-import ./game { Landing }
+import ./game { Game, Landing }
 import ./plan { Forecast }
 
 pub const how_to_aim = "Drag to where the lob should peak, and let go."
@@ -16,6 +16,31 @@ pub fn landed(weight: Int, landing: Landing) -> Text {
 
 pub fn tipped(weight: Int, cup: Int) -> Text {
   "You tipped the {weight} out of cup {letter(cup)}, and back into the tray."
+}
+
+// What stands in the player's way, or nothing.
+pub fn trouble(game: Game, sheltered: [Bool]) -> Str {
+  if game.throws_to_spare() < 0 { return "Too few throws are left to finish." }
+  if game.tray.is_empty() { return "It isn't level yet. Tap a cup to tip it out." }
+  if sheltered.count(it => it) == game.tray.size {
+    return "Every empty cup is sheltered. Tap a full one to tip it out."
+  }
+
+  ""
+}
+
+// How the game went. It's none while it's still going.
+pub fn summary(game: Game) -> Text? {
+  match game.outcome() {
+    :playing => none
+    :lost => "That was your last throw."
+    :won => {
+      wasted = game.throws_made() - game.loads.size
+      waste = if wasted == 0 { "none" } else { "{wasted}" }
+      hints = if game.was_hinted { "a hint" } else { "no hint" }
+      "You won in {game.throws_made()} throws, with {waste} wasted and {hints}."
+    }
+  }
 }
 
 pub fn cup_state(load: Int, mark: Int, is_sheltered: Bool) -> Text {

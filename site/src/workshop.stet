@@ -4,7 +4,8 @@ import ./mobile { Distance, Mobile, Weight, most_tilt }
 import ./rig { Rig }
 import ./room
 
-pub type CupCount = Int where 2 <= it <= 7
+pub const most_cups = 7
+pub type CupCount = Int where 2 <= it <= most_cups
 
 // The cups are kept this far from the walls.
 const margin = 75.0

@@ -1,0 +1,81 @@
+import test_tabs { css, wait }
+import ./helpers {
+  at_nothing, cups, drag_to, into_a, lob, news, open_after, open_game, then_into_b, throws_left,
+  top_arm_dip, tray, win_first_mobile,
+}
+import ./vector { Vector }
+
+with test_tabs
+
+test "a clean win earns three stars, hangs level and leads to the next mobile" {
+  tab = open_game()
+  win_first_mobile(tab)
+  expect tab.is_visible("Perfectly level") and tab.count(css(".earned")) == 3
+  expect news(tab) == "You won in 2 throws, with none wasted and no hint."
+  expect top_arm_dip(tab) == 0.0
+  tab.click("Cup A")
+  expect cups(tab) == "3A 6B"
+  tab.click("Next mobile")
+  expect tab.texts(css("h2")) == ["Small Family"]
+  expect (tray(tab), cups(tab), throws_left(tab)) == ("1 2 4", "A B C", "9")
+}
+
+test "a worse win doesn't replace a better one, and a reload goes on to the next mobile" {
+  tab = open_game()
+  win_first_mobile(tab)
+  tab.click("Play again")
+  lob(tab, at_nothing)
+  win_first_mobile(tab)
+  expect news(tab) == "You won in 3 throws, with 1 wasted and no hint."
+  expect tab.count(css(".earned")) == 2
+  expect tab.stored(:local, "progress") == `{"stars":{"First Pair":3}}`
+  tab.reload()
+  expect tab.texts(css("h2")) == ["Small Family"]
+}
+
+test "a full mobile that isn't level isn't won, and says what to do" {
+  tab = open_game()
+  tab.click("Weight 6")
+  win_first_mobile(tab)
+  expect cups(tab) == "6A 3B" and not tab.is_visible("Perfectly level")
+  expect news(tab) == "Cup B caught the 3. It isn't level yet. Tap a cup to tip it out."
+  lob(tab, at_nothing)
+  expect throws_left(tab) == "6"
+}
+
+test "running out of throws ends the game, after a warning" {
+  tab = open_game()
+  for _ in 0..6 { lob(tab, at_nothing) }
+  expect news(tab) == "Missed. The 3 is back in the tray."
+  lob(tab, at_nothing)
+  expect news(tab) == "Missed. The 3 is back in the tray. Too few throws are left to finish."
+  lob(tab, at_nothing)
+  expect tab.is_visible("Out of throws")
+  lob(tab, into_a)
+  expect cups(tab) == "A B" and tab.stored(:local, "progress") is none
+  tab.click("Try again")
+  expect throws_left(tab) == "8"
+}
+
+test "starting over in the middle of a throw drops it, and keeps the pencil marks" {
+  tab = open_game()
+  tab.click("Cup A")
+  lob(tab, into_a)
+  drag_to(tab, then_into_b)
+  tab.pointer_up()
+  wait(300ms)
+  tab.click("Start over")
+  wait(4s)
+  expect (tray(tab), cups(tab), throws_left(tab)) == ("3 6", "A B", "8")
+  expect top_arm_dip(tab) == 0.0 and tab.texts(css(".mark text")) == ["3"]
+}
+
+test "a sheltered cup has an umbrella, until a catch brings it out" {
+  tab = open_after(2)
+  expect tab.texts(css(".sheltered .letter")) == ["A"] and tab.count(css(".umbrella")) == 1
+  tab.click("Weight 6")
+  tab.hover("Cup B")
+  expect news(tab) == "The 6 in cup B would open A."
+  lob(tab, Vector { x: 569.0, y: 469.0 })
+  expect cups(tab) == "A 6B C" and tab.count(css(".umbrella")) == 0
+}
