@@ -1,4 +1,4 @@
-// Turns a drag on the wall into a throw. The pointer marks the top of the arc.
+// Aiming, by a drag on the wall or by the keys. Either way, the player picks the top of the arc.
 import ./flight { nearest_allowed }
 import ./play
 import ./room
@@ -18,6 +18,19 @@ data Press { pointer: Int, start: Vector, is_drag: Bool = false }
 
 var press: Press? = none
 pub var peak: Vector? = none
+
+pub live is_showing = @peak is not none and play.is_ready and play.held is not none
+
+// An aim that came from the keys or a hint has no drag to let go of, so it needs a button.
+pub live needs_button = @is_showing and @press is none
+
+// A button that's let go in another window may never be reported.
+task cancel_on_blur {
+  loop {
+    await Window.wait_for(["blur"])
+    if @press is not none { cancel() }
+  }
+}
 
 pub fn begin(event: PointerEvent) {
   if @press is not none or event.button != 0 { return }
@@ -41,8 +54,8 @@ pub fn release(event: PointerEvent) {
   if current.pointer != event.id { return }
   if not current.is_drag {
     if play.is_ready { play.say(words.how_to_aim) }
-  } else if @peak is some(target) {
-    play.throw(target)
+  } else {
+    throw()
   }
 
   cancel()
@@ -51,4 +64,20 @@ pub fn release(event: PointerEvent) {
 pub fn cancel() {
   @press = none
   @peak = none
+}
+
+// Sets or clears the aim, unless a drag is steering it.
+pub fn set(target: Vector?) {
+  if @press is none { @peak = target }
+}
+
+pub fn nudge(step: Vector) {
+  if not play.is_ready { return }
+  play.look_at(none)
+  set(nearest_allowed((@peak else play.course.origin.lowered(-250.0)) + step))
+  Window.focus("throw")
+}
+
+pub fn throw() {
+  if @peak is some(target) { play.throw(target) }
 }

@@ -1,12 +1,13 @@
 // The page's frame: a ceiling, a wall with the mobile and its placard, and a floor.
 import icons { Icon }
 import ./floor { Floor }
+import ./keys
 import ./ledger { Ledger }
 import ./play
 import ./stage { Stage }
 
 view Page() {
-  <div class="room">
+  <div class="room" on.keydown={keys.press(event)}>
     <header class="ceiling"><h1>"Feed the Hanging Mobile"</h1></header>
     <main>
       <hgroup class="placard">
@@ -17,6 +18,9 @@ view Page() {
       <div class="floor"><Floor/></div>
       <div class="sidebar">
         <div class="tools">
+          <button disabled={play.game.outcome() != :playing} on.click={play.ask_for_hint()}>
+            <Icon name={icons.lightbulb}/>"Hint"
+          </button>
           <button on.click={play.start_over()}><Icon name={icons.rotate_ccw}/>"Start over"</button>
         </div>
         <Ledger/>

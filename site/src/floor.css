@@ -1,7 +1,8 @@
 p { margin: 0 }
 
 .news { grid-area: news; font-size: 1rem; line-height: 1.3 }
-.throws { grid-area: throws; justify-self: end; white-space: nowrap }
+.tally { grid-area: throws; display: flex; align-items: center; justify-content: end; gap: 1rem }
+.throws { white-space: nowrap }
 .throws strong { font: 700 1.9rem var(--font-heading) }
 
 .tight strong { color: #ff9d8a }

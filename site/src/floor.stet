@@ -1,4 +1,5 @@
 // The strip along the bottom: the latest news, the tray of weights and the throws that are left.
+import ./aim
 import ./motion
 import ./play
 import ./verdict { Verdict }
@@ -18,10 +19,15 @@ view Tray() {
   <div class="tray" role="group" aria-label="Tray">
     for weight in play.game.mobile.weights() { <Slot weight={weight}/> }
   </div>
-  <p class="throws" class.tight={play.game.throws_to_spare() <= 1}>
-    <strong>"{play.game.throws_left}"</strong>
-    if play.game.throws_left == 1 { " throw left" } else { " throws left" }
-  </p>
+  <div class="tally">
+    if aim.needs_button {
+      <button id="throw" class="primary" autofocus on.click={aim.throw()}>"Throw"</button>
+    }
+    <p class="throws" class.tight={play.game.throws_to_spare() <= 1}>
+      <strong>"{play.game.throws_left}"</strong>
+      if play.game.throws_left == 1 { " throw left" } else { " throws left" }
+    </p>
+  </div>
 }
 
 // Each weight keeps its own place in the tray, which is left empty while it's away.

@@ -72,3 +72,9 @@ pub fn open_after(solved: Int) -> BrowserTab {
   tab.reload()
   tab
 }
+
+pub fn follow_hint(tab: BrowserTab) {
+  tab.click("Hint")
+  tab.click("Throw")
+  wait(4s)
+}

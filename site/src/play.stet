@@ -1,10 +1,12 @@
 // The game that's being played, and the things that the player can do to it.
+import ./aim
 import ./flight { Course }
 import ./gallery { Exhibit }
 import ./game { Game, Landing }
 import ./motion
 import ./plan
 import ./progress
+import ./route
 import ./shelter
 import ./vector { Vector }
 import ./words
@@ -48,6 +50,7 @@ pub fn start(next: Exhibit) {
 pub fn start_over() {
   throw.stop()
   motion.reset()
+  aim.cancel()
   @game = Game(@exhibit.rig.mobile)
   @picked = none
   @cup_in_view = none
@@ -70,11 +73,23 @@ pub fn press_cup(cup: Size) {
   if @game.tip_out(cup) {
     @picked = load
     @cup_in_view = none
-    @last_miss = []
     @news = words.tipped(load, cup)
-    motion.swing_to(@game.tilts())
+    swing()
   } else if @held is some(weight) {
     @penciled = plan.toggle_mark(@penciled, cup, weight)
+  }
+}
+
+pub fn ask_for_hint() {
+  if not @is_ready { return }
+  hint =
+    route.hint_for(@exhibit.rig, @game.loads) else panic("a fair mobile always has a next step")
+  @game.note_hint()
+  @news = words.hint(hint, @game.loads)
+  @cup_in_view = none
+  if hint is :toss(toss) {
+    @picked = toss.weight
+    aim.set(toss.peak)
   }
 }
 
@@ -102,6 +117,13 @@ pub action throw(peak: Vector) {
 fn record(weight: Int, landing: Landing) {
   if not @game.throw(weight, landing) { panic("the game changed while a weight was in the air") }
   @news = words.landed(weight, landing)
-  if landing is :caught(_) { motion.swing_to(@game.tilts()) }
+  if landing is :caught(_) { swing() }
   if @game.outcome() == :won { progress.record(@exhibit.title, @game.stars()) }
+}
+
+// The cups are about to move, so the aim and the last miss no longer tell the player anything.
+fn swing() {
+  aim.set(none)
+  @last_miss = []
+  motion.swing_to(@game.tilts())
 }

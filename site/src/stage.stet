@@ -25,7 +25,7 @@ pub view Stage() {
     }
     if play.forecast is some(forecast) { <Ghost forecast={forecast}/> }
     <HangingMobile/>
-    if play.is_ready and play.held is not none and aim.peak is some(peak) { <Guide peak={peak}/> }
+    if aim.is_showing and aim.peak is some(peak) { <Guide peak={peak}/> }
     <Thrower/>
   </svg>
 }

@@ -1,6 +1,7 @@
 // How the page puts things.
 import ./game { Game, Landing }
 import ./plan { Forecast }
+import ./route { Hint }
 
 pub const how_to_aim = "Drag to where the lob should peak, and let go."
 
@@ -16,6 +17,15 @@ pub fn landed(weight: Int, landing: Landing) -> Text {
 
 pub fn tipped(weight: Int, cup: Int) -> Text {
   "You tipped the {weight} out of cup {letter(cup)}, and back into the tray."
+}
+
+pub fn hint(step: Hint, loads: [Int]) -> Text {
+  match step {
+    :toss(toss) => "The {toss.weight} goes in cup {letter(toss.cup)} next. It's aimed for you."
+    :wrong_cup(cup) => "The {loads[cup]} doesn't belong in cup {letter(cup)}. Tip it out."
+    :too_soon(cup) =>
+      "The {loads[cup]} is right for cup {letter(cup)}, but it's too soon. Tip it out."
+  }
 }
 
 // What stands in the player's way, or nothing.

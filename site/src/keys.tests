@@ -1,0 +1,53 @@
+import test_tabs { css, wait }
+import ./helpers { cups, drag_to, into_a, news, open_game, throws_left }
+
+with test_tabs
+
+test "a weight can be picked, aimed and thrown by the keys alone" {
+  tab = open_game()
+  tab.press("6")
+
+  // The aim starts at (453, 405), and this takes it to (378, 255).
+  for _ in 0..5 { tab.press("shift+up") }
+  for _ in 0..2 { tab.press("shift+left") }
+  tab.key_down("left")
+  for _ in 0..2 { tab.key_repeat("left") }
+  tab.key_up("left")
+  expect tab.attribute(css(".peak"), "cx")?.starts_with("377.") == true
+  expect tab.is_focused("Throw")
+  tab.press("enter")
+  wait(4s)
+  expect cups(tab) == "6A B" and not tab.is_visible("Throw")
+}
+
+test "after a miss the aim stays, to be adjusted" {
+  tab = open_game()
+  tab.press("down")
+  tab.press("t")
+  tab.press("t")
+  wait(4s)
+  expect throws_left(tab) == "7" and tab.attribute(css(".peak"), "cy") == "410"
+}
+
+test "a number that isn't in the tray is ignored, and so is a throw with no aim" {
+  tab = open_game()
+  tab.press("9")
+  tab.press("t")
+  wait(4s)
+  expect tab.texts(css(".slot[aria-pressed=true]")) == ["3"] and throws_left(tab) == "8"
+}
+
+test "Escape calls off a drag" {
+  tab = open_game()
+  drag_to(tab, into_a)
+  tab.press("escape")
+  tab.pointer_up()
+  wait(4s)
+  expect throws_left(tab) == "8"
+}
+
+test "H gives a hint" {
+  tab = open_game()
+  tab.press("h")
+  expect news(tab) == "The 3 goes in cup A next. It's aimed for you."
+}
