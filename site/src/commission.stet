@@ -1,0 +1,62 @@
+// Mobiles that are made to order: one for each day, and as many surprises as anyone wants.
+import time
+import ./fairness { fair_draft }
+import ./gallery { Exhibit }
+import ./rig { Rig }
+import ./route { find_route, with_load }
+import ./shelter { sheltered_cups }
+import ./workshop { CupCount }
+
+pub table Scale | cups: CupCount | label: Str {
+  small         | 4              | "Small"
+  medium        | 5              | "Medium"
+  large         | 6              | "Large"
+}
+
+// A search for the first good draft from some seed onward.
+pub data Commission { title: Text, caption: Text, cups: CupCount, seed: Int }
+
+// Searches start this far apart, so that one day's doesn't run on into the next's.
+const seeds_apart = 1_000_000
+
+pub fn daily(date: time.Date) -> Commission {
+  Commission {
+    title: daily_title(date),
+    caption: "Made for today, and the same for everyone.",
+    cups: 5,
+    seed: -date.day_number() * seeds_apart,
+  }
+}
+
+pub fn daily_title(date: time.Date) -> Text { "Daily, {date}" }
+
+pub fn surprise(scale: Scale, number: Int) -> Commission {
+  Commission {
+    title: "Untitled No. {number}",
+    caption: "Fresh from the workshop. It has one answer, and an order in which that can be thrown.",
+    cups: scale.cups,
+    seed: number * seeds_apart,
+  }
+}
+
+// Tries the next few seeds, so that the page can draw between calls.
+pub fn Commission.work(edit self) -> Exhibit? {
+  for _ in 0..200 {
+    @seed += 1
+    rig = fair_draft(@cups, @seed) else continue
+    if needs_an_order(rig) { return Exhibit { title: @title, caption: @caption, rig } }
+  }
+
+  none
+}
+
+// Whether some cup is sheltered along the way, so that not every order will do.
+fn needs_an_order(rig: Rig) -> Bool {
+  var loads = List.filled(rig.mobile.cup_count(), 0)
+  for toss in find_route(rig, loads) else [] {
+    if sheltered_cups(rig, loads).has(true) { return true }
+    loads = with_load(loads, toss.cup, toss.weight)
+  }
+
+  false
+}
