@@ -19,6 +19,15 @@
   --pencil: light-dark(#3f5f94, #9dbcf2);
 }
 
+/* Plain buttons are drawn in the wall's own colors. */
+button:not(.primary, .ghost, .plain) {
+  background: var(--spotlight);
+  box-shadow: inset 0 0 0 1px color-mix(in srgb, var(--ink) 25%, transparent);
+  color: var(--ink);
+}
+
+button:not(.primary, .ghost, .plain, :disabled):hover { box-shadow: inset 0 0 0 1px var(--ink) }
+
 body {
   background: var(--wall);
   color: var(--ink);

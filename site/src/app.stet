@@ -3,12 +3,18 @@ import icons { Icon }
 import ./floor { Floor }
 import ./keys
 import ./ledger { Ledger }
+import ./lobby
 import ./play
 import ./stage { Stage }
 
 view Page() {
   <div class="room" on.keydown={keys.press(event)}>
-    <header class="ceiling"><h1>"Feed the Hanging Mobile"</h1></header>
+    <header class="ceiling">
+      <h1>"Feed the Hanging Mobile"</h1>
+      <button class="ghost" aria-label="Mobiles" on.click={lobby.open()}>
+        <Icon name={icons.layout_grid}/><span class="wide-only">"Mobiles"</span>
+      </button>
+    </header>
     <main>
       <hgroup class="placard">
         <h2>{play.exhibit.title}</h2>
@@ -26,5 +32,6 @@ view Page() {
         <Ledger/>
       </div>
     </main>
+    if lobby.is_open { <lobby.Lobby/> }
   </div>
 }

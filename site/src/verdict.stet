@@ -1,6 +1,7 @@
 // What takes the tray's place once the game is over.
 import icons { Icon }
 import ./gallery
+import ./lobby
 import ./play
 
 pub view Verdict() {
@@ -21,6 +22,8 @@ pub view Verdict() {
         <button class="primary" autofocus on.click={play.start(next)}>
           "Next mobile" <Icon name={icons.arrow_right}/>
         </button>
+      } else {
+        <button class="primary" autofocus on.click={lobby.open()}>"More mobiles"</button>
       }
     }
   </div>

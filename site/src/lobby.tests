@@ -1,0 +1,67 @@
+import test_tabs { becomes_true, css, wait }
+import ./helpers { cups, follow_hint, open_after, open_game, throws_left, tray }
+
+with test_tabs
+
+test "the lobby shows the stars that have been won, and opens any mobile" {
+  tab = open_after(2)
+  for _ in 0..3 { follow_hint(tab) }
+  tab.click("Mobiles")
+  expect tab.texts(css(".total")) == ["4 of 36 stars"]
+  expect tab.attribute("Shy Red", "aria-description") == "3 cups, 2 of 3 stars"
+  expect tab.count(css(".exhibit .earned")) == 4
+  tab.click("Constellation")
+  expect tab.texts(css("h2")) == ["Constellation"]
+  expect (tray(tab), throws_left(tab)) == ("1 2 3 4 5 8 9", "13")
+}
+
+test "changing to a smaller mobile in the middle of a throw leaves nothing behind" {
+  tab = open_after(11)
+  tab.press_in("Cup G", "enter")
+  follow_hint(tab)
+  tab.click("Hint")
+  tab.click("Throw")
+  wait(200ms)
+  tab.click("Mobiles")
+  tab.click("First Pair")
+  wait(4s)
+  expect (tray(tab), cups(tab), throws_left(tab)) == ("3 6", "A B", "8")
+  expect tab.count(css(".mark")) == 0
+}
+
+test "today's mobile can be won, and its stars are kept" {
+  tab = open_game()
+  tab.click("Mobiles")
+  tab.click("Today's mobile")
+  expect becomes_true(10s, () => tab.count(css(".cup")) == 5)
+  for _ in 0..5 { follow_hint(tab) }
+  tab.click("More mobiles")
+  expect tab.count(css(".orders .earned")) == 2
+  expect tab.texts(css(".total")) == ["0 of 36 stars"]
+}
+
+test "a surprise has the size that was asked for" {
+  tab = open_game()
+  tab.click("Mobiles")
+  tab.click("Small surprise")
+  expect becomes_true(10s, () => tab.count(css(".cup")) == 4)
+  expect not tab.is_visible("The collection")
+}
+
+test "closing the lobby calls off an order" {
+  tab = open_game()
+  tab.click("Mobiles")
+  tab.click("Large surprise")
+  expect tab.is_visible("Bending the wire…")
+  tab.click("Close")
+  wait(10s)
+  expect tab.texts(css("h2")) == ["First Pair"]
+}
+
+test "saved progress that can't be read is treated as none" {
+  tab = open_game()
+  tab.store(:local, "progress", `{"stars":{"First Pair":99}}`)
+  tab.reload()
+  tab.click("Mobiles")
+  expect tab.texts(css(".total")) == ["0 of 36 stars"]
+}
