@@ -1,6 +1,7 @@
 // The page's frame: a ceiling, a wall with the mobile and its placard, and a floor.
 import icons { Icon }
 import ./floor { Floor }
+import ./help { Help }
 import ./keys
 import ./ledger { Ledger }
 import ./lobby
@@ -8,11 +9,16 @@ import ./play
 import ./stage { Stage }
 
 view Page() {
+  var shows_help = false
+
   <div class="room" on.keydown={keys.press(event)}>
     <header class="ceiling">
       <h1>"Feed the Hanging Mobile"</h1>
       <button class="ghost" aria-label="Mobiles" on.click={lobby.open()}>
         <Icon name={icons.layout_grid}/><span class="wide-only">"Mobiles"</span>
+      </button>
+      <button class="ghost" aria-label="How to play" on.click={@shows_help = true}>
+        <Icon name={icons.circle_help}/><span class="wide-only">"How to play"</span>
       </button>
     </header>
     <main>
@@ -33,5 +39,6 @@ view Page() {
       </div>
     </main>
     if lobby.is_open { <lobby.Lobby/> }
+    if @shows_help { <Help on.close={@shows_help = false}/> }
   </div>
 }

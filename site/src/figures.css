@@ -15,7 +15,16 @@ text { text-anchor: middle; font-weight: 700 }
 .bowl, .letter { transition: fill 0.5s }
 .sheltered .bowl { fill: color-mix(in srgb, var(--paint) 22%, var(--spotlight)) }
 .sheltered .letter { fill: var(--ink) }
-.umbrella { fill: light-dark(#6c7686, #98a3b8); transform-origin: 0 -60px; animation: unfurl 0.5s }
+.umbrella {
+  fill: var(--spotlight);
+  stroke: var(--ink);
+  stroke-width: 2.4;
+  stroke-linecap: round;
+  stroke-linejoin: round;
+  transform-origin: 0 -70px;
+  animation: unfurl 0.5s;
+}
+
 @keyframes unfurl { from { scale: 0 0.6 } }
 
 .mark circle { fill: var(--spotlight); stroke: var(--pencil); stroke-width: 2; stroke-dasharray: 4 3 }

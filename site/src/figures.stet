@@ -58,11 +58,12 @@ pub view CupFigure(index: Int, cup: Cup, load: Int, mark: Int, is_sheltered: Boo
   </g>
 }
 
-// The sign that a cup has no clear lob.
+// The sign that a cup has no clear lob. It's a small outline, so that it isn't taken for a thing
+// that a weight could hit.
 pub view Umbrella() {
   <path
     class="umbrella"
-    d="M -30 -46 A 30 27 0 0 1 30 -46 q -10 -10 -20 0 q -10 -10 -20 0 q -10 -10 -20 0 Z"
+    d="M -21 -62 A 21 20 0 0 1 21 -62 q -7 -7 -14 0 q -7 -7 -14 0 q -7 -7 -14 0 Z M 0 -65 V -46 a 4.5 4.5 0 0 1 -9 0"
   />
 }
 

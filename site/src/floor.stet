@@ -11,7 +11,11 @@ pub view Floor() {
 }
 
 fn report() -> Text {
-  if play.forecast is some(forecast) { return words.forecast(forecast) }
+  if play.forecast is some(forecast) {
+    warning = if play.sheltered[forecast.cup] { "This cup is sheltered. " } else { "" }
+    return warning + words.forecast(forecast)
+  }
+
   words.summary(play.game) else "{play.news} {words.trouble(play.game, play.sheltered)}".trim()
 }
 

@@ -13,7 +13,7 @@ li {
 
 .balanced { color: var(--level) }
 
-.sums { grid-column: 1 / -1; margin: 0; font-size: 0.95rem; line-height: 1.4 }
+.sums { grid-column: 1 / -1; margin: 0; font-size: 1.05rem; line-height: 1.4 }
 .sums > span:nth-last-child(3), .chips:first-child { justify-self: end }
 .sign { text-align: center }
 .penciled { color: var(--pencil); font-style: italic }

@@ -1,7 +1,7 @@
 // The game that's being played, and the things that the player can do to it.
 import ./aim
 import ./flight { Course }
-import ./gallery { Exhibit }
+import ./gallery { Exhibit, exhibits }
 import ./game { Game, Landing }
 import ./motion
 import ./plan
@@ -29,6 +29,11 @@ pub live held = @game.tray.first_where(weight => weight == @picked) else @game.t
 
 pub live course = Course(@exhibit.rig.origin(), @exhibit.rig.at_rest(@game.loads), @game.loads)
 pub live is_ready = @game.outcome() == :playing and not throw.running
+
+pub live is_first_throw = @is_ready
+  and @game.throws_made() == 0
+  and progress.total_stars == 0
+  and @exhibit.title == exhibits[0].title
 
 pub live sheltered = shelter.sheltered_cups(@exhibit.rig, @game.loads)
 pub live marks = plan.open_marks(@penciled, @game.loads)

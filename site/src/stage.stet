@@ -2,6 +2,7 @@
 import ./aim
 import ./cups { CupButton, Ghost }
 import ./figures { ArmFigure, Seal, WeightFigure }
+import ./help { Demonstration }
 import ./motion
 import ./play
 import ./room
@@ -26,6 +27,7 @@ pub view Stage() {
     if play.forecast is some(forecast) { <Ghost forecast={forecast}/> }
     <HangingMobile/>
     if aim.is_showing and aim.peak is some(peak) { <Guide peak={peak}/> }
+    if play.is_first_throw { <Demonstration/> }
     <Thrower/>
   </svg>
 }

@@ -74,6 +74,8 @@ test "a sheltered cup has an umbrella, until a catch brings it out" {
   tab = open_after(2)
   expect tab.texts(css(".sheltered .letter")) == ["A"] and tab.count(css(".umbrella")) == 1
   tab.click("Weight 6")
+  tab.hover("Cup A")
+  expect news(tab).starts_with("This cup is sheltered. The 6 in cup A would")
   tab.hover("Cup B")
   expect news(tab) == "The 6 in cup B would open A."
   lob(tab, Vector { x: 569.0, y: 469.0 })

@@ -1,0 +1,70 @@
+// The rules of the game, and a demonstration for someone's first throw.
+import icons { Icon }
+import widgets/dialog
+import widgets/shortcuts
+import ./figures { moved_to }
+import ./game { spare_throws }
+import ./keys
+import ./play
+import ./route { find_route }
+
+pub view Help(on.close) {
+  <dialog.Dialog class="help" aria-label="How to play" on.close={on.close()}>
+    <header>
+      <h2>"How to play"</h2>
+      <button class="ghost icon" aria-label="Close" on.click={on.close()}>
+        <Icon name={icons.x}/>
+      </button>
+    </header>
+    <div class="topics">
+      <div>
+        <p>
+          <b>"Put a weight in every cup, so that every arm hangs level. "</b>
+          "An arm is level when weight × distance is the same on both sides, counting all that "
+          "hangs below it."
+        </p>
+        <p>
+          <b>"Drag to aim. "</b>
+          "Pick a weight from the tray, drag to where its lob should peak, and let go. Drag "
+          "back down to the floor to change your mind."
+        </p>
+        <p>
+          <b>"Mind the order. "</b>
+          "Every catch moves the cups. One that wears an umbrella has no clear lob for now. "
+          "Point at an empty cup to see what a catch there would do."
+        </p>
+        <p>
+          <b>"Tap a cup "</b>
+          "to pencil a weight on it, or to tip it out if it's full."
+        </p>
+        <p>
+          <b>"You have {spare_throws} throws to spare. "</b>
+          "A miss returns to the tray and costs a throw. You get a star for winning, one for "
+          "taking no hint, and one for wasting no throw."
+        </p>
+      </div>
+      <div class="wide-only">
+        <shortcuts.Sheet commands={keys.listed}/>
+        <p>"Hold Shift to aim in big steps. Type a weight's number to pick it."</p>
+      </div>
+    </div>
+  </dialog.Dialog>
+}
+
+// A ring that rises from the seal to the peak of a good lob.
+pub view Demonstration() {
+  live origin = play.course.origin
+
+  toss = find_route(play.exhibit.rig, play.game.loads)?.first() else return
+
+  <g class="demonstration" transform={moved_to(toss.peak)} aria-hidden="true">
+    <circle class="goal" r="17"/>
+    <circle
+      class="hand"
+      r="17"
+      style.translate="{@origin.x - toss.peak.x}px {@origin.y - toss.peak.y}px"
+    />
+    <text x="28" y="-4">"Drag to here"</text>
+    <text x="28" y="24">"and let go"</text>
+  </g>
+}

@@ -1,0 +1,26 @@
+import test_tabs { css, wait }
+import ./helpers { cups, drag_to, open_game, throws_left }
+import ./vector { Vector }
+
+with test_tabs
+
+test "doing as the demonstration says makes a catch, and it then goes away" {
+  tab = open_game()
+  expect tab.attribute(css(".demonstration"), "transform") == "translate(375.4 241.3)"
+  drag_to(tab, Vector { x: 375.4, y: 241.3 })
+  expect tab.count(css(".demonstration")) == 1
+  tab.pointer_up()
+  wait(4s)
+  expect cups(tab) == "3A B" and tab.count(css(".demonstration")) == 0
+}
+
+test "the game's keys do nothing while the help is open" {
+  tab = open_game()
+  tab.click("Hint")
+  tab.click("How to play")
+  expect tab.has_text(css("dialog"), "You have 6 throws to spare.")
+  tab.press("t")
+  wait(4s)
+  tab.press("escape")
+  expect tab.count(css("dialog")) == 0 and throws_left(tab) == "8"
+}
