@@ -17,7 +17,7 @@
   color: var(--chalk);
 }
 
-.ceiling button { color: inherit }
+.ceiling button { background: none; color: inherit }
 .ceiling button:hover { background: rgb(255 255 255 / 0.14) }
 
 h1 { margin: 0 auto 0 0; font-size: 1.25rem; font-weight: 500; white-space: nowrap }

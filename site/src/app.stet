@@ -6,6 +6,7 @@ import ./keys
 import ./ledger { Ledger }
 import ./lobby
 import ./play
+import ./sound
 import ./stage { Stage }
 
 view Page() {
@@ -19,6 +20,14 @@ view Page() {
       </button>
       <button class="ghost" aria-label="How to play" on.click={@shows_help = true}>
         <Icon name={icons.circle_help}/><span class="wide-only">"How to play"</span>
+      </button>
+      <button
+        class="ghost icon"
+        aria-label="Sound"
+        aria-pressed={sound.is_on}
+        on.click={sound.toggle()}
+      >
+        <Icon name={if sound.is_on { icons.volume_2 } else { icons.volume_x }}/>
       </button>
     </header>
     <main>

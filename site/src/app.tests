@@ -8,3 +8,11 @@ test "the page opens on the first mobile, with its cups and distances" {
   expect tab.texts(css(".letter")) == ["A", "B"]
   expect tab.texts(css(".distance")) == ["2", "1"]
 }
+
+test "turning the sound off is remembered" {
+  tab = open_tab("/")
+  expect tab.attribute("Sound", "aria-pressed") == "true"
+  tab.click("Sound")
+  tab.reload()
+  expect tab.attribute("Sound", "aria-pressed") == "false"
+}

@@ -69,6 +69,9 @@ pub fn open_after(solved: Int) -> BrowserTab {
   tab = open_game()
   stars = exhibits[..solved].map(exhibit => "\"{exhibit.title}\":1").join(",")
   tab.store(:local, "progress", "\{\"stars\":\{{stars}}}")
+
+  // Sound needs a real browser, which is much slower than the simulated one.
+  tab.store(:local, "sound", "false")
   tab.reload()
   tab
 }

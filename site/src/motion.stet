@@ -6,16 +6,22 @@ import ./vector { Vector }
 const most_arms = most_cups - 1
 const swing_seconds = 1.4
 const hop_seconds = 0.55
+const twirl_seconds = 7.0
 
 // Each arm's angle as it's drawn, and the angle of the cups' cords, in degrees.
 pub var tilts = List.filled(most_arms, 0.0)
 pub var sway = 0.0
+
+// How far each arm has turned on its cord, which only happens after a win.
+pub var turns = List<F64>()
 
 // Where the weight is that's in the air.
 pub var airborne: Vector? = none
 
 pub fn reset() {
   swing_to.stop()
+  twirl.stop()
+  @turns = []
   @tilts = List.filled(most_arms, 0.0)
   @sway = 0.0
   @airborne = none
@@ -51,6 +57,20 @@ pub action swing_to(target: List<F64>) {
   }
 
   @tilts = target
+}
+
+// Every arm turns once on its cord, each starting a little after the one above.
+pub action twirl() {
+  restart if running
+
+  if prefers_stillness() { return }
+  await wait_until_still()
+  await animate(twirl_seconds, share => {
+    @turns = List.filled_by(most_arms, i => {
+      own_share = (1.5 * share - 0.5 * F64(i) / F64(most_arms)).clamp(0.0, 1.0)
+      360.0 * own_share * own_share * (3.0 - 2.0 * own_share)
+    })
+  })
 }
 
 pub fn wait_until_still() {

@@ -8,6 +8,7 @@ import ./plan
 import ./progress
 import ./route
 import ./shelter
+import ./sound
 import ./vector { Vector }
 import ./words
 
@@ -109,9 +110,11 @@ pub action throw(peak: Vector) {
 
   // The flight was worked out for a mobile at rest, so it mustn't be shown against a swinging one.
   await motion.wait_until_still()
+  sound.flight(flight)
   await motion.fly_along(flight.path)
   if flight.landing == :missed {
     @last_miss = flight.path
+    sound.thud()
     await motion.hop_to(@course.origin)
   }
 
@@ -122,8 +125,16 @@ pub action throw(peak: Vector) {
 fn record(weight: Int, landing: Landing) {
   if not @game.throw(weight, landing) { panic("the game changed while a weight was in the air") }
   @news = words.landed(weight, landing)
-  if landing is :caught(_) { swing() }
-  if @game.outcome() == :won { progress.record(@exhibit.title, @game.stars()) }
+  if landing == :missed { return }
+  sound.chime(weight)
+  swing()
+  if @game.outcome() == :won { celebrate() }
+}
+
+fn celebrate() {
+  progress.record(@exhibit.title, @game.stars())
+  sound.tune(@game.loads)
+  motion.twirl()
 }
 
 // The cups are about to move, so the aim and the last miss no longer tell the player anything.

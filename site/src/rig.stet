@@ -26,15 +26,16 @@ pub fn Rig.origin(self) -> Vector { Vector { x: @thrower_x, y: room.throwing_lin
 // Where everything comes to rest with these weights in the cups.
 pub fn Rig.at_rest(self, loads: [Int]) -> Pose { @pose(@mobile.tilts(loads)) }
 
-// `tilts` has each arm's angle, in degrees.
-pub fn Rig.pose(self, tilts: [F64]) -> Pose {
+// `tilts` has each arm's angle, and `turns` how far it has turned on its cord, both in degrees.
+pub fn Rig.pose(self, tilts: [F64], turns: List<F64> = []) -> Pose {
   // Each branch's hook is kept under the number of its first cup. The arms come from the top down,
   // so each finds its hook there, and leaves its two ends for the branches below.
   var hooks = List.filled(@mobile.cup_count(), Vector { x: @hook_x })
   var beams = List<Beam>()
   for i, arm in @mobile.arms {
     angle = tilts[i].to_radians()
-    step = Vector { x: angle.cos(), y: angle.sin() } * @notch
+    foreshortening = (turns.get(i) else 0.0).to_radians().cos()
+    step = Vector { x: angle.cos() * foreshortening, y: angle.sin() } * @notch
     hook = hooks[arm.first]
     pivot = hook.lowered(@arm_cords[i])
     beam = Beam {

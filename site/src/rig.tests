@@ -25,3 +25,8 @@ test "a catch lowers its own cup and lifts the whole of the other branch" {
   pose = three_cup_rig().at_rest([0, 0, 6])
   expect mouths(pose) == [(207.0, 248.0), (357.0, 258.0), (597.0, 266.0)]
 }
+
+test "half a turn swaps an arm's ends" {
+  pose = three_cup_rig().pose([0.0, 0.0], turns: [0.0, 180.0])
+  expect mouths(pose) == [(400.0, 300.0), (250.0, 310.0), (600.0, 240.0)]
+}

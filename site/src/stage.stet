@@ -1,5 +1,6 @@
 // The picture of the room.
 import ./aim
+import ./confetti { Confetti }
 import ./cups { CupButton, Ghost }
 import ./figures { ArmFigure, Seal, WeightFigure }
 import ./help { Demonstration }
@@ -29,6 +30,7 @@ pub view Stage() {
     if aim.is_showing and aim.peak is some(peak) { <Guide peak={peak}/> }
     if play.is_first_throw { <Demonstration/> }
     <Thrower/>
+    if play.game.outcome() == :won { <Confetti/> }
   </svg>
 }
 
@@ -37,7 +39,7 @@ fn points(path: [Vector]) -> Text {
 }
 
 view HangingMobile() {
-  live pose = play.exhibit.rig.pose(motion.tilts)
+  live pose = play.exhibit.rig.pose(motion.tilts, turns: motion.turns)
 
   <g class="mobile">
     for i, cup in @pose.cups key i {

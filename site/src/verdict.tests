@@ -81,3 +81,20 @@ test "a sheltered cup has an umbrella, until a catch brings it out" {
   lob(tab, Vector { x: 569.0, y: 469.0 })
   expect cups(tab) == "A 6B C" and tab.count(css(".umbrella")) == 0
 }
+
+test "a solved mobile turns once, and comes back to where it was" {
+  tab = open_game()
+  at_rest = tab.attribute(css(".rod"), "x1")
+  win_first_mobile(tab)
+  expect tab.attribute(css(".rod"), "x1") != at_rest
+  wait(8s)
+  expect tab.attribute(css(".rod"), "x1") == at_rest
+}
+
+test "for someone who prefers less motion, the mobile neither swings nor turns" {
+  tab = open_game()
+  tab.set_reduced_motion(true)
+  at_rest = tab.attribute(css(".rod"), "x1")
+  win_first_mobile(tab)
+  expect tab.is_visible("Perfectly level") and tab.attribute(css(".rod"), "x1") == at_rest
+}
