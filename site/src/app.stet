@@ -1,5 +1,6 @@
 // The page's frame: a ceiling, a wall with the mobile and its placard, and a floor.
 import icons { Icon }
+import ./welcome
 import ./floor { Floor }
 import ./help { Help }
 import ./keys
@@ -12,42 +13,47 @@ import ./stage { Stage }
 view Page() {
   var shows_help = false
 
-  <div class="room" on.keydown={keys.press(event)}>
-    <header class="ceiling">
-      <h1>"Feed the Hanging Mobile"</h1>
-      <button class="ghost" aria-label="Mobiles" on.click={lobby.open()}>
-        <Icon name={icons.layout_grid}/><span class="wide-only">"Mobiles"</span>
-      </button>
-      <button class="ghost" aria-label="How to play" on.click={@shows_help = true}>
-        <Icon name={icons.circle_help}/><span class="wide-only">"How to play"</span>
-      </button>
-      <button
-        class="ghost icon"
-        aria-label="Sound"
-        aria-pressed={sound.is_on}
-        on.click={sound.toggle()}
-      >
-        <Icon name={if sound.is_on { icons.volume_2 } else { icons.volume_x }}/>
-      </button>
-    </header>
+  <div class="room" on.keydown={if not welcome.is_showing { keys.press(event) }}>
+    <Ceiling on.help={@shows_help = true}/>
     <main>
       <hgroup class="placard">
         <h2>{play.exhibit.title}</h2>
         <p>{play.exhibit.caption}</p>
       </hgroup>
-      <div class="wall"><Stage/></div>
-      <div class="floor"><Floor/></div>
+      <div class="wall" inert={welcome.is_showing}><Stage/></div>
+      <div class="floor">
+        if welcome.is_showing { <welcome.PlayButton/> } else { <Floor/> }
+      </div>
       <div class="sidebar">
-        <div class="tools">
-          <button disabled={play.game.outcome() != :playing} on.click={play.ask_for_hint()}>
-            <Icon name={icons.lightbulb}/>"Hint"
-          </button>
-          <button on.click={play.start_over()}><Icon name={icons.rotate_ccw}/>"Start over"</button>
-        </div>
+        if not welcome.is_showing { <Tools/> }
         <Ledger/>
       </div>
     </main>
     if lobby.is_open { <lobby.Lobby/> }
     if @shows_help { <Help on.close={@shows_help = false}/> }
+  </div>
+}
+
+view Ceiling(on.help) {
+  <header class="ceiling">
+    <h1>"Feed the Hanging Mobile"</h1>
+    <button class="ghost" aria-label="Mobiles" on.click={lobby.open()}>
+      <Icon name={icons.layout_grid}/><span class="wide-only">"Mobiles"</span>
+    </button>
+    <button class="ghost" aria-label="How to play" on.click={on.help()}>
+      <Icon name={icons.circle_help}/><span class="wide-only">"How to play"</span>
+    </button>
+    <button class="ghost" aria-label="Sound" aria-pressed={sound.is_on} on.click={sound.toggle()}>
+      <Icon name={if sound.is_on { icons.volume_2 } else { icons.volume_x }}/>
+    </button>
+  </header>
+}
+
+view Tools() {
+  <div class="tools">
+    <button disabled={play.game.outcome() != :playing} on.click={play.ask_for_hint()}>
+      <Icon name={icons.lightbulb}/>"Hint"
+    </button>
+    <button on.click={play.start_over()}><Icon name={icons.rotate_ccw}/>"Start over"</button>
   </div>
 }

@@ -36,7 +36,12 @@ pub const exhibits: List<Exhibit> = [
     312,
     "Tap an empty cup to pencil a weight on it. Pencil marks cost nothing.",
   ),
-  exhibit("Low Branch", 4, 716, "A cup in the shadow of its neighbor is best filled early."),
+  exhibit(
+    "Wide Wings",
+    4,
+    716,
+    "Point at an empty cup, to see which others a catch there would shelter.",
+  ),
   exhibit(
     "Trailing Vine",
     4,
@@ -49,7 +54,7 @@ pub const exhibits: List<Exhibit> = [
     1481,
     "Start with the two pairs. Only a few of these weights suit each.",
   ),
-  exhibit("Changeable Weather", 5, 138, "The umbrellas come and go with every catch."),
+  exhibit("Changeable Weather", 5, 138, "The umbrellas come and go as the branches swing."),
   exhibit(
     "Sunday Orchard",
     6,
@@ -64,6 +69,14 @@ pub const exhibits: List<Exhibit> = [
   ),
   exhibit("Constellation", 7, 35210, "Seven cups, six arms and one answer."),
 ]
+
+// The mobile that the seal solves for newcomers. It isn't in the collection, so nothing is spoiled.
+pub const showpiece = exhibit(
+  "Bring it level",
+  6,
+  87299,
+  "Toss a weight into every cup, until each arm balances. Every catch swings the whole mobile, so work out where the weights belong, and then an order that you can throw them in.",
+)
 
 fn exhibit(title: Str, cups: CupCount, seed: Int, caption: Str) -> Exhibit {
   Exhibit { title, caption, rig: draft(cups, seed) else panic("{title} has a seed with no draft") }

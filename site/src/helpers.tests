@@ -32,6 +32,7 @@ pub fn lob(tab: BrowserTab, peak: Vector) {
 pub fn open_game() -> BrowserTab {
   tab = test_tabs.open_tab("/")
   tab.set_frame_rate(10)
+  tab.click("Play")
   tab
 }
 
@@ -73,6 +74,7 @@ pub fn open_after(solved: Int) -> BrowserTab {
   // Sound needs a real browser, which is much slower than the simulated one.
   tab.store(:local, "sound", "false")
   tab.reload()
+  if solved == 0 { tab.click("Play") }
   tab
 }
 

@@ -22,7 +22,7 @@ fn close() {
 }
 
 fn choose(exhibit: Exhibit) {
-  play.start(exhibit)
+  play.choose(exhibit)
   close()
 }
 

@@ -10,6 +10,7 @@ import ./route
 import ./shelter
 import ./sound
 import ./vector { Vector }
+import ./welcome
 import ./words
 
 pub var exhibit = progress.first_unsolved()
@@ -44,6 +45,11 @@ fn forecast_in_view() -> plan.Forecast? {
   cup = try @cup_in_view
   if not @is_ready or @game.loads[cup] != 0 { return none }
   plan.forecast(@exhibit.rig, @game.loads, cup, try @held)
+}
+
+pub fn choose(next: Exhibit) {
+  welcome.dismiss()
+  start(next)
 }
 
 pub fn start(next: Exhibit) {
@@ -132,7 +138,7 @@ fn record(weight: Int, landing: Landing) {
 }
 
 fn celebrate() {
-  progress.record(@exhibit.title, @game.stars())
+  if not welcome.is_showing { progress.record(@exhibit.title, @game.stars()) }
   sound.tune(@game.loads)
   motion.twirl()
 }

@@ -1,6 +1,7 @@
 // Chimes and knocks, made as they're needed.
 import browser
 import storage
+import ./welcome
 import ./flight { Flight, steps_a_second }
 
 live setting = storage.slot("sound", true)
@@ -35,7 +36,7 @@ pub fn flight(coming: Flight) {
 }
 
 fn ring(pitch: F64, volume: F64 = 0.1, seconds: F64 = 1.0, delay: F64 = 0.0) {
-  if not @is_on { return }
+  if not @is_on or welcome.is_showing { return }
 
   // A browser allows sound only after a click or a key press, so this waits for the first note.
   if @audio is none and window.supports("AudioContext") { @audio = AudioContext() }

@@ -19,7 +19,7 @@ pub view Verdict() {
     } else {
       <button on.click={play.start_over()}>"Play again"</button>
       if gallery.after(play.exhibit) is some(next) {
-        <button class="primary" autofocus on.click={play.start(next)}>
+        <button class="primary" autofocus on.click={play.choose(next)}>
           "Next mobile" <Icon name={icons.arrow_right}/>
         </button>
       } else {

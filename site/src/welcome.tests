@@ -1,0 +1,37 @@
+import test_tabs { becomes_true, css, open_tab, wait }
+import ./helpers { cups, open_after, throws_left, tray }
+
+with test_tabs
+
+test "the seal solves the showpiece by itself, wins nobody any stars, and starts again" {
+  tab = open_tab("/")
+  tab.set_frame_rate(10)
+  tab.press("h")
+  tab.press("t")
+  expect becomes_true(40s, () => tab.count(css("li.balanced")) == 5)
+  expect tab.stored(:local, "progress") is none
+  expect becomes_true(15s, () => tab.count(css("li.balanced")) == 0)
+}
+
+test "the performance stops at Play, wherever it has got to" {
+  tab = open_tab("/")
+  tab.set_frame_rate(10)
+  wait(each(0ms, 1200ms, 2s, 3s, 25s))
+  tab.click("Play")
+  wait(12s)
+  expect (tray(tab), cups(tab), throws_left(tab)) == ("3 6", "A B", "8")
+  expect not tab.is_visible("Throw")
+}
+
+test "choosing from the lobby also ends the performance" {
+  tab = open_tab("/")
+  tab.click("Mobiles")
+  tab.click("Shy Red")
+  wait(5s)
+  expect (cups(tab), throws_left(tab)) == ("A B C", "9")
+}
+
+test "someone who has won before goes straight to a game" {
+  tab = open_after(1)
+  expect not tab.is_visible("Play") and tab.is_visible("Small Family")
+}
