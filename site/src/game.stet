@@ -110,7 +110,13 @@ pub fn Game.throws_to_spare(self) -> Int { @throws_left - @tray.size }
 
 pub fn Game.throws_made(self) -> Int { @loads.size + spare_throws - @throws_left }
 
-pub fn Game.tilts(self) -> List<F64> { @mobile.tilts(@loads) }
+// The angle that each arm swings to. One that looks level really is balanced.
+pub fn Game.tilts(self) -> List<F64> {
+  claim result.size == @mobile.arms.size
+  claim every i, arm in @mobile.arms { (result[i] == 0.0) == balances(arm, @loads) }
+
+  @mobile.tilts(@loads)
+}
 
 pub type Stars = Int where 0 <= it <= 3
 
