@@ -49,7 +49,7 @@ pub view Ghost(forecast: Forecast) {
     for i, cup in @pose.cups key i {
       <g transform={moved_to(cup.mouth)}>
         <path class="outline" d={bowl_outline}/>
-        if forecast.closed.has(i) { <Umbrella/> }
+        if forecast.closed.has(Size(i)) { <Umbrella/> }
       </g>
     }
   </g>

@@ -11,7 +11,7 @@ test "following the hints wins every mobile in the collection, for two stars" {
   answer = exhibits[index].rig.mobile.answer
   for _ in answer { follow_hint(tab) }
   expect tab.texts(css(".cup .weight")) == answer.map(weight => "{weight}")
-  expect news(tab) == "You won in {answer.size} throws, with none wasted and a hint."
+  expect news(tab) == "You won in {answer.size} throws, wasted none, and took a hint."
   expect tab.count(css(".earned")) == 2 and tab.is_disabled("Hint")
 }
 

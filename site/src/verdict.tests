@@ -11,7 +11,7 @@ test "a clean win earns three stars, hangs level and leads to the next mobile" {
   tab = open_game()
   win_first_mobile(tab)
   expect tab.is_visible("Perfectly level") and tab.count(css(".earned")) == 3
-  expect news(tab) == "You won in 2 throws, with none wasted and no hint."
+  expect news(tab) == "You won in 2 throws, wasted none, and took no hint."
   expect top_arm_dip(tab) == 0.0
   tab.click("Cup A")
   expect cups(tab) == "3A 6B"
@@ -26,7 +26,7 @@ test "a worse win doesn't replace a better one, and a reload goes on to the next
   tab.click("Play again")
   lob(tab, at_nothing)
   win_first_mobile(tab)
-  expect news(tab) == "You won in 3 throws, with 1 wasted and no hint."
+  expect news(tab) == "You won in 3 throws, wasted 1, and took no hint."
   expect tab.count(css(".earned")) == 2
   expect tab.stored(:local, "progress") == `{"stars":{"First Pair":3}}`
   tab.reload()
