@@ -1,7 +1,8 @@
+import random
 import ./fairness { is_fair }
 import ./flight { Course }
 import ./game { Game }
-import ./route { find_route }
+import ./route { find_route, hint_for, with_load }
 import ./shelter { sheltered_cups }
 
 test "every exhibit is fair, and its route wins three stars when it's really thrown" {
@@ -36,4 +37,22 @@ test "After You can be spoiled by a weight that's in its right cup" {
 
 test "half of Monsoon's cups begin sheltered" {
   expect sheltered_cups(exhibits[10].rig, [0; 6]).count(it => it) == 3
+}
+
+test "from any mess, doing as the hints say reaches the answer" {
+  set_time_limit(120s)
+  rig = exhibits[each(0..9)].rig
+  answer = rig.mobile.answer
+  var rng = random.new(each(0..4))
+  var loads = answer.map(weight => if rng.chance(0.6) { weight } else { 0 })
+  if rng.chance(0.3) { rng.shuffle(edit loads) }
+  for _ in 0..2 * answer.size {
+    hint = hint_for(rig, loads) else break
+    loads = match hint {
+      :toss(toss) => with_load(loads, toss.cup, toss.weight)
+      :wrong_cup(cup) | :too_soon(cup) => with_load(loads, cup, 0)
+    }
+  }
+
+  expect loads == answer
 }

@@ -1,4 +1,5 @@
 import test_tabs { css, wait }
+import ./vector { Vector }
 import ./gallery { exhibits }
 import ./helpers { cups, follow_hint, into_a, lob, news, open_after, open_game }
 
@@ -59,4 +60,31 @@ test "clicking and typing at random breaks nothing" {
   set_time_limit(120s)
   tab = open_after(3)
   tab.run_random_steps(100)
+}
+
+test "the right weight too soon is a dead end, and a hint leads out of it" {
+  tab = open_after(3)
+  tab.click("Weight 3")
+  lob(tab, Vector { x: 177.0, y: 164.0 })
+  expect news(tab)
+    == "Cup A caught the 3. Every empty cup is sheltered. Tap a full one to tip it out."
+  expect tab.texts(css(".sheltered .letter")) == ["B", "C"]
+  tab.click("Hint")
+  expect news(tab).starts_with("The 3 is right for cup A, but it's too soon. Tip it out.")
+  tab.click("Cup A")
+  for _ in 0..3 { follow_hint(tab) }
+  expect cups(tab) == "3A 2B 4C" and tab.count(css(".earned")) == 1
+}
+
+test "a forecast draws the cups where the catch then puts them" {
+  tab = open_after(3)
+  tab.click("Weight 3")
+  tab.hover("Cup A")
+  expect news(tab) == "The 3 in cup A would shelter B and C."
+  expect tab.count(css(".ghost-mobile .umbrella")) == 2
+  foreseen = tab.bounding_boxes(css(".ghost-mobile path.outline"))
+  lob(tab, Vector { x: 177.0, y: 164.0 })
+  for i, bowl in tab.bounding_boxes(css(".bowl")) {
+    expect bowl.x.is_near(foreseen[i].x, 2.0) and bowl.y.is_near(foreseen[i].y, 2.0)
+  }
 }
