@@ -9,6 +9,9 @@ test "Play opens the first mobile, with its cups and distances" {
   expect tab.texts(css("h2")) == ["First Pair"]
   expect tab.texts(css(".letter")) == ["A", "B"]
   expect tab.texts(css(".distance")) == ["2", "1"]
+
+  // There's one at the pivot, and one for each notch on either side.
+  expect tab.count(css(".bead")) == 4
 }
 
 test "turning the sound off is remembered" {

@@ -11,6 +11,7 @@ test "pressing a full cup tips it out for free, and a second press only pencils"
   lob(tab, into_a)
   tab.click("Cup A")
   expect news(tab) == "You tipped the 6 out of cup A, and back into the tray."
+  expect tab.texts(css(".slot[aria-pressed=true]")) == ["6"]
   tab.click("Cup A")
   wait(2s)
   expect (tray(tab), cups(tab), throws_left(tab)) == ("3 6", "A B", "7")

@@ -9,6 +9,7 @@ test "the ledger follows each catch, and marks an arm only once it holds level" 
   expect tab.count(css(".balanced")) == 0
   lob(tab, into_a)
   expect tab.texts(css(".real")) == ["3 × 2 = 6 > 0 × 1 = 0"]
+  expect tab.attribute(css(".beam"), "style")?.contains("rotate: -15deg") == true
   lob(tab, then_into_b)
   expect tab.texts(css(".real")) == ["3 × 2 = 6 = 6 × 1 = 6"]
   expect tab.count(css("li.balanced")) == 1 and tab.count(css(".arm.balanced")) == 1
@@ -22,4 +23,11 @@ test "pencil marks are added up once they complete an arm, apart from the real s
   tab.click("Cup A")
   expect tab.texts(css(".penciled")) == ["In pencil: 6 × 2 = 12 > 3 × 1 = 3"]
   expect tab.texts(css(".real")) == ["0 × 2 = 0 = 0 × 1 = 0"]
+}
+
+test "a penciled sum counts the weights that are really there too" {
+  tab = open_game()
+  lob(tab, into_a)
+  tab.click("Cup B")
+  expect tab.texts(css(".penciled")) == ["In pencil: 3 × 2 = 6 = 6 × 1 = 6"]
 }
