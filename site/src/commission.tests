@@ -1,5 +1,6 @@
 import ./fairness { is_fair }
 import ./gallery { exhibits }
+import ./rig { blueprint }
 
 fn finish(take order: Commission) -> Exhibit {
   for _ in 0..1000 {
@@ -21,6 +22,44 @@ test "a day always has the same mobile, and the next day has another" {
   tomorrow = today.plus_days(1) else panic("so is that")
   expect finish(daily(today)) == finish(daily(today))
   expect finish(daily(today)).rig != finish(daily(tomorrow)).rig
+}
+
+fn daily_blueprint(date: Str) -> Text {
+  blueprint(finish(daily(time.Date.parse(date) else panic("{date} isn't a date"))).rig)
+}
+
+// A day's mobile is the first fair draft from its seed, so a change to the workshop, the flight or
+// the shelter could swap it. People with the old page and the new would then see different ones.
+test "each day's mobile stays as it is" {
+  expect daily_blueprint("2027-01-09") == """
+    answer 6 9 3 5 1, arms ABC 3:9 DE, A 4:2 BC, B 1:3 C, D 1:5 E
+    cords 133.3 79.8 63.9 115.5 and 251.0 214.4 221.8 244.5 196.7
+    notch 35.7, hook 325.0, seal 750.8
+    """
+
+  expect daily_blueprint("2027-02-28") == """
+    answer 2 3 7 4 5, arms ABC 6:8 DE, AB 7:5 C, A 3:2 B, D 5:4 E
+    cords 104.6 116.6 69.3 86.3 and 127.4 129.0 213.0 224.6 161.6
+    notch 26.8, hook 503.6, seal 353.0
+    """
+
+  expect daily_blueprint("2027-03-01") == """
+    answer 3 1 8 7 2, arms ABC 3:4 DE, AB 4:2 C, A 1:3 B, D 2:7 E
+    cords 86.2 103.2 94.8 121.0 and 192.3 125.7 214.5 154.1 262.9
+    notch 39.5, hook 390.8, seal 712.4
+    """
+
+  expect daily_blueprint("2028-02-29") == """
+    answer 6 2 1 7 5, arms ABC 8:6 DE, A 2:4 BC, B 1:2 C, D 5:7 E
+    cords 113.2 95.9 69.0 121.1 and 252.0 118.9 178.8 140.5 201.5
+    notch 32.6, hook 401.1, seal 534.8
+    """
+
+  expect daily_blueprint("2999-12-31") == """
+    answer 5 7 8 4 6, arms AB 9:6 CDE, A 7:5 B, C 5:4 DE, D 3:2 E
+    cords 107.4 93.7 86.8 80.4 and 213.8 181.9 203.7 200.6 117.5
+    notch 26.8, hook 503.6, seal 209.3
+    """
 }
 
 test "a mobile with every cup always open needs no order" {

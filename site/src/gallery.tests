@@ -2,6 +2,7 @@ import random
 import ./fairness { is_fair }
 import ./flight { Course }
 import ./game { Game }
+import ./rig { blueprint }
 import ./route { find_route, hint_for, with_load }
 import ./shelter { sheltered_cups }
 
@@ -20,8 +21,68 @@ test "every exhibit is fair, and its route wins three stars when it's really thr
 
 // People's stars are saved by title, so a change to the workshop mustn't swap the mobiles.
 test "the exhibits stay as they are" {
-  answers = exhibits.map(exhibit => exhibit.rig.mobile.answer.map(weight => "{weight}").join(""))
-  expect answers.join(" ") == "36 124 561 324 4831 1324 5631 36512 62831 276541 648921 1294835"
+  blueprints = exhibits.map(exhibit => "{exhibit.title}\n{blueprint(exhibit.rig)}")
+  expect blueprints.join("\n\n") == """
+    First Pair
+    answer 3 6, arms A 2:1 B
+    cords 98.1 and 207.2 242.0
+    notch 70.0, hook 485.0, seal 452.8
+
+    Small Family
+    answer 1 2 4, arms AB 4:3 C, A 2:1 B
+    cords 118.0 81.0 and 223.8 143.7 222.1
+    notch 70.0, hook 555.0, seal 510.0
+
+    Shy Red
+    answer 5 6 1, arms A 7:5 BC, B 1:6 C
+    cords 128.5 119.0 and 167.0 261.4 100.9
+    notch 41.7, hook 366.7, seal 647.2
+
+    After You
+    answer 3 2 4, arms A 4:2 BC, B 2:1 C
+    cords 126.2 88.9 and 269.4 222.2 169.8
+    notch 70.0, hook 485.0, seal 135.7
+
+    Two by Two
+    answer 4 8 3 1, arms AB 2:6 CD, A 2:1 B, C 1:3 D
+    cords 162.1 65.9 105.9 and 173.9 159.0 182.0 139.6
+    notch 57.7, hook 305.8, seal 454.8
+
+    Wide Wings
+    answer 1 3 2 4, arms AB 6:4 CD, A 3:1 B, C 2:1 D
+    cords 158.5 102.4 90.5 and 123.7 182.4 217.4 225.0
+    notch 53.6, hook 557.1, seal 168.4
+
+    Trailing Vine
+    answer 5 6 3 1, arms A 4:2 BCD, B 2:3 CD, C 1:3 D
+    cords 131.4 110.8 106.6 and 201.7 211.3 112.8 95.9
+    notch 62.5, hook 325.0, seal 244.6
+
+    Five Finches
+    answer 3 6 5 1 2, arms AB 8:9 CDE, A 2:1 B, CD 2:6 E, C 1:5 D
+    cords 126.1 62.4 92.1 105.6 and 233.7 172.0 130.9 133.5 157.4
+    notch 30.0, hook 375.0, seal 374.1
+
+    Changeable Weather
+    answer 6 2 8 3 1, arms AB 6:4 CDE, A 1:3 B, C 2:4 DE, D 1:3 E
+    cords 136.1 85.3 110.6 69.2 and 234.7 222.9 185.7 118.0 150.2
+    notch 41.7, hook 366.7, seal 355.6
+
+    Sunday Orchard
+    answer 2 7 6 5 4 1, arms ABC 4:6 DEF, AB 2:3 C, A 7:2 B, D 2:2 EF, E 1:4 F
+    cords 89.1 80.6 117.7 48.8 76.4 and 157.8 202.9 208.7 216.9 163.6 246.8
+    notch 30.0, hook 465.0, seal 233.9
+
+    Monsoon
+    answer 6 4 8 9 2 1, arms ABC 4:6 DEF, AB 4:5 C, A 2:3 B, D 1:3 EF, E 1:2 F
+    cords 113.8 109.3 89.3 69.9 75.0 and 183.6 110.9 188.2 255.8 217.6 153.9
+    notch 35.7, hook 432.1, seal 363.1
+
+    Constellation
+    answer 1 2 9 4 8 3 5, arms ABCDE 3:9 FG, ABC 3:3 DE, AB 3:1 C, A 2:1 B, D 2:1 E, F 5:3 G
+    cords 128.6 66.9 62.6 72.8 71.6 101.1 and 141.8 158.0 188.8 208.6 246.9 238.7 235.2
+    notch 32.6, hook 433.7, seal 712.4
+    """
 }
 
 test "Shy Red begins sheltered, and a catch brings it out" {

@@ -40,6 +40,24 @@ test "today's mobile can be won, and its stars are kept" {
   expect tab.texts(css(".total")) == ["0 of 36 stars"]
 }
 
+// A test begins at 09:00 UTC on 1 March 2027. commission.tests pins the mobiles for both dates.
+test "the page builds the pinned mobile for the player's own date, in any language" {
+  (zone, language, date, weights, distances, seal) = each(
+    ("Europe/London", "en", "2027-03-01", "1 2 3 7 8", "3 4 4 2 1 3 2 7", "712.4"),
+    ("Asia/Tokyo", "ar-EG", "2027-03-01", "1 2 3 7 8", "3 4 4 2 1 3 2 7", "712.4"),
+    ("Pacific/Honolulu", "en", "2027-02-28", "2 3 4 5 7", "6 8 7 5 3 2 5 4", "353.0"),
+  )
+  tab = test_tabs.open_blank_tab()
+  tab.set_time_zone(zone)
+  tab.set_language(language)
+  tab.visit("/")
+  tab.click("Mobiles")
+  tab.click("Today's mobile")
+  expect becomes_true(10s, () => tab.texts(css("h2")) == ["Daily, {date}"])
+  expect (tray(tab), tab.texts(css(".distance")).join(" ")) == (weights, distances)
+  expect tab.attribute(css(".stage > .weight"), "transform") == "translate({seal} 655.0)"
+}
+
 test "a surprise has the size that was asked for" {
   tab = open_game()
   tab.click("Mobiles")

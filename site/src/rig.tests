@@ -30,3 +30,19 @@ test "half a turn swaps an arm's ends" {
   pose = three_cup_rig().pose([0.0, 0.0], turns: [0.0, 180.0])
   expect mouths(pose) == [(400.0, 300.0), (250.0, 310.0), (600.0, 240.0)]
 }
+
+// Everything about a rig, for the tests that pin one. "AB 4:3 C" is an arm that has A and B four
+// notches to the left, and C three to the right.
+pub fn blueprint(rig: Rig) -> Text {
+  letters = "ABCDEFG"
+  arms = rig.mobile.arms.map(
+    arm => "{letters[arm.first..arm.middle]} {arm.left}:{arm.right} {letters[arm.middle..arm.end]}"
+  )
+  [
+    "answer {rig.mobile.answer.map(weight => "{weight}").join(" ")}, arms {arms.join(", ")}",
+    "cords {lengths(rig.arm_cords)} and {lengths(rig.cup_cords)}",
+    "notch {rig.notch.to_fixed(1)}, hook {rig.hook_x.to_fixed(1)}, seal {rig.thrower_x.to_fixed(1)}",
+  ].join("\n")
+}
+
+fn lengths(cords: [F64]) -> Text { cords.map(cord => cord.to_fixed(1)).join(" ") }
