@@ -1,6 +1,7 @@
 import ./fairness { is_fair }
 import ./gallery { exhibits }
 import ./rig { blueprint }
+import ./route { after_throwing_route }
 
 fn finish(take order: Commission) -> Exhibit {
   for _ in 0..1000 {
@@ -10,11 +11,20 @@ fn finish(take order: Commission) -> Exhibit {
   panic("{order.title} took too long to find")
 }
 
-test "a surprise of each size is found, and is fair" {
+test "a surprise of each size is found, is fair, and is won by really throwing its route" {
   set_time_limit(120s)
   scale = Scale.all[each(0..3)]
   rig = finish(surprise(scale, each(1, 2, 9999))).rig
   expect rig.mobile.cup_count() == scale.cups and is_fair(rig)
+  expect needs_an_order(rig) and after_throwing_route(rig).stars() == 3
+}
+
+test "any day's mobile is found, is fair, and is won by really throwing its route" (days: u16) {
+  set_time_limit(120s)
+  date = time.Date.of(2027, 1, 1)?.plus_days(days) else panic("that's a date")
+  rig = finish(daily(date)).rig
+  expect rig.mobile.cup_count() == 5 and is_fair(rig)
+  expect needs_an_order(rig) and after_throwing_route(rig).stars() == 3
 }
 
 test "a day always has the same mobile, and the next day has another" {

@@ -1,22 +1,13 @@
 import random
 import ./fairness { is_fair }
-import ./flight { Course }
-import ./game { Game }
 import ./rig { blueprint }
-import ./route { find_route, hint_for, with_load }
+import ./route { after_hint, after_throwing_route, find_route, hint_for }
 import ./shelter { sheltered_cups }
 
 test "every exhibit is fair, and its route wins three stars when it's really thrown" {
   rig = exhibits[each(0..exhibits.size)].rig
   expect is_fair(rig)
-  var game = Game(rig.mobile)
-  route = find_route(rig, game.loads) else panic("a fair mobile has a route")
-  for toss in route {
-    flight = Course(rig.origin(), rig.at_rest(game.loads), game.loads).throw(toss.peak)
-    expect game.throw(toss.weight, flight.landing)
-  }
-
-  expect game.stars() == 3
+  expect after_throwing_route(rig).stars() == 3
 }
 
 // People's stars are saved by title, so a change to the workshop mustn't swap the mobiles.
@@ -102,18 +93,34 @@ test "half of Monsoon's cups begin sheltered" {
 
 test "from any mess, doing as the hints say reaches the answer" {
   set_time_limit(120s)
-  rig = exhibits[each(0..9)].rig
+  rig = exhibits[each(0..exhibits.size)].rig
   answer = rig.mobile.answer
   var rng = random.new(each(0..4))
   var loads = answer.map(weight => if rng.chance(0.6) { weight } else { 0 })
   if rng.chance(0.3) { rng.shuffle(edit loads) }
   for _ in 0..2 * answer.size {
     hint = hint_for(rig, loads) else break
-    loads = match hint {
-      :toss(toss) => with_load(loads, toss.cup, toss.weight)
-      :wrong_cup(cup) | :too_soon(cup) => with_load(loads, cup, 0)
-    }
+    loads = after_hint(rig, loads, hint)
   }
 
   expect loads == answer
+}
+
+// A hint empties the wrong cups first, so every game comes down to one of these positions.
+test "the hints reach the answer from every position that has no weight in a wrong cup" {
+  set_time_limit(120s)
+  rig = exhibits[each(0..exhibits.size)].rig
+  answer = rig.mobile.answer
+  var next = Map<List<Int>, List<Int>>()
+  for cups in 0..2.pow(answer.size) - 1 {
+    loads = List.filled_by(answer.size, cup => answer[cup] * (cups / 2.pow(cup) % 2))
+    hint = hint_for(rig, loads) else panic("there's no hint for {loads}")
+    next[loads] = after_hint(rig, loads, hint)
+  }
+
+  for start in next.keys() {
+    var loads = start
+    for _ in 0..2 * answer.size { loads = next.get(loads) else break }
+    expect loads == answer
+  }
 }

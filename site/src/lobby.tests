@@ -58,12 +58,14 @@ test "the page builds the pinned mobile for the player's own date, in any langua
   expect tab.attribute(css(".stage > .weight"), "transform") == "translate({seal} 655.0)"
 }
 
-test "a surprise has the size that was asked for" {
+test "a surprise has the size that was asked for, and can be won" {
   tab = open_game()
   tab.click("Mobiles")
   tab.click("Small surprise")
   expect becomes_true(10s, () => tab.count(css(".cup")) == 4)
   expect not tab.is_visible("The collection")
+  for _ in 0..4 { follow_hint(tab) }
+  expect tab.is_visible("Perfectly level") and tab.count(css(".earned")) == 2
 }
 
 test "closing the lobby calls off an order" {

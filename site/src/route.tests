@@ -1,4 +1,39 @@
+import ./flight { Course }
+import ./game { Game, Landing }
 import ./shelter { tight_rig }
+
+fn landing_of(rig: Rig, loads: [Int], toss: Toss) -> Landing {
+  Course(rig.origin(), rig.at_rest(loads), loads).throw(toss.peak).landing
+}
+
+// The game that comes of really throwing each lob on the route, wherever it lands.
+pub fn after_throwing_route(rig: Rig) -> Game {
+  var game = Game(rig.mobile)
+  route = find_route(rig, game.loads) else panic("a fair mobile has a route")
+  for toss in route {
+    expect game.throw(toss.weight, landing_of(rig, game.loads, toss))
+  }
+
+  game
+}
+
+// Does as a hint says, and checks that what it says is so.
+pub fn after_hint(rig: Rig, loads: [Int], hint: Hint) -> List<Int> {
+  match hint {
+    :toss(toss) => {
+      expect not loads.has(toss.weight) and landing_of(rig, loads, toss) == :caught(toss.cup)
+      with_load(loads, toss.cup, toss.weight)
+    }
+    :wrong_cup(cup) => {
+      expect loads[cup] != 0 and loads[cup] != rig.mobile.answer[cup]
+      with_load(loads, cup, 0)
+    }
+    :too_soon(cup) => {
+      expect loads[cup] == rig.mobile.answer[cup]
+      with_load(loads, cup, 0)
+    }
+  }
+}
 
 // From here, the only order that works is A, B and then C.
 fn one_way_rig() -> Rig { Rig { ..tight_rig(), thrower_x: 750.0 } }
