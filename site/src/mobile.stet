@@ -2,6 +2,7 @@
 //
 // Cups are numbered from left to right, so whatever hangs from one end of an arm is a run of
 // neighboring cups. The arms, cords and cups themselves weigh nothing.
+part proofs/mobile
 
 pub type Weight = Int where 1 <= it <= 9
 
@@ -60,10 +61,22 @@ pub fn Pull.tilt(self) -> Int {
   if @right > @left { degrees } else { -degrees }
 }
 
-// `answer` is the arrangement that the mobile was built from, with a weight for each cup. An arm
-// comes before those that hang from it, and the left branch comes before the right.
+// Whether `arms` are one tree over the cups `first..end`. That's a lone cup, or an arm that spans
+// them all, followed by the tree at its left end, and then the tree at its right.
+pub spec fn is_tree(arms: [Arm], first: Int, end: Int) -> Bool {
+  top = arms.first() else return end == first + 1
+  right_branch = top.middle - top.first
+  top.first == first
+    and top.end == end
+    and right_branch <= arms.size
+    and is_tree(arms[1..right_branch], first, top.middle)
+    and is_tree(arms[right_branch..], top.middle, end)
+}
+
+// `answer` is the arrangement that the mobile was built from, with a weight for each cup.
 pub type Mobile { pub readonly arms: List<Arm>, pub readonly answer: List<Int> }
   claim @answer.size == @arms.size + 1
+  claim is_tree(@arms, 0, @answer.size)
   claim every weight in @answer { 1 <= weight <= 9 }
   claim every arm in @arms { balances(arm, @answer) }
 
@@ -89,11 +102,23 @@ pub fn Mobile.join(left: Mobile, distance: Distance, right: Mobile) -> Mobile? {
   var arms: List<Arm> = [top]
   arms.extend(left.arms)
   arms.extend(right.arms.map(arm => arm.shifted(middle)))
+  proof {
+    prove arms[1..middle] == left.arms
+    a_shifted_tree_is_a_tree(right.arms, arms[middle..], 0, right.answer.size, middle)
+  }
+
   Mobile { arms, answer: left.answer + right.answer }
 }
 
 fn Arm.shifted(self, cups: Size) -> Arm {
   Arm { ..self, first: @first + cups, middle: @middle + cups, end: @end + cups }
+}
+
+// No arm is left out or listed twice: each two neighboring cups part at exactly one arm.
+pub proof fn each_gap_has_one_arm(mobile: Mobile) {
+  claim every gap in 1..mobile.answer.size { mobile.arms.count(arm => arm.middle == gap) == 1 } by {
+    a_tree_parts_each_gap_once(mobile.arms, 0, mobile.answer.size, gap)
+  }
 }
 
 pub fn Mobile.cup_count(self) -> Size { @answer.size }
