@@ -129,6 +129,13 @@ pub fn Game.stars(self) -> Stars {
   1 + (if @was_hinted { 0 } else { 1 }) + (if @throws_to_spare() == spare_throws { 1 } else { 0 })
 }
 
+// A weight's number is enough to say where it is: in one cup, or once in the tray.
+pub proof fn each_weight_is_in_one_place(game: Game) {
+  claim every weight in game.mobile.answer {
+    copies(game.tray, weight) + copies(game.loads, weight) == 1
+  }
+}
+
 // Every mobile can be won: a game whose cups hold the arrangement that it was built from is won.
 pub proof fn the_answer_wins(game: Game) {
   claim if game.loads == game.mobile.answer { game.outcome() == :won }

@@ -73,11 +73,14 @@ pub spec fn is_tree(arms: [Arm], first: Int, end: Int) -> Bool {
     and is_tree(arms[right_branch..], top.middle, end)
 }
 
+pub spec fn are_all_different(weights: [Int]) -> Bool { weights.all_distinct(weight => weight) }
+
 // `answer` is the arrangement that the mobile was built from, with a weight for each cup.
 pub type Mobile { pub readonly arms: List<Arm>, pub readonly answer: List<Int> }
   claim @answer.size == @arms.size + 1
   claim is_tree(@arms, 0, @answer.size)
   claim every weight in @answer { 1 <= weight <= 9 }
+  claim are_all_different(@answer)
   claim every arm in @arms { balances(arm, @answer) }
 
 // The smallest mobile is a lone cup.
@@ -88,10 +91,16 @@ pub fn Mobile.cup(weight: Weight) -> Mobile {
 }
 
 // Hangs two mobiles from a new arm, with the left one at `distance` and the right one wherever it
-// balances. It's none if that isn't on a notch.
+// balances. It's none if that isn't on a notch, or if they have a weight in common.
 pub fn Mobile.join(left: Mobile, distance: Distance, right: Mobile) -> Mobile? {
+  spec is_on_a_notch = any other: Distance {
+    left.answer.sum() * distance == right.answer.sum() * other
+  }
+
+  claim (result is not none) == (is_on_a_notch and are_all_different(left.answer + right.answer))
   claim if result is some(joined) { joined.answer == left.answer + right.answer }
 
+  if left.answer.any(weight => right.answer.has(weight)) { return none }
   pull = left.answer.sum() * distance
   right_load = right.answer.sum()
   if pull % right_load != 0 { return none }

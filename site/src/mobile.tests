@@ -24,6 +24,11 @@ test "a join that would balance between notches, or past the last, is refused" {
   expect Mobile.join(Mobile.cup(5), 2, Mobile.cup(1)) is none
 }
 
+test "a join that would give a mobile two weights alike is refused" {
+  expect Mobile.join(Mobile.cup(2), 1, Mobile.cup(2)) is none
+  expect Mobile.join(Mobile.cup(6), 3, three_cups()) is none
+}
+
 test "an arm feels everything that hangs below it" {
   pull = three_cups().arms[0].pull([1, 6, 2])
   expect pull == Pull { left_load: 7, right_load: 2, left: 28, right: 4 }
