@@ -9,17 +9,16 @@ fn permutations(items: [Int]) -> List<List<Int>> {
   )
 }
 
-test "counting answers agrees with trying every arrangement" {
+test "trying every arrangement of a draft finds its answer, and no other" {
   cups = each(4, 5)
-  var counts = Set<Int>()
+  var tried = 0
   for seed in 0..1500 {
     mobile = draft(cups, seed)?.mobile else continue
-    count = permutations(mobile.answer).count(loads => mobile.is_level(loads))
-    expect count_answers(mobile) == count
-    counts.add(count)
+    tried += 1
+    expect permutations(mobile.answer).filter(loads => mobile.is_level(loads)) == [mobile.answer]
   }
 
-  expect counts.has(1) and not counts.has(0)
+  expect tried > 0
 }
 
 test "a mobile that can't be thrown in any order isn't fair" {

@@ -1,5 +1,5 @@
 // One attempt at one mobile: where each weight is, and how many throws are left.
-import ./mobile { Mobile, balances }
+import ./mobile { Mobile, balances, only_the_answer_balances }
 
 // The player gets a throw for each weight, and this many more.
 pub const spare_throws = 6
@@ -136,7 +136,17 @@ pub proof fn each_weight_is_in_one_place(game: Game) {
   }
 }
 
-// Every mobile can be won: a game whose cups hold the arrangement that it was built from is won.
-pub proof fn the_answer_wins(game: Game) {
-  claim if game.loads == game.mobile.answer { game.outcome() == :won }
+// Every mobile can be won, by the arrangement that it was built from and by no other. So a hint is
+// right to call any other cup the wrong one.
+pub proof fn just_the_answer_wins(game: Game) {
+  claim (game.outcome() == :won) == (game.loads == game.mobile.answer)
+
+  if game.tray.is_empty() {
+    (loads, answer) = (game.loads, game.mobile.answer)
+    prove every weight in loads + answer { loads.count_of(weight) == answer.count_of(weight) } by {
+      prove copies(loads, weight) == copies(answer, weight)
+    }
+
+    only_the_answer_balances(game.mobile, loads)
+  }
 }

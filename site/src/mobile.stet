@@ -130,6 +130,16 @@ pub proof fn each_gap_has_one_arm(mobile: Mobile) {
   }
 }
 
+// Every mobile has just one answer. No other arrangement of its weights balances every arm.
+pub proof fn only_the_answer_balances(mobile: Mobile, loads: [Int]) {
+  require is_permutation(loads, mobile.answer)
+  claim (every arm in mobile.arms { balances(arm, loads) }) == (loads == mobile.answer)
+
+  if every arm in mobile.arms { balances(arm, loads) } {
+    the_total_fixes_each_cup(mobile.arms, 0, loads.size, loads, mobile.answer)
+  }
+}
+
 pub fn Mobile.cup_count(self) -> Size { @answer.size }
 
 // The weights that the player is given. They're sorted, so that their order gives nothing away.

@@ -32,3 +32,20 @@ proof fn a_tree_parts_each_gap_once(arms: [Arm], first: Int, end: Int, gap: Int)
     prove arms == [top] + arms[1..split] + arms[split..]
   }
 }
+
+// A balanced arm can share its load between its two ends in just one way. So the load on a whole
+// tree fixes the load on each branch, and so on down to the cups.
+proof fn the_total_fixes_each_cup(arms: [Arm], first: Int, end: Int, one: [Int], other: [Int]) {
+  require is_tree(arms, first, end), 0 <= first < end <= one.size, one.size == other.size
+  require every arm in arms { balances(arm, one) and balances(arm, other) }
+  require one[first..end].sum() == other[first..end].sum()
+  decreases arms.size
+  claim one[first..end] == other[first..end]
+
+  if arms.first() is some(top) {
+    split = top.middle - top.first
+    prove one[first..top.middle].sum() == other[first..top.middle].sum()
+    the_total_fixes_each_cup(arms[1..split], first, top.middle, one, other)
+    the_total_fixes_each_cup(arms[split..], top.middle, end, one, other)
+  }
+}
