@@ -26,12 +26,22 @@ pub type Game {
   }
   // There's an empty cup for each weight in the tray, so an empty tray means a full mobile.
   claim @tray.size == copies(@loads, 0)
+  // Each weight that's in a cup took a throw to get there.
+  claim @throws_left <= @tray.size + spare_throws
+  // No move gives a throw back, makes up for one that was wasted, or forgets a hint.
+  claim every method {
+    @mobile == old @mobile
+      and @throws_left <= old @throws_left
+      and @throws_left - @tray.size <= old @throws_left - (old @tray).size
+      and (@was_hinted or not old @was_hinted)
+  }
 
 spec fn copies(weights: [Int], weight: Int) -> Int { weights.count(other => other == weight) }
 
 pub fn Game.new(mobile: Mobile) -> Game {
   claim result.mobile == mobile and is_permutation(result.tray, mobile.answer)
   claim result.throws_left == mobile.answer.size + spare_throws
+  claim not result.was_hinted and every load in result.loads { load == 0 }
 
   Game {
     mobile,
@@ -103,7 +113,11 @@ pub fn Game.tip_out(edit self, cup: Size) -> Bool {
   true
 }
 
-pub fn Game.note_hint(edit self) { @was_hinted = true }
+pub fn Game.note_hint(edit self) {
+  claim identical(self, Game { ..old self, was_hinted: true })
+
+  @was_hinted = true
+}
 
 // How many more throws can go wrong. It's negative once there are too few to empty the tray.
 pub fn Game.throws_to_spare(self) -> Int { @throws_left - @tray.size }
@@ -122,8 +136,13 @@ pub type Stars = Int where 0 <= it <= 3
 
 // One star is for winning, one for needing no hint, and one for wasting no throw.
 pub fn Game.stars(self) -> Stars {
-  claim (result > 0) == (@outcome() == :won)
-  claim if result == 3 { not @was_hinted and @throws_left == spare_throws }
+  // A win that wastes nothing takes one throw for each cup, and so leaves all the spare ones.
+  spec is_won = @outcome() == :won
+  spec was_wasteful = @throws_left < spare_throws
+  claim (result == 0) == not is_won
+  claim (result == 1) == (is_won and @was_hinted and was_wasteful)
+  claim (result == 2) == (is_won and @was_hinted != was_wasteful)
+  claim (result == 3) == (is_won and not @was_hinted and @throws_left == spare_throws)
 
   if @outcome() != :won { return 0 }
   1 + (if @was_hinted { 0 } else { 1 }) + (if @throws_to_spare() == spare_throws { 1 } else { 0 })
