@@ -58,7 +58,13 @@ pub type Course {
   empty_cups: List<(Size, Vector)>,
 }
 
+pub spec fn Course.has_empty(self, cup: Size) -> Bool { @empty_cups.any(empty => empty.0 == cup) }
+
 pub fn Course.new(origin: Vector, pose: Pose, loads: [Int]) -> Course {
+  claim every cup: Size {
+    if result.has_empty(cup) { loads.get(cup) == 0 }
+  }
+
   var obstacles: List<Obstacle> = pose.beams.map(beam => Obstacle.rod(beam.left, beam.right))
   var empty_cups = List<(Size, Vector)>()
   half_mouth = Vector { x: room.cup_radius }
@@ -138,6 +144,8 @@ pub data Flight { path: List<Vector>, knocks: List<Size>, landing: Landing }
 // A weight can rattle in off the rim of an empty cup. Anything else that it hits knocks it clear of
 // the mobile, since lucky rebounds would otherwise make nonsense of a cup's shelter.
 pub fn Course.throw(self, peak: Vector) -> Flight {
+  claim if result.landing is :caught(cup) { @has_empty(cup) }
+
   var body = Body(@origin, nearest_allowed(peak))
   var flight = Flight { path: [body.position], knocks: [], landing: :missed }
   var is_knocked_clear = false

@@ -6,6 +6,14 @@ import ./shelter { is_sheltered }
 
 // Pencils `weight` on a cup, and rubs it off any other. Doing the same again rubs it out.
 pub fn toggle_mark(marks: [Int], cup: Size, weight: Int) -> List<Int> {
+  claim result.size == marks.size
+  claim every i, mark in marks {
+    if weight > 0 {
+      (result[i] == weight) == (i == cup and mark != weight)
+        and if i != cup and mark != weight { result[i] == mark }
+    }
+  }
+
   List.filled_by(marks.size, i => {
     if marks[i] == weight { 0 } else if i == cup { weight } else { marks[i] }
   })
@@ -13,6 +21,11 @@ pub fn toggle_mark(marks: [Int], cup: Size, weight: Int) -> List<Int> {
 
 // The marks that still apply, since their cup is empty and their weight isn't in another.
 pub fn open_marks(marks: [Int], loads: [Int]) -> List<Int> {
+  claim result.size == marks.size
+  claim every i, mark in result {
+    mark == 0 or (mark == marks[i] and loads.get(i) == 0 and not loads.has(mark))
+  }
+
   List.filled_by(marks.size, i => if loads[i] == 0 and not loads.has(marks[i]) {
     marks[i]
   } else {

@@ -5,14 +5,23 @@ import ./vector { Vector }
 
 pub data Toss { weight: Int, cup: Size, peak: Vector }
 
+// Whether a toss takes a weight to its own cup, and that cup is empty.
+pub spec fn is_right(toss: Toss, rig: Rig, loads: [Int]) -> Bool {
+  rig.mobile.answer.get(toss.cup) == toss.weight and loads.get(toss.cup) == 0
+}
+
 // Clear lobs that put the rest of the answer into the empty cups, in order. It's none if every
 // order runs into a sheltered cup.
 pub fn find_route(rig: Rig, loads: [Int]) -> List<Toss>? {
+  claim if result is some(route) and route.first() is some(toss) { is_right(toss, rig, loads) }
+
   var dead_ends = Set<List<Int>>()
   search(rig, loads, edit dead_ends)
 }
 
 fn search(rig: Rig, loads: [Int], edit dead_ends: Set<List<Int>>) -> List<Toss>? {
+  claim if result is some(route) and route.first() is some(toss) { is_right(toss, rig, loads) }
+
   if not loads.has(0) { return [] }
   if dead_ends.has(loads) { return none }
   for cup, weight in rig.mobile.answer {
@@ -31,8 +40,21 @@ pub fn with_load(loads: [Int], cup: Size, weight: Int) -> List<Int> {
 
 pub type Hint = toss(Toss) | wrong_cup(cup: Size) | too_soon(cup: Size)
 
+pub spec fn is_misplaced(rig: Rig, loads: [Int], cup: Int) -> Bool {
+  loads.get(cup) is some(load) and load != 0 and rig.mobile.answer.get(cup) != load
+}
+
 // The next step toward the answer. It's none if the answer is in place, or can't be thrown at all.
 pub fn hint_for(rig: Rig, loads: [Int]) -> Hint? {
+  // A hint never sends a weight to the wrong cup, and never says that a right cup is wrong.
+  claim if result is some(:toss(toss)) { is_right(toss, rig, loads) }
+  claim if result is some(:wrong_cup(cup)) { is_misplaced(rig, loads, cup) }
+  claim if result is some(:too_soon(cup)) { cup < loads.size and loads[cup] != 0 }
+
+  // A weight in the wrong cup is pointed out before anything else.
+  claim (result is some(:wrong_cup(_)))
+    == any cup in 0..loads.size { is_misplaced(rig, loads, cup) }
+
   for cup, load in loads {
     if load != 0 and load != rig.mobile.answer[cup] { return :wrong_cup(cup) }
   }
@@ -53,6 +75,10 @@ fn cup_to_empty(rig: Rig, loads: [Int]) -> Size? {
 }
 
 fn sets_of_full_cups(loads: [Int]) -> List<List<Size>> {
+  claim every cups in result {
+    every cup in cups { cup < loads.size and loads[cup] != 0 }
+  }
+
   var sets: List<List<Size>> = [[]]
   for cup, load in loads {
     if load != 0 { sets.append(sets.map(cups => cups + [cup])) }
