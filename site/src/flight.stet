@@ -1,7 +1,7 @@
 // The flight of a thrown weight. It's worked out in full at the moment of the throw, in fixed
 // steps, so the same aim gives the same result on any screen.
 import ./game { Landing }
-import ./rig { Pose }
+import ./rig { Pose, Rig }
 import ./room
 import ./vector { Vector }
 
@@ -79,6 +79,11 @@ pub fn Course.new(origin: Vector, pose: Pose, loads: [Int]) -> Course {
   }
 
   Course { origin, obstacles, empty_cups }
+}
+
+// The course through a mobile that has come to rest with these weights in its cups.
+pub fn Course.through(rig: Rig, loads: [Int]) -> Course {
+  Course(rig.origin(), rig.at_rest(loads), loads)
 }
 
 // The cup that a weight at `position` has dropped into, if any.

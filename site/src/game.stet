@@ -5,6 +5,7 @@ import ./mobile { Mobile, balances, only_the_answer_balances }
 pub const spare_throws = 6
 
 pub type Landing = caught(cup: Size) | missed
+pub data Throw { weight: Int, landing: Landing }
 pub type Outcome = playing | won | lost
 
 // `loads` has the weight in each cup, and 0 for an empty one. A weight stays in `tray` until its
@@ -63,23 +64,32 @@ pub fn Game.outcome(self) -> Outcome {
   if @throws_left == 0 { :lost } else { :playing }
 }
 
-pub fn Game.can_throw(self, weight: Int) -> Bool { @throws_left > 0 and @tray.has(weight) }
+pub spec fn Game.allows(self, throw: Throw) -> Bool {
+  has_room = if throw.landing is :caught(cup) { @loads.get(cup) == 0 } else { true }
+  @throws_left > 0 and @tray.has(throw.weight) and has_room
+}
+
+// Whether this is what `throw` makes of the game `earlier`. A miss costs its throw and nothing
+// else, and a catch also fills that cup and no other.
+pub spec fn Game.follows(self, earlier: Game, throw: Throw) -> Bool {
+  @throws_left == earlier.throws_left - 1
+    and @mobile == earlier.mobile
+    and @was_hinted == earlier.was_hinted
+    and match throw.landing {
+      :missed => @tray == earlier.tray and @loads == earlier.loads
+      :caught(cup) => every i in 0..@loads.size {
+        @loads[i] == if i == cup { throw.weight } else { earlier.loads[i] }
+      }
+    }
+}
 
 // Records a throw. It's refused, at no cost, if it couldn't have happened.
 pub fn Game.throw(edit self, weight: Int, landing: Landing) -> Bool {
-  spec has_room = if landing is :caught(cup) { (old @loads).get(cup) == 0 }
-  claim result == (old @throws_left > 0 and (old @tray).has(weight) and has_room)
-  claim if result { @throws_left == old @throws_left - 1 } else { identical(self, old self) }
-  claim @mobile == old @mobile and @was_hinted == old @was_hinted
-
-  // A miss costs its throw and nothing else.
-  claim if landing is :missed { @tray == old @tray and @loads == old @loads }
-
-  // A catch fills that cup and no other.
-  claim if result and landing is :caught(cup) {
-    every i in 0..@loads.size {
-      @loads[i] == if i == cup { weight } else { (old @loads)[i] }
-    }
+  claim result == old @allows(Throw { weight, landing })
+  claim if result {
+    @follows(old self, Throw { weight, landing })
+  } else {
+    identical(self, old self)
   }
 
   if @throws_left == 0 { return false }

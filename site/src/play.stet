@@ -1,20 +1,21 @@
 // The game that's being played, and the things that the player can do to it.
 import ./aim
+import ./attempt { Attempt }
 import ./flight { Course }
 import ./gallery { Exhibit, exhibits }
-import ./game { Game, Landing }
+import ./game { Throw }
 import ./motion
 import ./plan
 import ./progress
-import ./route
 import ./shelter
 import ./sound
 import ./vector { Vector }
 import ./welcome
 import ./words
 
-pub var exhibit = progress.first_unsolved()
-pub var game = Game(@exhibit.rig.mobile)
+var current = Attempt(progress.first_unsolved())
+pub live exhibit = @current.exhibit
+pub live game = @current.game
 
 // A sentence about what has just happened.
 pub var news: Text = words.how_to_aim
@@ -22,15 +23,12 @@ pub var news: Text = words.how_to_aim
 // The path of the last throw if it missed, which helps with aiming the next.
 pub var last_miss = List<Vector>()
 
-var picked: Int? = none
 var penciled = List.filled(@game.loads.size, 0)
 var cup_in_view: Size? = none
 
-// The weight that will be thrown next.
-pub live held = @game.tray.first_where(weight => weight == @picked) else @game.tray.min()
-
-pub live course = Course(@exhibit.rig.origin(), @exhibit.rig.at_rest(@game.loads), @game.loads)
-pub live is_ready = @game.outcome() == :playing and not throw.running
+pub live held = @current.held()
+pub live course = Course.through(@exhibit.rig, @game.loads)
+pub live is_ready = @current.is_ready()
 
 pub live is_first_throw = @is_ready
   and @game.throws_made() == 0
@@ -54,17 +52,17 @@ pub fn choose(next: Exhibit) {
 
 pub fn start(next: Exhibit) {
   @penciled = List.filled(next.rig.mobile.cup_count(), 0)
-  @exhibit = next
-  start_over()
+  begin(next)
 }
 
 // The pencil marks are kept, since the sums haven't changed.
-pub fn start_over() {
+pub fn start_over() { begin(@exhibit) }
+
+fn begin(next: Exhibit) {
   throw.stop()
   motion.reset()
   aim.cancel()
-  @game = Game(@exhibit.rig.mobile)
-  @picked = none
+  @current = Attempt(next)
   @cup_in_view = none
   @last_miss = []
   @news = words.how_to_aim
@@ -72,18 +70,14 @@ pub fn start_over() {
 
 pub fn say(sentence: Str) { @news = sentence }
 
-pub fn pick(weight: Int) {
-  if @is_ready and @game.tray.has(weight) { @picked = weight }
-}
+pub fn pick(weight: Int) { @current.pick(weight) }
 
 pub fn look_at(cup: Size?) { @cup_in_view = cup }
 
 // A full cup is tipped out, and an empty one has the held weight penciled on it.
 pub fn press_cup(cup: Size) {
   if not @is_ready { return }
-  load = @game.loads[cup]
-  if @game.tip_out(cup) {
-    @picked = load
+  if @current.tip_out(cup) is some(load) {
     @cup_in_view = none
     @news = words.tipped(load, cup)
     swing()
@@ -93,24 +87,16 @@ pub fn press_cup(cup: Size) {
 }
 
 pub fn ask_for_hint() {
-  if not @is_ready { return }
-  hint =
-    route.hint_for(@exhibit.rig, @game.loads) else panic("a fair mobile always has a next step")
-  @game.note_hint()
+  hint = @current.take_hint() else return
   @news = words.hint(hint, @game.loads)
   @cup_in_view = none
-  if hint is :toss(toss) {
-    @picked = toss.weight
-    aim.set(toss.peak)
-  }
+  if hint is :toss(toss) { aim.set(toss.peak) }
 }
 
 pub action throw(peak: Vector) {
   skip if running
 
-  weight = @held else return
-  if not @game.can_throw(weight) { return }
-  flight = @course.throw(peak)
+  flight = @current.launch(peak) else return
   @last_miss = []
   @cup_in_view = none
 
@@ -125,11 +111,7 @@ pub action throw(peak: Vector) {
   }
 
   motion.land()
-  record(weight, flight.landing)
-}
-
-fn record(weight: Int, landing: Landing) {
-  if not @game.throw(weight, landing) { panic("the game changed while a weight was in the air") }
+  Throw { weight, landing } = @current.land() else panic("a new attempt stops the old one's throw")
   @news = words.landed(weight, landing)
   if landing == :missed { return }
   sound.chime(weight)

@@ -47,7 +47,7 @@ pub spec fn is_misplaced(rig: Rig, loads: [Int], cup: Int) -> Bool {
 // The next step toward the answer. It's none if the answer is in place, or can't be thrown at all.
 pub fn hint_for(rig: Rig, loads: [Int]) -> Hint? {
   // A hint never sends a weight to the wrong cup, and never says that a right cup is wrong.
-  claim if result is some(:toss(toss)) { is_right(toss, rig, loads) }
+  claim if result is some(:toss(toss)) { is_right(toss, rig, loads) and not loads.has(toss.weight) }
   claim if result is some(:wrong_cup(cup)) { is_misplaced(rig, loads, cup) }
   claim if result is some(:too_soon(cup)) { cup < loads.size and loads[cup] != 0 }
 

@@ -3,7 +3,7 @@ import ./game { Game, Landing }
 import ./shelter { tight_rig }
 
 fn landing_of(rig: Rig, loads: [Int], toss: Toss) -> Landing {
-  Course(rig.origin(), rig.at_rest(loads), loads).throw(toss.peak).landing
+  Course.through(rig, loads).throw(toss.peak).landing
 }
 
 // The game that comes of really throwing each lob on the route, wherever it lands.

@@ -1,0 +1,133 @@
+// A game as it's played in the room, where a throw takes time. The weight and its landing are
+// settled as it's let go, and nothing else can happen until it has landed.
+import ./flight { Course, Flight }
+import ./gallery { Exhibit }
+import ./game { Game, Throw }
+import ./route { Hint }
+import ./vector { Vector }
+
+// `pending` is the throw that's in the air, or is waiting for the mobile to stop swinging.
+pub type Attempt {
+  pub readonly exhibit: Exhibit,
+  pub readonly game: Game,
+  pub readonly pending: Throw?,
+  picked: Int?,
+}
+  // The mobile that's drawn is the one that's played.
+  claim identical(@game.mobile, @exhibit.rig.mobile)
+  // A pending throw is of the weight that's shown as held, and the game can't refuse it.
+  claim if @pending is some(throw) { throw.weight == held(@game, @picked) and @game.allows(throw) }
+  claim every method { identical(@exhibit, old @exhibit) }
+  // Whatever is pressed meanwhile, a pending throw lands on the game that it was thrown in.
+  claim every method except [land] {
+    if old @pending is not none { identical(self, old self) }
+  }
+  // Only a landing costs a throw, and only a launch leads to one.
+  claim every method except [land] { @game.throws_left == old @game.throws_left }
+  claim every method except [land, launch] { @pending == old @pending }
+  // Nothing else moves a weight, or counts as a hint.
+  claim every method except [land, tip_out] { @game.loads == old @game.loads }
+  claim every method except [take_hint] { @game.was_hinted == old @game.was_hinted }
+  // A game that's over stays as it ended, and so do its stars.
+  claim every method {
+    if old @game.outcome() != :playing { identical(self, old self) }
+  }
+
+pub fn Attempt.new(exhibit: Exhibit) -> Attempt {
+  claim identical(result.exhibit, exhibit) and identical(result.game, Game(exhibit.rig.mobile))
+  claim result.is_ready()
+
+  Attempt { exhibit, game: Game(exhibit.rig.mobile), pending: none, picked: none }
+}
+
+pub fn Attempt.is_ready(self) -> Bool {
+  claim result == (@pending is none and @game.outcome() is not (:won | :lost))
+
+  @game.outcome() == :playing and @pending is none
+}
+
+// The weight that will be thrown next.
+pub fn Attempt.held(self) -> Int? {
+  claim if result is some(weight) { @game.tray.has(weight) } else { @game.tray.is_empty() }
+
+  held(@game, @picked)
+}
+
+fn held(game: Game, picked: Int?) -> Int? {
+  game.tray.first_where(weight => weight == picked) else game.tray.min()
+}
+
+pub fn Attempt.pick(edit self, weight: Int) {
+  claim identical(@game, old @game)
+  claim if old @is_ready() and @game.tray.has(weight) {
+    @held() == weight
+  } else {
+    identical(self, old self)
+  }
+
+  if @is_ready() and @game.tray.has(weight) { @picked = weight }
+}
+
+// Lets go of the held weight. Nothing is charged until it lands.
+pub fn Attempt.launch(edit self, peak: Vector) -> Flight? {
+  claim (result is not none) == (old @is_ready() and not @game.tray.is_empty())
+  claim identical(@game, old @game)
+  claim if result is some(flight) {
+    @pending is some(throw) and throw.weight == old @held() and throw.landing == flight.landing
+  } else {
+    identical(self, old self)
+  }
+
+  if not @is_ready() { return none }
+  weight = try @held()
+  flight = Course.through(@exhibit.rig, @game.loads).throw(peak)
+  @pending = Throw { weight, landing: flight.landing }
+  flight
+}
+
+// Charges the pending throw and clears it, so that it can't be charged again.
+pub fn Attempt.land(edit self) -> Throw? {
+  claim result == old @pending and @pending is none
+  claim if result is some(throw) {
+    @game.follows(old @game, throw)
+  } else {
+    identical(self, old self)
+  }
+
+  throw = try @pending
+  @pending = none
+  _ = @game.throw(throw.weight, throw.landing)
+  throw
+}
+
+// Returns the weight that fell out of the cup, which is then the one that's held.
+pub fn Attempt.tip_out(edit self, cup: Size) -> Int? {
+  claim (result is not none) == (old @is_ready() and ((old @game.loads).get(cup) else 0) > 0)
+  claim if result is none { identical(self, old self) }
+  claim if result is some(weight) { weight == (old @game.loads)[cup] and @held() == weight }
+  claim every i, load in old @game.loads {
+    @game.loads[i] == if i == cup and result is not none { 0 } else { load }
+  }
+
+  weight = try @game.loads.get(cup)
+  if not @is_ready() or not @game.tip_out(cup) { return none }
+  @picked = weight
+  weight
+}
+
+pub fn Attempt.take_hint(edit self) -> Hint? {
+  claim (result is not none) == old @is_ready()
+  claim if result is not none { @game.was_hinted } else { identical(self, old self) }
+  claim if result is some(:toss(toss)) { @held() == toss.weight }
+
+  if not @is_ready() { return none }
+  hint =
+    route.hint_for(@exhibit.rig, @game.loads) else panic("a fair mobile always has a next step")
+  @game.note_hint()
+  if hint is :toss(toss) {
+    prove @game.tray.has(toss.weight) by { game.each_weight_is_in_one_place(@game) }
+    @picked = toss.weight
+  }
+
+  hint
+}
