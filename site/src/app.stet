@@ -1,5 +1,7 @@
 // The page's frame: a ceiling, a wall with the mobile and its placard, and a floor.
 import icons { Icon }
+import ./attempt
+import ./route
 import ./welcome
 import ./floor { Floor }
 import ./help { Help }
@@ -9,6 +11,12 @@ import ./lobby
 import ./play
 import ./sound
 import ./stage { Stage }
+
+// These cover every handler, action and task, so that none can go around an Attempt's claims.
+claim never uses attempt.Attempt.launch except [play.throw]
+claim never uses attempt.Attempt.land except [play.throw]
+claim never uses attempt.Attempt.new except [play.begin, play.first_attempt]
+claim never uses route.hint_for except [attempt.Attempt.take_hint]
 
 view Page() {
   var shows_help = false

@@ -13,9 +13,12 @@ import ./vector { Vector }
 import ./welcome
 import ./words
 
-var current = Attempt(progress.first_unsolved())
+var current = first_attempt()
 pub live exhibit = @current.exhibit
 pub live game = @current.game
+
+// An Attempt takes no move while a throw is pending, so one must never be left that way.
+tested claim (@current.pending is not none) == throw.running
 
 // A sentence about what has just happened.
 pub var news: Text = words.how_to_aim
@@ -38,6 +41,8 @@ pub live is_first_throw = @is_ready
 pub live sheltered = shelter.sheltered_cups(@exhibit.rig, @game.loads)
 pub live marks = plan.open_marks(@penciled, @game.loads)
 pub live forecast = forecast_in_view()
+
+fn first_attempt() -> Attempt { Attempt(progress.first_unsolved()) }
 
 fn forecast_in_view() -> plan.Forecast? {
   cup = try @cup_in_view
@@ -95,6 +100,13 @@ pub fn ask_for_hint() {
 
 pub action throw(peak: Vector) {
   skip if running
+
+  await play_out(peak)
+}
+
+fn play_out(peak: Vector) {
+  // Unless a new attempt stops it, each throw that's let go goes on to land.
+  claim if succeeds { Attempt.launch returned none or Attempt.land called }
 
   flight = @current.launch(peak) else return
   @last_miss = []

@@ -1,7 +1,10 @@
-import test_tabs { css, wait }
+import test_tabs { BrowserTab, css, wait }
 import ./vector { Vector }
 import ./gallery { exhibits }
-import ./helpers { cups, follow_hint, into_a, lob, news, open_after, open_game }
+import ./helpers {
+  cups, drag_to, follow_hint, into_a, lob, news, open_after, open_game, then_into_b, throws_left,
+  tray,
+}
 
 with test_tabs
 
@@ -45,6 +48,69 @@ test "a throw waits for the mobile to stop swinging" {
   expect tab.is_visible("Weight 6") and not tab.is_disabled("Weight 6")
   wait(3s)
   expect cups(tab) == "3A 6B"
+}
+
+type Meddling =
+  | other_weight
+  | digit
+  | full_cup
+  | empty_cup
+  | hint
+  | throw_again
+  | aim
+  | escape
+  | help
+
+fn meddle(tab: BrowserTab, meddling: Meddling) {
+  match meddling {
+    :other_weight => tab.click("Weight 4")
+    :digit => tab.press("4")
+    :full_cup => tab.press_in("Cup A", "enter")
+    :empty_cup => tab.press_in("Cup C", "enter")
+    :hint => tab.click("Hint")
+    :throw_again => tab.press("t")
+    :aim => tab.press("up")
+    :escape => tab.press("escape")
+    :help => {
+      tab.click("How to play")
+      tab.press("escape")
+    }
+  }
+}
+
+test "a throw is charged once, to its own weight, whatever is pressed while it waits or flies" {
+  set_time_limit(120s)
+  tab = open_after(1)
+  tab.click("Hint")
+  tab.click("Throw")
+  expect test_tabs.becomes_true(3s, () => cups(tab) == "1A B C")
+
+  // The hint's lob for the 2 is caught, unless the aim is moved well off it.
+  is_a_miss = each(false, true)
+  tab.click("Hint")
+  if is_a_miss {
+    for _ in 0..5 { tab.press("shift+down") }
+  }
+
+  tab.click("Throw")
+  is_flying = each(false, true)
+  if is_flying { expect test_tabs.becomes_true(3s, () => tray(tab) == "4") }
+  expect (tray(tab), throws_left(tab)) == (if is_flying { "4" } else { "2 4" }, "8")
+  meddle(tab, Meddling.all[each(0..Meddling.all.size)])
+  wait(5s)
+  expect (cups(tab), tray(tab)) == if is_a_miss { ("1A B C", "2 4") } else { ("1A 2B C", "4") }
+  expect throws_left(tab) == "7" and tab.count(css(".mark")) == 0
+}
+
+test "a hint that's asked for during a throw isn't given, and costs no star" {
+  tab = open_game()
+  drag_to(tab, into_a)
+  tab.pointer_up()
+  wait(200ms)
+  tab.click("Hint")
+  wait(4s)
+  lob(tab, then_into_b)
+  expect news(tab) == "You won in 2 throws, wasted none, and took no hint."
 }
 
 test "the ledger reads right on a mobile of several arms" {
