@@ -9,6 +9,7 @@ import ./keys
 import ./ledger { Ledger }
 import ./lobby
 import ./play
+import ./progress
 import ./sound
 import ./stage { Stage }
 
@@ -17,6 +18,9 @@ claim never uses attempt.Attempt.launch except [play.throw]
 claim never uses attempt.Attempt.land except [play.throw]
 claim never uses attempt.Attempt.new except [play.begin, play.first_attempt]
 claim never uses route.hint_for except [attempt.Attempt.take_hint]
+
+// Stars are saved in one way, which can't lower them.
+claim never uses Storage.set except [progress.record, sound.toggle]
 
 view Page() {
   var shows_help = false

@@ -132,7 +132,7 @@ fn play_out(peak: Vector) {
 }
 
 fn celebrate() {
-  if not welcome.is_showing { progress.record(@exhibit.title, @game.stars()) }
+  if not welcome.is_showing { progress.record(@current) }
   sound.tune(@game.loads)
   motion.twirl()
 }

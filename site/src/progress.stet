@@ -1,6 +1,8 @@
 // The stars that this browser's player has won.
 import json { Json }
 import storage
+import ./attempt { Attempt }
+import ./best { keep_best }
 import ./gallery { Exhibit, exhibits }
 import ./game { Stars }
 
@@ -14,9 +16,8 @@ pub live total_stars = exhibits.sum(exhibit => stars_for(exhibit.title))
 
 pub fn stars_for(title: Str) -> Stars { @saved.value.stars.get(title) else 0 }
 
-pub fn record(title: Text, stars: Stars) {
-  @saved.change(it => it.stars[title] = max(stars, it.stars.get(title) else 0))
-}
+// This changes the newest saved value, since another tab may have won stars too.
+pub fn record(attempt: Attempt) { @saved.change(it => keep_best(edit it.stars, attempt)) }
 
 pub fn first_unsolved() -> Exhibit {
   exhibits.first_where(exhibit => stars_for(exhibit.title) == 0) else exhibits[0]
