@@ -26,6 +26,22 @@ test "a weight can rattle in off the rim" {
   expect flight.landing == :caught(2) and flight.knocks.size == 1
 }
 
+test "a weight that keeps rattling on a rim falls off at its fifth knock" {
+  level = course([0, 0, 0])
+  var fallen = 0
+  for tenths in 5400..6000 {
+    for y in 100..220 by 10 {
+      flight = level.throw(Vector { x: F64(tenths) / 10.0, y: F64(y) })
+      expect flight.knocks.size <= 5
+      if flight.knocks.size < 5 { continue }
+      expect flight.landing == :missed
+      fallen += 1
+    }
+  }
+
+  expect fallen > 0
+}
+
 test "a weight that hits an arm is knocked clear, and touches nothing else" {
   flight = course([0, 0, 0]).throw(Vector { x: 550.0, y: 60.0 })
   expect flight.landing == :missed and flight.knocks.size == 1

@@ -82,6 +82,31 @@ test "a sheltered cup has an umbrella, until a catch brings it out" {
   expect cups(tab) == "A 6B C" and tab.count(css(".umbrella")) == 0
 }
 
+test "an umbrella isn't a lid, so a lucky throw into a sheltered cup counts" {
+  tab = open_after(2)
+  expect tab.texts(css(".sheltered .letter")) == ["A"]
+  lob(tab, Vector { x: 284.0, y: 151.0 })
+  expect (cups(tab), throws_left(tab)) == ("1A B C", "8")
+}
+
+test "each attempt is judged by itself, after starting over or a reload" {
+  tab = open_game()
+  tab.click("Hint")
+  lob(tab, at_nothing)
+  lob(tab, into_a)
+  expect (cups(tab), throws_left(tab)) == ("3A B", "6")
+  if each(true, false) {
+    tab.click("Start over")
+  } else {
+    tab.reload()
+    tab.click("Play")
+  }
+
+  expect (cups(tab), throws_left(tab)) == ("A B", "8")
+  win_first_mobile(tab)
+  expect tab.stored(:local, "progress") == `{"stars":{"First Pair":3}}`
+}
+
 test "a solved mobile turns once, and comes back to where it was" {
   tab = open_game()
   at_rest = tab.attribute(css(".rod"), "x1")
