@@ -29,7 +29,6 @@ proof fn a_tree_parts_each_gap_once(arms: [Arm], first: Int, end: Int, gap: Int)
     split = top.middle - top.first
     a_tree_parts_each_gap_once(arms[1..split], first, top.middle, gap)
     a_tree_parts_each_gap_once(arms[split..], top.middle, end, gap)
-    prove arms == [top] + arms[1..split] + arms[split..]
   }
 }
 
