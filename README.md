@@ -44,27 +44,79 @@ Decided here, where the brief is silent:
 
 ## What's proved
 
-These hold for every mobile and every sequence of moves. The claims are in mobile.stet and game.stet.
+These hold for every mobile and every sequence of moves.
 
-- Every mobile has an arrangement that balances all of its arms, the tray starts with exactly those
-  weights, and a game with that arrangement in its cups is won.
-- A game is won exactly when every cup is full and every arm's products match, and is lost exactly
-  when the throws are gone without that.
+**Mobiles** (mobile.stet)
+
+- A mobile's arms are one tree over its cups, with no arm left out or listed twice.
+- No two of its weights are alike, and each is from 1 to 9.
+- It has exactly one answer. The arrangement that it was built from balances every arm, and no other
+  arrangement of those weights does. That's because an arm's two distances fix how its load is
+  shared, so the total weight fixes every cup. A search for a second answer could never find one, so
+  the page makes none.
 - The angle that an arm is given to rest at is zero exactly when it's balanced. For any two products,
   the angle leans to the larger, by 3° to 15°.
-- No weight is ever lost or copied.
+
+**The game** (game.stet)
+
+- It starts with empty cups, the answer's weights in the tray, its full count of throws and no hint.
+- It's won exactly when every cup is full and every arm's products match, which is exactly when the
+  answer is in the cups. It's lost exactly when the throws are gone without that.
+- Each weight is always in just one place: a cup, or the tray.
 - A throw costs exactly one. A miss leaves the tray and the cups as they were, and a catch fills just
   the one empty cup. Tipping out empties just that cup, and costs nothing.
-- Only a win has stars, and three need a game with no hint and no wasted throw.
+- Only a win has stars. It has three with no hint and no wasted throw, one with both, and otherwise
+  two. No move undoes a hint or a wasted throw.
+
+**A throw on the page** (attempt.stet, flight.stet, play.stet and app.stet)
+
+- While the game is on and no throw is under way, any weight in the tray can be picked and thrown.
+- A throw is of the weight that's held, and is caught, if at all, by an empty cup.
+- While it waits or flies, no pick, tip-out, hint or second throw changes the game.
+- It then lands, unless the player starts over or changes mobile first. That charges one throw, to
+  that weight, and can't be repeated. No other move costs a throw.
+- A game that's over stays as it ended.
+
+**Hints and pencil marks** (route.stet, attempt.stet and plan.stet)
+
+- Every hint is counted against the stars. A hint to throw picks a weight from the tray, and names
+  its own cup, which is empty. A hint to tip out names a full cup, and calls its weight wrong only if
+  it is. Wrong weights are pointed out first.
+- Penciling a weight on a cup rubs it off any other. A mark doesn't count while its cup is full, or
+  its weight is in another.
+
+**Saved stars** (best.stet and app.stet)
+
+- Recording a win keeps the better of its stars and that mobile's best so far, and leaves every other
+  mobile's alone. Nothing on the page writes to storage but that and the sound switch.
+
+### Where the proofs stop
+
+- They say nothing about a call that panics or never ends, or about what's drawn. Those on the page's
+  handlers also rely on Stet's experimental model of a page.
+- The page's game is one `Attempt`, in a var that only play.stet can change. That each control makes
+  the right move on it, and that play.stet never puts an older one back, is only tested.
+- That a win is recorded, and that `progress.record` applies the proved rule to the newest saved
+  value, is only tested. Stars can still be lost if the saved text is damaged, which counts as no
+  progress, or if two tabs save within a few milliseconds.
+
+## What's checked at run time
+
+- A daily or surprise mobile is discarded unless it has room to swing and an order in which it can be
+  thrown. The checks themselves are only tested, as is that the search finds a mobile.
+- Asking for a hint panics if there's none to give, which a throwable order should rule out.
 
 ## What's only tested
 
-- Where a throw lands, where the parts hang, and which cups are sheltered.
-- That a mobile has just one answer, has room to swing, and can be thrown in some order. The tests
-  check this for the twelve, and win each on the page by following its hints. A daily or surprise
-  mobile is checked when it's made, and discarded if it fails.
-- Hints, forecasts, pencil marks and saved stars.
-- All that the page draws and says, and its handling of the mouse, touch and keys.
+- Where a throw lands, which cups are sheltered, and that each part is drawn where the tree has it.
+- That a throw is pending just while it's being played out. Page tests check that after each event.
+- That the twelve have room to swing, and can be thrown in some order. Each is won on the page by
+  following its hints. Off the page, the hints are followed from every position that has no wrong
+  weight and from some that have, and each lob is really thrown.
+- That daily and surprise mobiles can be won, by really throwing the routes of a sample.
+- That the mobiles stay the same. The twelve and five days' are pinned, with their arms, cords and
+  seal. Their search uses floating point, and has been tried natively, in Node and in Chromium.
+- Forecasts, and all that the page draws and says, and its handling of the mouse, touch and keys.
 
 The sounds are played in the tests, but nothing checks what they sound like.
 
@@ -74,7 +126,8 @@ It's all in site/src. Tests and styles sit beside the files that they're for.
 
 | Files | What they have |
 |-|-|
-| mobile, game | The proved rules, in whole numbers |
+| mobile, game, proofs/mobile | The rules, in whole numbers, and the inductions that prove them |
+| attempt, best | A game whose throws take time, and the stars that are kept |
 | room, vector, rig, flight | Where things hang, and how a weight flies |
 | shelter, route, plan | Open cups, orders that can be thrown, hints and forecasts |
 | workshop, clearance, fairness | Making mobiles at random, and rejecting the unfair ones |

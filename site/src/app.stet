@@ -1,7 +1,6 @@
 // The page's frame: a ceiling, a wall with the mobile and its placard, and a floor.
 import icons { Icon }
 import ./attempt
-import ./route
 import ./welcome
 import ./floor { Floor }
 import ./help { Help }
@@ -10,16 +9,17 @@ import ./ledger { Ledger }
 import ./lobby
 import ./play
 import ./progress
+import ./route
 import ./sound
 import ./stage { Stage }
 
-// These cover every handler, action and task, so that none can go around an Attempt's claims.
+// Every handler, action and task has just one way to throw, to begin again and to get a hint.
 claim never uses attempt.Attempt.launch except [play.throw]
 claim never uses attempt.Attempt.land except [play.throw]
 claim never uses attempt.Attempt.new except [play.begin, play.first_attempt]
 claim never uses route.hint_for except [attempt.Attempt.take_hint]
 
-// Stars are saved in one way, which can't lower them.
+// Nothing else writes to the browser's storage, where it could lower someone's stars.
 claim never uses Storage.set except [progress.record, sound.toggle]
 
 view Page() {
