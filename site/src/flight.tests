@@ -1,3 +1,4 @@
+import ./gallery { exhibits }
 import ./rig { three_cup_rig }
 
 // The thrower is at (480, 655). While the mobile is level, its cups are at (200, 300), (350, 310)
@@ -24,6 +25,11 @@ test "a weight that drops through a cup's mouth is caught" {
 test "a weight can rattle in off the rim" {
   flight = course([0, 0, 0]).throw(Vector { x: 580.0, y: 150.0 })
   expect flight.landing == :caught(2) and flight.knocks.size == 1
+}
+
+test "a weight that clears the rim and strikes the inside of the bowl is caught" {
+  flight = Course.through(exhibits[0].rig, [0, 0]).throw(Vector { x: 536.0, y: 247.0 })
+  expect flight.landing == :caught(1) and flight.knocks.size == 1
 }
 
 test "a weight that keeps rattling on a rim falls off at its fifth knock" {
