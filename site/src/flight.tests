@@ -1,3 +1,4 @@
+import random
 import ./gallery { exhibits }
 import ./rig { three_cup_rig }
 
@@ -71,5 +72,46 @@ test "any throw comes down within a few seconds, in an empty cup or on the floor
   match flight.landing {
     :caught(cup) => expect loads[cup] == 0
     :missed => expect end.y >= room.floor - room.weight_radius
+  }
+}
+
+// What someone who watched the path would say. The weight is caught by the first empty cup whose
+// mouth it comes down through, unless it has bounced off more than a few empty cups' rims by then.
+fn landing_as_seen(flight: Flight, pose: Pose, loads: [Int]) -> Landing {
+  var rattles = 0
+  for step in 1..flight.path.size {
+    (before, now) = (flight.path[step - 1], flight.path[step])
+    var is_on_a_rim = false
+    for i, cup in pose.cups {
+      if loads[i] != 0 { continue }
+      if before.y < cup.mouth.y <= now.y and (now.x - cup.mouth.x).abs() < room.cup_radius {
+        return :caught(i)
+      }
+
+      for side in [-room.cup_radius, room.cup_radius] {
+        gap = now.distance_to(cup.mouth + Vector { x: side })
+        if now.y <= cup.mouth.y and gap.is_near(room.weight_radius, 1e-9) { is_on_a_rim = true }
+      }
+    }
+
+    if flight.knocks.has(step) {
+      rattles += 1
+      if not is_on_a_rim or rattles == 5 { return :missed }
+    }
+  }
+
+  :missed
+}
+
+test "a weight is caught just when it's seen to drop into an empty cup" (seed: u16) {
+  var rng = random.new(seed)
+  for exhibit in exhibits {
+    rig = exhibit.rig
+    loads = rng.sample(rig.mobile.answer + [0; 9], rig.mobile.cup_count())
+    (pose, at_rest) = (rig.at_rest(loads), Course.through(rig, loads))
+    for _ in 0..20 {
+      flight = at_rest.throw(Vector { x: room.width * rng.float(), y: 600.0 * rng.float() })
+      expect flight.landing == landing_as_seen(flight, pose, loads)
+    }
   }
 }
