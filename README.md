@@ -35,8 +35,9 @@ Decided here, where the brief is silent:
 - You win when every cup is full and every arm is balanced. An empty mobile is level, but isn't a win.
 - You get a throw for each weight and six to spare, and you lose if they run out. Tipping a weight
   out is free, but it has to be thrown again.
-- A weight passes through cords, and can rattle in off the rim of an empty cup. If it hits anything
-  else, it's a miss. A throw waits for the mobile to stop swinging.
+- A weight passes through cords, can rattle in off the rim of an empty cup, and stays once it has
+  dropped in. If it hits anything else first, it's a miss. A throw waits for the mobile to stop
+  swinging.
 - A cup wears an umbrella when the page finds no clean lob into it that would survive a small slip of
   the aim. That's a warning and not a lid, so a lucky throw can still get in, and it counts.
 - There's a star for winning, one for taking no hint, and one for wasting no throw. Each attempt is
@@ -114,7 +115,7 @@ These hold for every mobile and every sequence of moves.
   following its hints. Off the page, the hints are followed from every position that has no wrong
   weight and from some that have, and each lob is really thrown.
 - That daily and surprise mobiles can be won, by really throwing the routes of a sample.
-- That the mobiles stay the same. The twelve and five days' are pinned, with their arms, cords and
+- That the mobiles stay the same. The twelve and six days' are pinned, with their arms, cords and
   seal. Their search uses floating point, and has been tried natively, in Node and in Chromium.
 - Forecasts, and all that the page draws and says, and its handling of the mouse, touch and keys.
 

@@ -47,6 +47,14 @@ test "each day's mobile stays as it is" {
     notch 35.7, hook 325.0, seal 750.8
     """
 
+  // This one would be swapped if a slip that strikes the inside of a bowl counted toward a clear
+  // lob.
+  expect daily_blueprint("2027-01-11") == """
+    answer 6 4 2 8 1, arms ABC 6:8 DE, A 2:2 BC, B 1:2 C, D 1:8 E
+    cords 126.9 70.8 51.4 128.8 and 221.3 239.6 189.1 160.5 201.1
+    notch 31.3, hook 325.0, seal 693.3
+    """
+
   expect daily_blueprint("2027-02-28") == """
     answer 2 3 7 4 5, arms ABC 6:8 DE, AB 7:5 C, A 3:2 B, D 5:4 E
     cords 104.6 116.6 69.3 86.3 and 127.4 129.0 213.0 224.6 161.6

@@ -86,10 +86,10 @@ pub fn Course.through(rig: Rig, loads: [Int]) -> Course {
   Course(rig.origin(), rig.at_rest(loads), loads)
 }
 
-// The cup that a weight at `position` has dropped into, if any.
-fn Course.cup_around(self, position: Vector) -> Size? {
+// The cup that a weight has dropped into from above, in a step between these two points, if any.
+fn Course.cup_entered(self, from: Vector, to: Vector) -> Size? {
   for (cup, mouth) in @empty_cups {
-    if position.y >= mouth.y and position.distance_to(mouth) < room.cup_radius { return cup }
+    if from.y < mouth.y <= to.y and to.distance_to(mouth) < room.cup_radius { return cup }
   }
 
   none
@@ -146,8 +146,14 @@ fn Body.is_on_floor(self) -> Bool { @position.y >= room.floor - room.weight_radi
 // `path` has the weight's position at each step, and `knocks` has the steps at which it bounced.
 pub data Flight { path: List<Vector>, knocks: List<Size>, landing: Landing }
 
-// A weight can rattle in off the rim of an empty cup. Anything else that it hits knocks it clear of
-// the mobile, since lucky rebounds would otherwise make nonsense of a cup's shelter.
+// Whether it's caught, and doesn't strike the inside of the bowl as it comes in.
+pub fn Flight.settles_in(self, cup: Size) -> Bool {
+  @landing == :caught(cup) and @knocks.last() != @path.size - 1
+}
+
+// A weight can rattle in off the rim of an empty cup, and once it's inside, it stays. Anything else
+// that it hits knocks it clear of the mobile, since lucky rebounds would otherwise make nonsense of
+// a cup's shelter.
 pub fn Course.throw(self, peak: Vector) -> Flight {
   claim if result.landing is :caught(cup) { @has_empty(cup) }
 
@@ -155,15 +161,16 @@ pub fn Course.throw(self, peak: Vector) -> Flight {
   var flight = Flight { path: [body.position], knocks: [], landing: :missed }
   var is_knocked_clear = false
   while flight.landing == :missed and not body.is_on_floor() {
+    from = body.position
     body.advance()
-    if not is_knocked_clear and @contact(body.position) is some(point) {
-      body.bounce_off(point)
-      flight.knocks.push(flight.path.size)
-      is_knocked_clear = not @is_open_rim(point) or flight.knocks.size > most_rattles
-    }
+    if not is_knocked_clear {
+      if @contact(body.position) is some(point) {
+        body.bounce_off(point)
+        flight.knocks.push(flight.path.size)
+        is_knocked_clear = not @is_open_rim(point) or flight.knocks.size > most_rattles
+      }
 
-    if not is_knocked_clear and @cup_around(body.position) is some(cup) {
-      flight.landing = :caught(cup)
+      if @cup_entered(from, body.position) is some(cup) { flight.landing = :caught(cup) }
     }
 
     flight.path.push(body.position)

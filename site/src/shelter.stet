@@ -31,11 +31,12 @@ pub fn clear_lob(rig: Rig, loads: [Int], cup: Size) -> Vector? {
   none
 }
 
+// A slip that strikes the inside of the bowl is caught, but it's too near a miss to count here.
 fn is_clear(course: Course, peak: Vector, cup: Size) -> Bool {
   flight = course.throw(peak)
   flight.knocks.is_empty()
     and flight.landing == :caught(cup)
-    and slips.all(slip => course.throw(peak + slip).landing == :caught(cup))
+    and slips.all(slip => course.throw(peak + slip).settles_in(cup))
 }
 
 // The peak of the arc that climbs to `rise` above `mouth`, and then falls through it. The time
