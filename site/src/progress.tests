@@ -35,3 +35,11 @@ test "two tabs that win at the same time both keep their stars" {
     expect tab.texts(css(".total")) == ["5 of 36 stars"]
   }
 }
+
+test "one damaged entry in the saved progress doesn't cost the other stars" {
+  tab = open_after(1)
+  tab.store(:local, "progress", `{"stars":{"First Pair":3,"Monsoon":4,"Shy Red":2}}`)
+  tab.reload()
+  tab.click("Mobiles")
+  expect tab.texts(css(".total")) == ["5 of 36 stars"]
+}
