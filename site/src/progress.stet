@@ -10,7 +10,22 @@ import ./game { Stars }
 data Progress { stars: Map<Text, Stars> = Map() }
 Progress is Json
 
-live saved = storage.slot("progress", Progress {})
+live saved = storage.slot("progress", Progress {}, from_text: read_progress)
+
+fn read_progress(text: Str) -> Progress? { json.try_decode<Progress>(text) else salvage(text) }
+
+data Unchecked { stars: Map<Text, json.RawJson> }
+Unchecked is Json
+
+// The entries that can be read, so that a damaged one doesn't cost the others.
+fn salvage(text: Str) -> Progress? {
+  var progress = Progress {}
+  for title, entry in (try json.try_decode<Unchecked>(text)).stars {
+    progress.stars[title] = json.try_decode<Stars>(entry.text()) else continue
+  }
+
+  progress
+}
 
 pub live total_stars = exhibits.sum(exhibit => stars_for(exhibit.title))
 

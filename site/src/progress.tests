@@ -47,33 +47,31 @@ test "one damaged entry in the saved progress doesn't cost the other stars" {
 
 const damage = ["4", "-1", "2.5", `"3"`, "null", "true", "[3]", `{"best":3}`, "1e99"]
 
-// Each of the twelve is given either some stars or some kind of damage.
-test "every entry that can be read is shown, and outlasts the next win" (seed: u16) {
+// Each of the twelve is given either some stars or the damage, at random.
+test "every entry that can be read is shown, and outlasts the next win" {
   set_time_limit(120s)
-  var rng = random.new(seed), entries = List<Text>(), sound = Map<Text, Int>()
+  kind = each(0..damage.size)
+  var rng = random.new(kind), entries = List<Text>(), intact = Map<Text, Int>()
   for exhibit in exhibits {
     stars = rng.between(1, 3)
     is_damaged = rng.chance(0.3)
-    written = if is_damaged { damage[rng.below(damage.size)] } else { "{stars}" }
+    written = if is_damaged { damage[kind] } else { "{stars}" }
     entries.push("{json.quote(exhibit.title)}:{written}")
-    if not is_damaged { sound[exhibit.title] = stars }
+    if not is_damaged { intact[exhibit.title] = stars }
   }
 
   tab = open_after(1)
   tab.store(:local, "progress", `{"stars":{` + entries.join(",") + "}}")
-  tab.reload()
-  tab.click("Mobiles")
-  expect tab.texts(css(".total")) == ["{sound.values().sum()} of 36 stars"]
+  expect stars_after_reload(tab) == exhibits.map(exhibit => intact.get(exhibit.title) else 0)
   tab.click("First Pair")
   for _ in 0..2 { follow_hint(tab) }
-  sound["First Pair"] = max(2, sound.get("First Pair") else 0)
-  expect saved_stars(tab) == sound.map((title, stars) => (title, stars)).sorted()
+  intact["First Pair"] = max(2, intact.get("First Pair") else 0)
+  expect stars_after_reload(tab) == exhibits.map(exhibit => intact.get(exhibit.title) else 0)
 }
 
-fn saved_stars(tab: BrowserTab) -> List<(Text, Int)> {
-  text = tab.stored(:local, "progress") else panic("a win is saved")
-  json.parse(text)
-    .at("stars").decode<Map<Text, Int>>()
-    .map((title, stars) => (title, stars))
-    .sorted()
+// What the lobby shows for each of the twelve.
+fn stars_after_reload(tab: BrowserTab) -> List<Int> {
+  tab.reload()
+  tab.click("Mobiles")
+  exhibits.map(exhibit => tab.count(css(".exhibit[aria-label='{exhibit.title}'] .earned")))
 }
