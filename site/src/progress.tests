@@ -75,3 +75,12 @@ fn stars_after_reload(tab: BrowserTab) -> List<Int> {
   tab.click("Mobiles")
   exhibits.map(exhibit => tab.count(css(".exhibit[aria-label='{exhibit.title}'] .earned")))
 }
+
+// A browser has no lock on its storage, so another tab's save can be based on what was there
+// before.
+test "a win outlasts another tab's save that missed it" {
+  tab = open_after(1)
+  for _ in 0..3 { follow_hint(tab) }
+  tab.store(:local, "progress", `{"stars":{"First Pair":1,"Shy Red":3}}`)
+  expect stars_after_reload(tab)[..3] == [1, 2, 3]
+}
