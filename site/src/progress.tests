@@ -84,3 +84,23 @@ test "a win outlasts another tab's save that missed it" {
   tab.store(:local, "progress", `{"stars":{"First Pair":1,"Shy Red":3}}`)
   expect stars_after_reload(tab)[..3] == [1, 2, 3]
 }
+
+// The other tab's save is based on any one of this tab's, and adds a better or a worse win.
+test "after overlapping saves, each mobile has the best that either tab won on it" {
+  set_time_limit(120s)
+  tab = open_after(1)
+  var saves = [tab.stored(:local, "progress")].filter_map(it => it)
+  for title in ["Small Family", "Shy Red"] {
+    for _ in 0..3 { follow_hint(tab) }
+    saves.push(tab.stored(:local, "progress") else panic("{title} is saved"))
+    tab.click("Next mobile")
+  }
+
+  (title, stars) = (exhibits[each(1, 2, 3)].title, each(1, 3))
+  var theirs = json.decode<Progress>(saves[each(0..3)])
+  theirs.stars[title] = max(stars, theirs.stars.get(title) else 0)
+  tab.store(:local, "progress", json.encode(theirs))
+  expect stars_after_reload(tab)[..4] == List.filled_by(4, i => {
+    max([1, 2, 2, 0][i], if exhibits[i].title == title { stars } else { 0 })
+  })
+}
