@@ -20,7 +20,7 @@ claim never uses attempt.Attempt.new except [play.begin, play.first_attempt]
 claim never uses route.hint_for except [attempt.Attempt.take_hint]
 
 // Nothing else writes to the browser's storage, where it could lower someone's stars.
-claim never uses Storage.set except [progress.record, sound.toggle]
+claim never uses Storage.set except [progress.save_wins, sound.toggle]
 
 view Page() {
   var shows_help = false

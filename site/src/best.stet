@@ -13,3 +13,12 @@ pub fn keep_best(edit stars: Map<Text, Stars>, attempt: Attempt) {
   had = stars.get(attempt.exhibit.title) else 0
   stars[attempt.exhibit.title] = max(had, attempt.game.stars())
 }
+
+// Adds one tab's wins to the stars that are saved.
+pub fn merge(edit stars: Map<Text, Stars>, wins: Map<Text, Stars>) {
+  claim every title: Text {
+    (stars.get(title) else 0) == max((old stars).get(title) else 0, wins.get(title) else 0)
+  }
+
+  for title, won in wins { stars[title] = max(won, stars.get(title) else 0) }
+}

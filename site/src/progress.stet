@@ -2,7 +2,7 @@
 import json { Json }
 import storage
 import ./attempt { Attempt }
-import ./best { keep_best }
+import ./best { keep_best, merge }
 import ./gallery { Exhibit, exhibits }
 import ./game { Stars }
 
@@ -10,7 +10,12 @@ import ./game { Stars }
 data Progress { stars: Map<Text, Stars> = Map() }
 Progress is Json
 
-live saved = storage.slot("progress", Progress {}, from_text: read_progress)
+live saved =
+  storage.slot("progress", Progress {}, from_text: read_progress, on.outside_change: save_wins())
+
+// What has been won in this tab. A browser has no lock on its storage, so another tab's save can
+// overwrite one of these, which is then saved again.
+var wins = Map<Text, Stars>()
 
 fn read_progress(text: Str) -> Progress? { json.try_decode<Progress>(text) else salvage(text) }
 
@@ -31,8 +36,16 @@ pub live total_stars = exhibits.sum(exhibit => stars_for(exhibit.title))
 
 pub fn stars_for(title: Str) -> Stars { @saved.value.stars.get(title) else 0 }
 
-// This changes the newest saved value, since another tab may have won stars too.
-pub fn record(attempt: Attempt) { @saved.change(it => keep_best(edit it.stars, attempt)) }
+pub fn record(attempt: Attempt) {
+  keep_best(edit @wins, attempt)
+  save_wins()
+}
+
+// This changes the newest saved value, since another tab may have won stars as well.
+pub fn save_wins() {
+  own = @wins
+  if not own.is_empty() { @saved.change(it => merge(edit it.stars, own)) }
+}
 
 pub fn first_unsolved() -> Exhibit {
   exhibits.first_where(exhibit => stars_for(exhibit.title) == 0) else exhibits[0]
