@@ -1,5 +1,5 @@
 import test_tabs { css, wait }
-import ./helpers { cups, drag_to, into_a, news, open_game, throws_left }
+import ./helpers { at_nothing, cups, drag_to, into_a, news, open_game, throws_left }
 
 with test_tabs
 
@@ -50,4 +50,12 @@ test "H gives a hint" {
   tab = open_game()
   tab.press("h")
   expect news(tab) == "The 3 goes in cup A next. It's aimed for you."
+}
+
+test "a hint that's asked for in the middle of a drag is aimed, as it says" {
+  tab = open_game()
+  drag_to(tab, at_nothing)
+  tab.press("h")
+  expect news(tab) == "The 3 goes in cup A next. It's aimed for you."
+  expect tab.attribute(css(".peak"), "cx")?.starts_with("375.") == true
 }
