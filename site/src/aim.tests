@@ -1,7 +1,7 @@
-import test_tabs { css, wait }
+import test_tabs { BrowserTab, css, wait }
 import ./helpers {
-  at_nothing, cups, drag_to, into_a, lob, news, open_game, point_to, throws_left, top_arm_dip, tray,
-  wall,
+  at_nothing, cups, drag_to, into_a, lob, news, open_after, open_game, point_to, throws_left,
+  top_arm_dip, tray, wall,
 }
 
 with test_tabs
@@ -79,4 +79,48 @@ test "a finger aims above itself, and a touch that's interrupted throws nothing"
   }
 
   expect (cups(tab), throws_left(tab)) == ("3A B", "7")
+}
+
+type Aiming = idle | by_keys | after_a_miss | pressing | dragging | dragging_on_floor | touching
+
+// Gets the aim into one of its states, and returns whether the mouse is still held.
+fn start_aiming(tab: BrowserTab, aiming: Aiming) -> Bool {
+  match aiming {
+    :idle => {}
+    :by_keys => tab.press("down")
+    :after_a_miss => {
+      for key in ["down", "t"] { tab.press(key) }
+      wait(4s)
+    }
+    :pressing => {
+      point_to(tab, at_nothing)
+      tab.pointer_down()
+    }
+    :dragging => drag_to(tab, at_nothing)
+    :dragging_on_floor => drag_to(tab, Vector { x: 300.0, y: 720.0 })
+    :touching => {
+      tab.finger_down(wall(), 400.0, 600.0)
+      tab.finger_move(wall(), 500.0, 400.0)
+    }
+  }
+
+  aiming is :pressing | :dragging | :dragging_on_floor
+}
+
+test "however the player was aiming, a hint's throw is the next one made, and is caught" {
+  set_time_limit(120s)
+  tab = open_after(0)
+  aiming = Aiming.all[each(0..Aiming.all.size)]
+  is_held = start_aiming(tab, aiming)
+  before = throws_left(tab).to_int() else panic("that's a number")
+  tab.press("h")
+  if is_held {
+    if each(true, false) { point_to(tab, Vector { x: 700.0, y: 500.0 }) }
+    tab.pointer_up()
+  }
+
+  if aiming == :touching { tab.finger_up() }
+  tab.press("t")
+  wait(4s)
+  expect (cups(tab), throws_left(tab)) == ("3A B", "{before - 1}")
 }
