@@ -95,7 +95,11 @@ pub fn ask_for_hint() {
   hint = @current.take_hint() else return
   @news = words.hint(hint, @game.loads)
   @cup_in_view = none
-  if hint is :toss(toss) { aim.set(toss.peak) }
+  if hint is :toss(toss) {
+    // A drag would keep the aim for itself.
+    aim.cancel()
+    aim.set(toss.peak)
+  }
 }
 
 pub action throw(peak: Vector) {
