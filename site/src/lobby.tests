@@ -85,3 +85,14 @@ test "saved progress that can't be read is treated as none" {
   tab.click("Mobiles")
   expect tab.texts(css(".total")) == ["0 of 36 stars"]
 }
+
+test "choosing the mobile that's being played goes back to its game" {
+  tab = open_after(1)
+  tab.click("Weight 4")
+  tab.press_in("Cup C", "enter")
+  follow_hint(tab)
+  tab.click("Mobiles")
+  tab.click("Small Family")
+  expect (cups(tab), throws_left(tab)) == ("1A B C", "8")
+  expect tab.texts(css(".mark text")) == ["4"]
+}
