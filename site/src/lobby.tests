@@ -1,4 +1,4 @@
-import test_tabs { becomes_true, css, wait }
+import test_tabs { BrowserTab, becomes_true, css, wait }
 import ./helpers { cups, follow_hint, open_after, open_game, throws_left, tray }
 
 with test_tabs
@@ -95,4 +95,48 @@ test "choosing the mobile that's being played goes back to its game" {
   tab.click("Small Family")
   expect (cups(tab), throws_left(tab)) == ("1A B C", "8")
   expect tab.texts(css(".mark text")) == ["4"]
+}
+
+type Detour = close | escape | same_mobile | called_off_order | help
+
+fn take_detour(tab: BrowserTab, detour: Detour, own_button: Str) {
+  tab.click(if detour == :help { "How to play" } else { "Mobiles" })
+  match detour {
+    :close | :help => tab.click("Close")
+    :escape => tab.press("escape")
+    :same_mobile => tab.click(own_button)
+    :called_off_order => {
+      tab.click("Large surprise")
+      tab.click("Close")
+    }
+  }
+
+  expect becomes_true(10s, () => tab.count(css("dialog")) == 0)
+}
+
+test "a visit to a dialog that picks no other mobile leaves the game and its marks as they were" {
+  set_time_limit(120s)
+  tab = open_after(1)
+  own_button = each("Two by Two", "Today's mobile")
+  tab.click("Mobiles")
+  tab.click(own_button)
+  expect becomes_true(10s, () => tab.count(css("dialog")) == 0)
+  follow_hint(tab)
+  tab.press_in("Cup D", "enter")
+  tab.click("Hint")
+  expect tab.count(css(".mark")) == 1 and tab.count(css(".cup .weight")) == 1
+
+  before = tab.screen()
+  take_detour(tab, Detour.all[each(0..Detour.all.size)], own_button)
+  wait(4s)
+  expect tab.screen() == before
+}
+
+test "choosing the mobile that's just been won starts it again, and keeps the marks" {
+  tab = open_after(0)
+  tab.press_in("Cup A", "enter")
+  for _ in 0..2 { follow_hint(tab) }
+  tab.click("Mobiles")
+  tab.click("First Pair")
+  expect (cups(tab), throws_left(tab)) == ("A B", "8") and tab.texts(css(".mark text")) == ["3"]
 }
