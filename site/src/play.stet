@@ -50,9 +50,14 @@ fn forecast_in_view() -> plan.Forecast? {
   plan.forecast(@exhibit.rig, @game.loads, cup, try @held)
 }
 
+// Choosing the mobile that's already here goes back to its game, unless that's over.
 pub fn choose(next: Exhibit) {
   welcome.dismiss()
-  start(next)
+  if next != @exhibit {
+    start(next)
+  } else if @game.outcome() != :playing {
+    start_over()
+  }
 }
 
 pub fn start(next: Exhibit) {
