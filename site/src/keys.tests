@@ -1,5 +1,5 @@
 import test_tabs { css, wait }
-import ./helpers { at_nothing, cups, drag_to, into_a, news, open_game, throws_left }
+import ./helpers { at_nothing, cups, drag_to, into_a, news, open_after, open_game, throws_left }
 
 with test_tabs
 
@@ -58,4 +58,15 @@ test "a hint that's asked for in the middle of a drag is aimed, as it says" {
   tab.press("h")
   expect news(tab) == "The 3 goes in cup A next. It's aimed for you."
   expect tab.attribute(css(".peak"), "cx")?.starts_with("375.") == true
+}
+
+test "holding T down throws once" {
+  tab = open_after(0)
+  tab.press("down")
+  tab.key_down("t")
+  wait(4s)
+  tab.key_repeat("t")
+  tab.key_up("t")
+  wait(4s)
+  expect throws_left(tab) == "7"
 }
