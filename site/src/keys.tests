@@ -1,5 +1,7 @@
 import test_tabs { css, wait }
-import ./helpers { at_nothing, cups, drag_to, into_a, news, open_after, open_game, throws_left }
+import ./helpers {
+  at_nothing, cups, drag_to, follow_hint, into_a, news, open_after, open_game, throws_left,
+}
 
 with test_tabs
 
@@ -69,4 +71,42 @@ test "holding T down throws once" {
   tab.key_up("t")
   wait(4s)
   expect throws_left(tab) == "7"
+}
+
+// The 3 is in cup A and the 6 is aimed at nothing, so each of these has something to act on.
+fn screen_after(target: Str, key: Str, repeats: Int, browser: Str) -> Text {
+  tab = test_tabs.open_blank_tab(browser: browser)
+  tab.store(:local, "sound", "false")
+  tab.visit("/")
+  tab.set_frame_rate(10)
+  tab.click("Play")
+  follow_hint(tab)
+  tab.press("down")
+  tab.focus(target)
+  tab.key_down(key)
+  for _ in 0..repeats {
+    wait(4s)
+    tab.key_repeat(key)
+  }
+
+  tab.key_up(key)
+  wait(4s)
+  tab.screen()
+}
+
+test "any key but an arrow does no more when it's held than when it's pressed once" {
+  set_time_limit(120s)
+  (target, key) = each(
+    ("Throw", "t"),
+    ("Throw", "h"),
+    ("Throw", "6"),
+    ("Throw", "escape"),
+    ("Throw", "enter"),
+    ("Cup A", "enter"),
+    ("Cup A", "space"),
+    ("Cup B", "enter"),
+    ("Cup B", "space"),
+    ("Hint", "enter"),
+  )
+  expect screen_after(target, key, 1, "held") == screen_after(target, key, 0, "pressed")
 }
