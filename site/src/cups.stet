@@ -18,8 +18,8 @@ pub view CupButton(index: Size, cup: Cup) {
     aria-label="Cup {words.letter(index)}"
     aria-description={words.cup_state(@load, @mark, @is_sheltered)}
     on.click={play.press_cup(index)}
-    on.keydown.enter.prevent={play.press_cup(index)}
-    on.keydown.space.prevent={play.press_cup(index)}
+    on.keydown.enter.prevent={if not event.repeat { play.press_cup(index) }}
+    on.keydown.space.prevent={if not event.repeat { play.press_cup(index) }}
     on.pointerenter={play.look_at(index)}
     on.pointerleave={if not event.touch { play.look_at(none) }}
     on.focus={play.look_at(index)}

@@ -45,7 +45,11 @@ const every_command = listed + unlisted()
 var listener = shortcuts.Listener()
 
 pub fn press(event: KeyEvent) {
+  // Only the arrows repeat. Holding T, or Enter on the Throw button, would repeat a miss.
+  if event.repeat and event.key == "Enter" { event.prevent_default() }
   chosen = @listener.press(event, every_command) else return
+  if event.repeat and chosen is not :nudge(_, _) { return }
+
   match chosen {
     :nudge(x, y) => aim.nudge(Vector { x: F64(x), y: F64(y) })
     :pick(weight) => play.pick(weight)
