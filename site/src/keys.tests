@@ -110,3 +110,13 @@ test "any key but an arrow does no more when it's held than when it's pressed on
   )
   expect screen_after(target, key, 1, "held") == screen_after(target, key, 0, "pressed")
 }
+
+test "a miss doesn't pull the focus back to Throw from where the player has put it" {
+  tab = open_after(0)
+  for key in ["down", "t"] { tab.press(key) }
+  tab.focus("Weight 6")
+  wait(4s)
+  tab.press("enter")
+  wait(4s)
+  expect throws_left(tab) == "7" and tab.texts(css(".slot[aria-pressed=true]")) == ["6"]
+}
