@@ -120,3 +120,20 @@ test "a miss doesn't pull the focus back to Throw from where the player has put 
   wait(4s)
   expect throws_left(tab) == "7" and tab.texts(css(".slot[aria-pressed=true]")) == ["6"]
 }
+
+test "wherever the focus is put during a throw, it's still there when the weight has landed" {
+  set_time_limit(120s)
+  tab = open_after(1)
+  tab.press("h")
+  is_a_miss = each(false, true)
+  if is_a_miss {
+    for _ in 0..5 { tab.press("shift+right") }
+  }
+
+  tab.press("t")
+  target = each("Weight 4", "Cup B", "Hint", "Start over", "Mobiles", "Sound")
+  tab.focus(target)
+  wait(4s)
+  expect (cups(tab), throws_left(tab)) == (if is_a_miss { "A B C" } else { "1A B C" }, "8")
+  expect tab.is_focused(target)
+}
