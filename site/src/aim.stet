@@ -21,8 +21,9 @@ pub var peak: Vector? = none
 
 pub live is_showing = @peak is not none and play.is_ready and play.held is not none
 
-// An aim that came from the keys or a hint has no drag to let go of, so it needs a button.
-pub live needs_button = @is_showing and @press is none
+// An aim that came from the keys or a hint has no drag to let go of, so it needs a button. That
+// stays during the throw, since it takes the focus whenever it appears.
+pub live needs_button = @peak is not none and @press is none and play.held is not none
 
 // A button that's let go in another window may never be reported.
 task cancel_on_blur {

@@ -25,7 +25,15 @@ view Tray() {
   </div>
   <div class="tally">
     if aim.needs_button {
-      <button id="throw" class="primary" autofocus on.click={aim.throw()}>"Throw"</button>
+      <button
+        id="throw"
+        class="primary"
+        autofocus
+        aria-disabled={not play.is_ready}
+        on.click={aim.throw()}
+      >
+        "Throw"
+      </button>
     }
     <p class="throws" class.tight={play.game.throws_to_spare() <= 1}>
       <strong>"{play.game.throws_left}"</strong>

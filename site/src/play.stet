@@ -53,11 +53,7 @@ fn forecast_in_view() -> plan.Forecast? {
 // Choosing the mobile that's already here goes back to its game, unless that's over.
 pub fn choose(next: Exhibit) {
   welcome.dismiss()
-  if next != @exhibit {
-    start(next)
-  } else if @game.outcome() != :playing {
-    start_over()
-  }
+  if next != @exhibit { start(next) } else if @game.outcome() != :playing { start_over() }
 }
 
 pub fn start(next: Exhibit) {
