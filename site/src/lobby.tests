@@ -140,3 +140,21 @@ test "choosing the mobile that's just been won starts it again, and keeps the ma
   tab.click("First Pair")
   expect (cups(tab), throws_left(tab)) == ("A B", "8") and tab.texts(css(".mark text")) == ["3"]
 }
+
+// A test begins at 23:00 on 1 March here.
+fn open_before_midnight() -> BrowserTab {
+  tab = test_tabs.open_blank_tab()
+  tab.set_time_zone("Pacific/Kiritimati")
+  tab.store(:local, "progress", `{"stars":{"First Pair":1,"Daily, 2027-03-01":3}}`)
+  tab.visit("/")
+  tab
+}
+
+test "a lobby that's left open past midnight offers the new day's mobile" {
+  tab = open_before_midnight()
+  tab.click("Mobiles")
+  wait(61m)
+  tab.click("Today's mobile")
+  expect becomes_true(10s, () => tab.count(css("dialog")) == 0)
+  expect tab.texts(css("h2")) == ["Daily, 2027-03-02"]
+}
