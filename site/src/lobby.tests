@@ -158,3 +158,18 @@ test "a lobby that's left open past midnight offers the new day's mobile" {
   expect becomes_true(10s, () => tab.count(css("dialog")) == 0)
   expect tab.texts(css("h2")) == ["Daily, 2027-03-02"]
 }
+
+test "the day's mobile and its stars go by the date now, whenever the lobby was opened" {
+  tab = open_before_midnight()
+  (before, after) = (each(0, 59, 61), each(0, 2, 70))
+  wait(1m * before)
+  tab.click("Mobiles")
+  if each(false, true) { tab.hide() }
+  wait(1m * after)
+  tab.show()
+
+  (date, stars) = if before + after < 60 { ("2027-03-01", 3) } else { ("2027-03-02", 0) }
+  expect tab.count(css(".orders .earned")) == stars
+  tab.click("Today's mobile")
+  expect becomes_true(10s, () => tab.texts(css("h2")) == ["Daily, {date}"])
+}
