@@ -39,6 +39,14 @@ action order(wanted: Commission) {
 pub view Lobby() {
   var today = locale.local_date(Clock.now())
 
+  // The lobby may be left open overnight. One long sleep would run late if the device slept too.
+  task follow_the_date {
+    loop {
+      await sleep(1s)
+      @today = locale.local_date(Clock.now())
+    }
+  }
+
   <dialog.Dialog class="lobby" aria-label="Mobiles" on.close={close()}>
     <header>
       <h2>"The collection"</h2>
