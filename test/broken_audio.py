@@ -1,0 +1,104 @@
+#!/usr/bin/env python3
+"""Wins the first mobile on the built site, in a Chromium whose Web Audio throws.
+
+A page test can't make the browser's own calls fail, so this serves the site with a script that does.
+"""
+import http.server, json, os, pathlib, queue, shutil, signal, subprocess, sys, tempfile, threading
+
+# The call that throws, and how many times it works first.
+FAULTS = [
+    ("AudioContext", 0),
+]
+
+DRIVER = """
+const [name, successes] = FAULTS[Number(location.search.slice(1))]
+let calls = 0
+const fail = () => { if (calls++ >= successes) throw new DOMException("no audio", "NotSupportedError") }
+const [type, method] = name.split(".")
+const [owner, key] = method ? [window[type].prototype, method] : [window, type]
+owner[key] = new Proxy(owner[key], {
+  apply: (...call) => (fail(), Reflect.apply(...call)),
+  construct: (target, values) => (fail(), new target(...values)),
+})
+localStorage.clear()
+
+async function until(find) {
+  for (let tries = 0; tries < 400 && !find(); tries++) await new Promise(go => setTimeout(go, 50))
+  return find() || Promise.reject(`it never came to ${find}`)
+}
+
+const button = label => [...document.querySelectorAll("button")].find(it => it.innerText.trim() == label)
+
+async function play() {
+  (await until(() => button("Play"))).click()
+  for (const caught of [1, 2]) {
+    (await until(() => button("Hint"))).click();
+    (await until(() => button("Throw"))).click()
+    await until(() => document.querySelectorAll(".cup .weight").length == caught)
+  }
+  await until(() => button("Next mobile"))
+  if (calls <= successes) return "the fault was never met"
+  if (document.body.innerText.includes("went wrong")) return "the page reported an error"
+  return localStorage.progress
+}
+
+play().catch(String).then(async outcome => {
+  await fetch("/outcome", { method: "POST", body: outcome })
+  const next = Number(location.search.slice(1)) + 1
+  if (next < FAULTS.length) location.search = next
+})
+"""
+
+site = pathlib.Path(os.environ["SITE"])
+outcomes = queue.Queue()
+
+
+class Handler(http.server.SimpleHTTPRequestHandler):
+    def __init__(self, *arguments):
+        super().__init__(*arguments, directory=site)
+
+    def do_GET(self):
+        if self.path == "/driver.js":
+            self.answer("text/javascript", f"const FAULTS = {json.dumps(FAULTS)}\n{DRIVER}")
+        elif self.path.startswith("/?"):
+            page = (site / "index.html").read_text(encoding="utf-8")
+            self.answer("text/html", page.replace("<title>", '<script src="/driver.js"></script><title>'))
+        else:
+            super().do_GET()
+
+    def do_POST(self):
+        outcomes.put(self.rfile.read(int(self.headers["Content-Length"])).decode())
+        self.answer("text/plain", "")
+
+    def answer(self, kind, text):
+        self.send_response(200)
+        self.send_header("Content-Type", f"{kind}; charset=utf-8")
+        self.end_headers()
+        self.wfile.write(text.encode())
+
+    def log_message(self, *_):
+        pass
+
+
+chromium = os.environ.get("CHROME_PATH") or shutil.which("chromium") or sys.exit("needs Chromium")
+server = http.server.ThreadingHTTPServer(("127.0.0.1", 0), Handler)
+threading.Thread(target=server.serve_forever, daemon=True).start()
+
+with tempfile.TemporaryDirectory(ignore_cleanup_errors=True) as profile:
+    address = f"http://127.0.0.1:{server.server_port}/?0"
+    browser = subprocess.Popen(
+        [chromium, "--headless", "--no-sandbox", "--remote-debugging-port=0", f"--user-data-dir={profile}", address],
+        stdout=subprocess.DEVNULL,
+        stderr=subprocess.DEVNULL,
+        start_new_session=True,
+    )
+    try:
+        results = [(fault, outcomes.get(timeout=90)) for fault in FAULTS]
+    finally:
+        os.killpg(browser.pid, signal.SIGKILL)
+        browser.wait()
+
+failures = [(fault, outcome) for fault, outcome in results if outcome != '{"stars":{"First Pair":2}}']
+for (name, successes), outcome in failures:
+    print(f"when {name} throws after {successes} calls: {outcome}")
+sys.exit(1 if failures else 0)
