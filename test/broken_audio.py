@@ -5,9 +5,17 @@ A page test can't make the browser's own calls fail, so this serves the site wit
 """
 import http.server, json, os, pathlib, queue, shutil, signal, subprocess, sys, tempfile, threading
 
-# The call that throws, and how many times it works first.
+# The call that throws, and how many times it works first. Between them, they break each kind of call
+# and each part of a game. Its notes are a toss, two for a catch, the same again, and then the tune.
 FAULTS = [
     ("AudioContext", 0),
+    ("OscillatorNode", 1),
+    ("GainNode", 3),
+    ("AudioParam.setValueAtTime", 4),
+    ("AudioParam.exponentialRampToValueAtTime", 6),
+    ("AudioNode.connect", 1),
+    ("AudioScheduledSourceNode.start", 5),
+    ("AudioScheduledSourceNode.stop", 9),
 ]
 
 DRIVER = """
