@@ -35,19 +35,25 @@ pub fn flight(coming: Flight) {
   }
 }
 
+// If the browser refuses any step, the note is dropped, since a panic would undo the throw that
+// it's part of. A `catch` covers only the last of the browser's calls before it, so each has its
+// own.
 fn ring(pitch: F64, volume: F64 = 0.1, seconds: F64 = 1.0, delay: F64 = 0.0) {
   if not @is_on or welcome.is_showing { return }
 
   // A browser allows sound only after a click or a key press, so this waits for the first note.
-  if @audio is none and window.supports("AudioContext") { @audio = AudioContext() }
+  if @audio is none and window.supports("AudioContext") {
+    @audio = AudioContext() catch _ { return }
+  }
+
   context = @audio else return
   start = context.current_time + delay
-  tone = OscillatorNode(context, frequency: pitch, type: :sine)
-  envelope = GainNode(context)
-  envelope.gain.set_value_at_time(volume, start)
-  envelope.gain.exponential_ramp_to_value_at_time(0.0005, start + seconds)
-  tone.connect(envelope)
-  envelope.connect(context.destination)
-  tone.start(start)
-  tone.stop(start + seconds)
+  tone = OscillatorNode(context, frequency: pitch, type: :sine) catch _ { return }
+  envelope = GainNode(context) catch _ { return }
+  _ = envelope.gain.set_value_at_time(volume, start) catch _ { return }
+  _ = envelope.gain.exponential_ramp_to_value_at_time(0.0005, start + seconds) catch _ { return }
+  _ = tone.connect(envelope) catch _ { return }
+  _ = envelope.connect(context.destination) catch _ { return }
+  tone.start(start) catch _ { return }
+  tone.stop(start + seconds) catch _ { return }
 }
