@@ -139,6 +139,13 @@ pub fn Game.tilts(self) -> List<F64> {
   claim result.size == @mobile.arms.size
   claim every i, arm in @mobile.arms { (result[i] == 0.0) == balances(arm, @loads) }
 
+  // The end that goes down is the one with the larger product.
+  claim every i, arm in @mobile.arms {
+    (result[i] > 0.0)
+      == (@loads[arm.middle..arm.end].sum() * arm.right
+        > @loads[arm.first..arm.middle].sum() * arm.left)
+  }
+
   @mobile.tilts(@loads)
 }
 

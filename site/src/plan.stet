@@ -14,6 +14,11 @@ pub fn toggle_mark(marks: [Int], cup: Size, weight: Int) -> List<Int> {
     }
   }
 
+  // Rubbing a mark out leaves no other number in its place.
+  claim every i, mark in marks {
+    if mark == weight { result[i] == 0 }
+  }
+
   List.filled_by(marks.size, i => {
     if marks[i] == weight { 0 } else if i == cup { weight } else { marks[i] }
   })
@@ -24,6 +29,11 @@ pub fn open_marks(marks: [Int], loads: [Int]) -> List<Int> {
   claim result.size == marks.size
   claim every i, mark in result {
     mark == 0 or (mark == marks[i] and loads.get(i) == 0 and not loads.has(mark))
+  }
+
+  // No mark that still applies goes missing.
+  claim every i, mark in marks {
+    if loads.get(i) == 0 and not loads.has(mark) { result[i] == mark }
   }
 
   List.filled_by(marks.size, i => if loads[i] == 0 and not loads.has(marks[i]) {
