@@ -10,8 +10,27 @@ It's written in Stet, whose pages are experimental. It has only been tried in Ch
 
     stet run --watch    # serves it at http://127.0.0.1:8080 (needs Node 22.15 or later)
     stet test           # runs the tests, some of which need Chromium
+    stet test --scripts # also runs test/broken_audio.py, which needs Python 3.10 and Chromium
     stet prove          # proves the claims
     stet release        # writes the site to site/dist
+
+## Questions for the owner
+
+The brief doesn't settle these, so each stays as it was built.
+
+1. **Should an umbrella be exact?** The page tries only some lobs. On the way to the twelve's answers,
+   39 of 244 umbrellas are on a cup that does have a clean lob with room for a slip, and a player who
+   believes one may tip out a weight, and lose a star, for nothing. A wider search would be more
+   truthful, but would swap daily mobiles and take dead ends out of the twelve.
+2. **Should an umbrella be a lid?** Some lob gets into 194 of those 244 cups, so a good shot can often
+   ignore the order, which the brief calls half of the puzzle. The alternative is to refuse such a catch.
+3. **Should a half-played game be kept?** A reload, or choosing another mobile, loses the game and its
+   pencil marks without a warning, and a surprise can't be asked for again. The alternative is to save
+   them.
+4. **Should a hint count after Start over?** Someone can take hints for the whole answer, start over,
+   and win the star for taking none. The alternative is to remember a hint for each mobile.
+5. **Should a weight that has hit an arm still be catchable?** It's a miss from then on, and is drawn
+   falling through whatever is below, even an empty cup. Letting it bounce on would weaken shelter.
 
 ## How to play
 
@@ -19,7 +38,8 @@ It's written in Stet, whose pages are experimental. It has only been tried in Ch
   your mind, drag back down to the floor or press Escape.
 - Tap an empty cup to pencil a weight on it, or a full one to tip it out. Point at an empty cup to
   see how a catch there would move the mobile.
-- With the keys, a digit picks a weight, the arrows aim, T throws and H gives a hint.
+- With the keys, a digit picks a weight, the arrows aim, T throws and H gives a hint. Only the arrows
+  repeat when they're held.
 
 ## The rules
 
@@ -42,6 +62,8 @@ Decided here, where the brief is silent:
   the aim. That's a warning and not a lid, so a lucky throw can still get in, and it counts.
 - There's a star for winning, one for taking no hint, and one for wasting no throw. Each attempt is
   judged by itself. The browser keeps your best stars, but not a game that's half played.
+- Choosing the mobile that you're playing goes back to its game. If that's over, it starts again with
+  your pencil marks kept.
 
 ## What's proved
 
@@ -55,8 +77,8 @@ These hold for every mobile and every sequence of moves.
   arrangement of those weights does. That's because an arm's two distances fix how its load is
   shared, so the total weight fixes every cup. A search for a second answer could never find one, so
   the page makes none.
-- The angle that an arm is given to rest at is zero exactly when it's balanced. For any two products,
-  the angle leans to the larger, by 3° to 15°.
+- The angle that an arm is given to rest at is zero exactly when it's balanced, and otherwise leans
+  to the larger product. For any two different products, the angle is from 3° to 15°.
 
 **The game** (game.stet)
 
@@ -83,13 +105,14 @@ These hold for every mobile and every sequence of moves.
 - Every hint is counted against the stars. A hint to throw picks a weight from the tray, and names
   its own cup, which is empty. A hint to tip out names a full cup, and calls its weight wrong only if
   it is. Wrong weights are pointed out first.
-- Penciling a weight on a cup rubs it off any other. A mark doesn't count while its cup is full, or
-  its weight is in another.
+- Penciling a weight on a cup rubs it off any other. A mark counts exactly while its cup is empty
+  and its weight is in no other.
 
 **Saved stars** (best.stet and app.stet)
 
-- Recording a win keeps the better of its stars and that mobile's best so far, and leaves every other
-  mobile's alone. Nothing on the page writes to storage but that and the sound switch.
+- Recording a win keeps the better of its stars and the best so far under that title, and leaves
+  every other title's alone. Adding a tab's wins to the saved stars keeps the better for each title.
+  Nothing on the page writes to storage but that and the sound switch.
 
 ### Where the proofs stop
 
@@ -97,9 +120,12 @@ These hold for every mobile and every sequence of moves.
   handlers also rely on Stet's experimental model of a page.
 - The page's game is one `Attempt`, in a var that only play.stet can change. That each control makes
   the right move on it, and that play.stet never puts an older one back, is only tested.
-- That a win is recorded, and that `progress.record` applies the proved rule to the newest saved
-  value, is only tested. Stars can still be lost if the saved text is damaged, which counts as no
-  progress, or if two tabs save within a few milliseconds.
+- That a win is recorded, and that progress.stet applies the proved rules to the newest saved value,
+  is only tested. So is that a damaged entry costs only its own stars, and that a tab saves its wins
+  again when another has overwritten them. Stars can still be lost if the saved text isn't JSON at
+  all, or if a tab is closed at the moment that it's overwritten.
+- Surprises of different sizes can share a title, and so a saved best. Nothing shows a surprise's best.
+- That a hint calls a right weight too soon only at a dead end is only tested.
 
 ## What's checked at run time
 
@@ -109,17 +135,20 @@ These hold for every mobile and every sequence of moves.
 
 ## What's only tested
 
-- Where a throw lands, which cups are sheltered, and that each part is drawn where the tree has it.
+- Where a throw lands, which is checked against what its path shows for random lobs on all twelve.
+- Which cups are sheltered, and that each part is drawn where the tree has it.
 - That a throw is pending just while it's being played out. Page tests check that after each event.
 - That the twelve have room to swing, and can be thrown in some order. Each is won on the page by
   following its hints. Off the page, the hints are followed from every position that has no wrong
   weight and from some that have, and each lob is really thrown.
 - That daily and surprise mobiles can be won, by really throwing the routes of a sample.
 - That the mobiles stay the same. The twelve and six days' are pinned, with their arms, cords and
-  seal. Their search uses floating point, and has been tried natively, in Node and in Chromium.
+  seal. Their search uses floating point, with Stet's own sines and not the browser's, and has been
+  tried natively, in Node and in Chromium.
 - Forecasts, and all that the page draws and says, and its handling of the mouse, touch and keys.
 
-The sounds are played in the tests, but nothing checks what they sound like.
+The sounds are played in the tests, but nothing checks what they sound like. A script wins a game in
+a browser whose audio fails.
 
 ## The code
 
