@@ -22,7 +22,7 @@ The brief doesn't settle these, so each stays as it was built.
    39 of 244 umbrellas are on a cup that does have a clean lob with room for a slip, and a player who
    believes one may tip out a weight, and lose a star, for nothing. A wider search would be more
    truthful, but would swap daily mobiles and take dead ends out of the twelve.
-2. **Should an umbrella be a lid?** Some lob gets into 194 of those 244 cups, so a good shot can often
+2. **Should an umbrella be a lid?** Some lob gets into most of those 244 cups, so a good shot can often
    ignore the order, which the brief calls half of the puzzle. The alternative is to refuse such a catch.
 3. **Should a half-played game be kept?** A reload, or choosing another mobile, loses the game and its
    pencil marks without a warning, and a surprise can't be asked for again. The alternative is to save
