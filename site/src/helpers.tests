@@ -83,3 +83,44 @@ pub fn follow_hint(tab: BrowserTab) {
   tab.click("Throw")
   wait(4s)
 }
+
+// The weight that the seal holds or has thrown, as one frame draws it.
+pub data Sighting { at: Vector, is_faded: Bool }
+
+pub fn sighting(tab: BrowserTab) -> Sighting {
+  weight = css(".stage > .weight")
+  transform = tab.attribute(weight, "transform") else panic("a weight is drawn somewhere")
+  place = transform.replace("translate(", "").replace(")", "")
+  [x, y] = place.split(' ').list().filter_map(it => it.to_float()) else panic("{place} is no place")
+
+  // A weight is solid or plainly faded, and never something between.
+  opacity = tab.attribute(weight, "opacity")?.to_float() else 1.0
+  expect opacity == 1.0 or 0.2 <= opacity <= 0.5
+  Sighting { at: Vector { x, y }, is_faded: opacity < 1.0 }
+}
+
+// Throws, and looks at each frame until the throw has been charged.
+pub fn watch_lob(tab: BrowserTab, peak: Vector) -> List<Sighting> {
+  before = throws_left(tab)
+  drag_to(tab, peak)
+  tab.pointer_up()
+  var frames = List<Sighting>()
+  while throws_left(tab) == before {
+    expect frames.size < 100
+    frames.push(sighting(tab))
+    wait(100ms)
+  }
+
+  frames
+}
+
+// How the weight looked as time went on, as in "solid faded".
+pub fn looks(frames: [Sighting]) -> Text {
+  var changes = List<Text>()
+  for frame in frames {
+    look = if frame.is_faded { "faded" } else { "solid" }
+    if changes.last() != look { changes.push(look) }
+  }
+
+  changes.join(" ")
+}
