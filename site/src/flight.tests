@@ -75,9 +75,12 @@ test "any throw comes down within a few seconds, in an empty cup or on the floor
   }
 }
 
+// `out_at` is the step of the knock that put the weight out of play, if one did.
+pub data Seen { landing: Landing, out_at: Size? = none, was_an_arm: Bool = false }
+
 // What someone who watched the path would say. The weight is caught by the first empty cup whose
 // mouth it comes down through, unless it has bounced off more than a few empty cups' rims by then.
-fn landing_as_seen(flight: Flight, pose: Pose, loads: [Int]) -> Landing {
+pub fn as_seen(flight: Flight, pose: Pose, loads: [Int]) -> Seen {
   var rattles = 0
   for step in 1..flight.path.size {
     (before, now) = (flight.path[step - 1], flight.path[step])
@@ -85,22 +88,30 @@ fn landing_as_seen(flight: Flight, pose: Pose, loads: [Int]) -> Landing {
     for i, cup in pose.cups {
       if loads[i] != 0 { continue }
       if before.y < cup.mouth.y <= now.y and (now.x - cup.mouth.x).abs() < room.cup_radius {
-        return :caught(i)
+        return Seen { landing: :caught(i) }
       }
 
       for side in [-room.cup_radius, room.cup_radius] {
-        gap = now.distance_to(cup.mouth + Vector { x: side })
-        if now.y <= cup.mouth.y and gap.is_near(room.weight_radius, 1e-9) { is_on_a_rim = true }
+        if now.y <= cup.mouth.y and just_touches(now, cup.mouth + Vector { x: side }) {
+          is_on_a_rim = true
+        }
       }
     }
 
     if flight.knocks.has(step) {
       rattles += 1
-      if not is_on_a_rim or rattles == 5 { return :missed }
+      if is_on_a_rim and rattles < 5 { continue }
+      was_an_arm =
+        pose.beams.any(beam => just_touches(now, now.nearest_between(beam.left, beam.right)))
+      return Seen { landing: :missed, out_at: step, was_an_arm }
     }
   }
 
-  :missed
+  Seen { landing: :missed }
+}
+
+fn just_touches(weight: Vector, point: Vector) -> Bool {
+  weight.distance_to(point).is_near(room.weight_radius, 1e-9)
 }
 
 test "a weight is caught just when it's seen to drop into an empty cup" (seed: u16) {
@@ -111,7 +122,7 @@ test "a weight is caught just when it's seen to drop into an empty cup" (seed: u
     (pose, at_rest) = (rig.at_rest(loads), Course.through(rig, loads))
     for _ in 0..20 {
       flight = at_rest.throw(Vector { x: room.width * rng.float(), y: 600.0 * rng.float() })
-      expect flight.landing == landing_as_seen(flight, pose, loads)
+      expect flight.landing == as_seen(flight, pose, loads).landing
     }
   }
 }

@@ -1,5 +1,10 @@
-import test_tabs
-import ./helpers { at_nothing, cups, looks, news, open_game, sighting, throws_left, watch_lob }
+import test_tabs { wait }
+import ./flight { Course, as_seen }
+import ./gallery { exhibits }
+import ./helpers {
+  at_nothing, cups, drag_to, into_a, lob, looks, news, open_after, open_game, sighting, throws_left,
+  watch_lob,
+}
 
 with test_tabs
 
@@ -17,4 +22,50 @@ test "a weight that hits an arm fades and is told apart, and other lobs stay sol
   // This one strikes the inside of the bowl.
   expect looks(watch_lob(tab, Vector { x: 536.0, y: 247.0 })) == "solid"
   expect (cups(tab), throws_left(tab)) == ("A 3B", "5")
+}
+
+// One lob at First Pair for each way that a flight can go: caught or not, knocked out by an arm, by
+// a cup or by nothing, and after no rattle, some or too many.
+fn lobs_of_each_kind(loads: [Int]) -> List<Vector> {
+  rig = exhibits[0].rig
+  (course, pose) = (Course.through(rig, loads), rig.at_rest(loads))
+  var kinds = Map<(Bool, Bool, Bool, Int), Vector>()
+  for x in 330..620 {
+    for y in 30..330 by 10 {
+      peak = Vector { x: F64(x), y: F64(y) }
+      flight = course.throw(peak)
+      seen = as_seen(flight, pose, loads)
+      knocks = if flight.knocks.size is 3..=4 { 2 } else { flight.knocks.size }
+      kinds[(seen.landing == :missed, seen.out_at is none, seen.was_an_arm, knocks)] = peak
+    }
+  }
+
+  kinds.values()
+}
+
+test "whatever it hits, a weight is faded in just the frames in which it's out of play" {
+  set_time_limit(240s)
+  (rig, weight, loads) = (exhibits[0].rig, 6, [3, 0])
+  tab = open_after(0)
+
+  // At this size a pixel is one of the picture's units, so the page throws exactly these lobs.
+  tab.resize(1400, 936)
+  peaks = lobs_of_each_kind(loads)
+  expect peaks.size >= 9
+  for peak in peaks {
+    tab.click("Start over")
+    lob(tab, into_a)
+    flight = Course.through(rig, loads).throw(peak)
+    seen = as_seen(flight, rig.at_rest(loads), loads)
+    for frame in watch_lob(tab, peak) {
+      // A frame that isn't on the path is on the way back.
+      step = flight.path.find_where(it => it.distance_to(frame.at) < 0.1) else flight.path.size
+      expect frame.is_faded == (seen.out_at is some(knock) and step >= knock)
+    }
+
+    expect not sighting(tab).is_faded
+    expect news(tab).starts_with("Missed. The {weight} hit an arm, and is back") == seen.was_an_arm
+    expect news(tab).starts_with("Missed. The {weight} is back in the tray.")
+      == (seen.landing == :missed and not seen.was_an_arm)
+  }
 }
