@@ -29,8 +29,6 @@ The brief doesn't settle these, so each stays as it was built.
    them.
 4. **Should a hint count after Start over?** Someone can take hints for the whole answer, start over,
    and win the star for taking none. The alternative is to remember a hint for each mobile.
-5. **Should a weight that has hit an arm still be catchable?** It's a miss from then on, and is drawn
-   falling through whatever is below, even an empty cup. Letting it bounce on would weaken shelter.
 
 ## How to play
 
@@ -58,6 +56,10 @@ Decided here, where the brief is silent:
 - A weight passes through cords, can rattle in off the rim of an empty cup, and stays once it has
   dropped in. If it hits anything else first, it's a miss. A throw waits for the mobile to stop
   swinging.
+- From the knock that puts a weight out of play until it's back, it's drawn faded, and falls through
+  whatever is below. The news says if that knock was on an arm. A weight that only rattles on a rim,
+  or touches nothing before the floor, stays solid.
+- A miss's news is shown even if the pointer is resting on a cup. Point at it again for its forecast.
 - A cup wears an umbrella when the page finds no clean lob into it that would survive a small slip of
   the aim. That's a warning and not a lid, so a lucky throw can still get in, and it counts.
 - There's a star for winning, one for taking no hint, and one for wasting no throw. Each attempt is

@@ -2,6 +2,7 @@ import test_tabs { css, wait }
 import ./helpers {
   cups, drag_to, into_a, lob, news, open_game, then_into_b, throws_left, top_arm_dip, tray,
 }
+import ./vector { Vector }
 
 with test_tabs
 
@@ -47,4 +48,13 @@ test "pointing at an empty cup shows how the mobile would hang" {
   expect tab.count(css(".ghost-mobile")) == 1
   tab.hover(css("h1"))
   expect tab.count(css(".ghost-mobile")) == 0
+}
+
+test "a drag that ends over an empty cup is told of its miss, and can then ask for a forecast" {
+  tab = open_game()
+  lob(tab, Vector { x: 330.0, y: 290.0 })
+  expect news(tab) == "Missed. The 3 is back in the tray."
+  tab.hover(css("h1"))
+  tab.hover("Cup A")
+  expect news(tab) == "The 3 in cup A would open or shelter no other cup."
 }

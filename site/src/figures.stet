@@ -67,8 +67,8 @@ pub view Umbrella() {
   />
 }
 
-pub view WeightFigure(weight: Int, at: Vector) {
-  <g class="weight" transform={moved_to(at)}>
+pub view WeightFigure(weight: Int, at: Vector, is_faded: Bool = false) {
+  <g class="weight" transform={moved_to(at)} opacity={if is_faded { 0.35 } else { 1.0 }}>
     <circle r={room.weight_radius}/>
     <text y="6">"{weight}"</text>
   </g>

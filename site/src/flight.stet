@@ -27,13 +27,17 @@ pub fn nearest_allowed(peak: Vector) -> Vector {
 }
 
 // What a weight can hit. Cords are too fine to stop it.
-type Obstacle = rod(left: Vector, right: Vector) | bowl(mouth: Vector) | knob(center: Vector)
+type Obstacle =
+  | arm(left: Vector, right: Vector)
+  | top(left: Vector, right: Vector)
+  | bowl(mouth: Vector)
+  | knob(center: Vector)
 
 // A quick test that rules out most obstacles, since finding shelter takes thousands of flights.
 fn Obstacle.is_near(self, position: Vector) -> Bool {
   reach = room.cup_radius + touching
   match self {
-    :rod(left, right) => {
+    :arm(left, right) | :top(left, right) => {
       left.x - touching < position.x < right.x + touching
         and min(left.y, right.y) - touching < position.y < max(left.y, right.y) + touching
     }
@@ -44,7 +48,7 @@ fn Obstacle.is_near(self, position: Vector) -> Bool {
 
 fn Obstacle.nearest_point(self, to: Vector) -> Vector {
   match self {
-    :rod(left, right) => to.nearest_between(left, right)
+    :arm(left, right) | :top(left, right) => to.nearest_between(left, right)
     :knob(center) => center.toward(to, room.weight_radius / center.distance_to(to))
     :bowl(mouth) if to.y > mouth.y => mouth.toward(to, room.cup_radius / mouth.distance_to(to))
     :bowl(mouth) => Vector { x: mouth.x + room.cup_radius.copysign(to.x - mouth.x), y: mouth.y }
@@ -65,7 +69,7 @@ pub fn Course.new(origin: Vector, pose: Pose, loads: [Int]) -> Course {
     if result.has_empty(cup) { loads.get(cup) == 0 }
   }
 
-  var obstacles: List<Obstacle> = pose.beams.map(beam => Obstacle.rod(beam.left, beam.right))
+  var obstacles: List<Obstacle> = pose.beams.map(beam => Obstacle.arm(beam.left, beam.right))
   var empty_cups = List<(Size, Vector)>()
   half_mouth = Vector { x: room.cup_radius }
   for i, cup in pose.cups {
@@ -73,7 +77,7 @@ pub fn Course.new(origin: Vector, pose: Pose, loads: [Int]) -> Course {
     if loads[i] == 0 {
       empty_cups.push((i, cup.mouth))
     } else {
-      obstacles.push(:rod(cup.mouth - half_mouth, cup.mouth + half_mouth))
+      obstacles.push(:top(cup.mouth - half_mouth, cup.mouth + half_mouth))
       obstacles.push(:knob(cup.mouth.lowered(-room.weight_lift)))
     }
   }
@@ -101,12 +105,14 @@ fn Course.is_open_rim(self, point: Vector) -> Bool {
   )
 }
 
-// The point that a weight at `position` is touching, if any.
-fn Course.contact(self, position: Vector) -> Vector? {
+// What a weight at `position` is touching, if anything, and at what point.
+fn Course.contact(self, position: Vector) -> (Part, Vector)? {
   for obstacle in @obstacles {
     if not obstacle.is_near(position) { continue }
     point = obstacle.nearest_point(position)
-    if point.distance_to(position) < touching { return point }
+    if point.distance_to(position) < touching {
+      return (if obstacle is :arm(_, _) { :arm } else { :cup }, point)
+    }
   }
 
   none
@@ -143,8 +149,18 @@ fn Body.bounce_off(edit self, point: Vector) {
 
 fn Body.is_on_floor(self) -> Bool { @position.y >= room.floor - room.weight_radius }
 
+pub type Part = arm | cup
+
+// The knock that put a weight out of play.
+pub data Knockout { step: Size, by: Part }
+
 // `path` has the weight's position at each step, and `knocks` has the steps at which it bounced.
-pub data Flight { path: List<Vector>, knocks: List<Size>, landing: Landing }
+pub data Flight {
+  path: List<Vector>,
+  knocks: List<Size>,
+  landing: Landing = :missed,
+  knockout: Knockout? = none,
+}
 
 // Whether it's caught, and doesn't strike the inside of the bowl as it comes in.
 pub fn Flight.settles_in(self, cup: Size) -> Bool {
@@ -155,22 +171,27 @@ pub fn Flight.settles_in(self, cup: Size) -> Bool {
 // that it hits knocks it clear of the mobile, since lucky rebounds would otherwise make nonsense of
 // a cup's shelter.
 pub fn Course.throw(self, peak: Vector) -> Flight {
-  claim if result.landing is :caught(cup) { @has_empty(cup) }
+  claim if result.landing is :caught(cup) { @has_empty(cup) and result.knockout is none }
 
   var body = Body(@origin, nearest_allowed(peak))
-  var flight = Flight { path: [body.position], knocks: [], landing: :missed }
-  var is_knocked_clear = false
+  var flight = Flight { path: [body.position], knocks: [] }
   while flight.landing == :missed and not body.is_on_floor() {
     from = body.position
     body.advance()
-    if not is_knocked_clear {
-      if @contact(body.position) is some(point) {
+    if flight.knockout is none {
+      if @contact(body.position) is some((part, point)) {
         body.bounce_off(point)
         flight.knocks.push(flight.path.size)
-        is_knocked_clear = not @is_open_rim(point) or flight.knocks.size > most_rattles
+        if not @is_open_rim(point) or flight.knocks.size > most_rattles {
+          flight.knockout = Knockout { step: flight.path.size, by: part }
+        }
       }
 
-      if @cup_entered(from, body.position) is some(cup) { flight.landing = :caught(cup) }
+      // If it struck anything in this same step, that was on its way in.
+      if @cup_entered(from, body.position) is some(cup) {
+        flight.landing = :caught(cup)
+        flight.knockout = none
+      }
     }
 
     flight.path.push(body.position)

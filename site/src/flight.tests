@@ -114,7 +114,7 @@ fn just_touches(weight: Vector, point: Vector) -> Bool {
   weight.distance_to(point).is_near(room.weight_radius, 1e-9)
 }
 
-test "a weight is caught just when it's seen to drop into an empty cup" (seed: u16) {
+test "a weight is caught, or knocked out of play, just when it's seen to be" (seed: u16) {
   var rng = random.new(seed)
   for exhibit in exhibits {
     rig = exhibit.rig
@@ -122,7 +122,9 @@ test "a weight is caught just when it's seen to drop into an empty cup" (seed: u
     (pose, at_rest) = (rig.at_rest(loads), Course.through(rig, loads))
     for _ in 0..20 {
       flight = at_rest.throw(Vector { x: room.width * rng.float(), y: 600.0 * rng.float() })
-      expect flight.landing == as_seen(flight, pose, loads).landing
+      seen = as_seen(flight, pose, loads)
+      expect flight.landing == seen.landing and flight.knockout?.step == seen.out_at
+      expect (flight.knockout?.by == :arm) == seen.was_an_arm
     }
   }
 }

@@ -39,8 +39,9 @@ pub view Help(on.close) {
         </p>
         <p>
           <b>"You have {spare_throws} throws to spare. "</b>
-          "A miss returns to the tray and costs a throw. You get a star for winning, one for "
-          "taking no hint, and one for wasting no throw."
+          "A miss returns to the tray and costs a throw. Hitting an arm is a miss, and the weight "
+          "fades to show it. You get a star for winning, one for taking no hint, and one for "
+          "wasting no throw."
         </p>
       </div>
       <div class="wide-only">

@@ -24,3 +24,9 @@ test "the game's keys do nothing while the help is open" {
   tab.press("escape")
   expect tab.count(css("dialog")) == 0 and throws_left(tab) == "8"
 }
+
+test "the help says that hitting an arm is a miss" {
+  tab = open_game()
+  tab.click("How to play")
+  expect tab.has_text(css("dialog"), "Hitting an arm is a miss")
+}

@@ -1,5 +1,5 @@
 // What's moving at the moment. None of this decides anything: it only plays out what has happened.
-import ./flight { steps_a_second }
+import ./flight { Flight, steps_a_second }
 import ./workshop { most_cups }
 import ./vector { Vector }
 
@@ -15,8 +15,9 @@ pub var sway = 0.0
 // How far each arm has turned on its cord, which only happens after a win.
 pub var turns = List<F64>()
 
-// Where the weight is that's in the air.
-pub var airborne: Vector? = none
+// The weight that's in the air.
+pub data Airborne { at: Vector, is_out_of_play: Bool }
+pub var airborne: Airborne? = none
 
 pub fn reset() {
   swing_to.stop()
@@ -77,22 +78,23 @@ pub fn wait_until_still() {
   while swing_to.running { _ = await Window.next_frame() }
 }
 
-// Moves the weight along a stretch of its flight.
-pub fn fly_along(path: [Vector]) {
-  steps = F64(path.size - 1)
-  await animate(
-    steps / steps_a_second,
-    share => @airborne = path[(steps * share).round().to_int_clamped()],
-  )
+// Moves the weight along its flight.
+pub fn fly_along(flight: Flight) {
+  steps = F64(flight.path.size - 1)
+  await animate(steps / steps_a_second, share => {
+    step = (steps * share).round().to_int_clamped()
+    is_out_of_play = flight.knockout is some(knockout) and step >= knockout.step
+    @airborne = Airborne { at: flight.path[step], is_out_of_play }
+  })
 }
 
 // A weight that has missed bounces back to where it was thrown from.
 pub fn hop_to(home: Vector) {
   start = @airborne else return
-  await animate(
-    hop_seconds,
-    share => @airborne = start.toward(home, share).lowered(-420.0 * share * (1.0 - share)),
-  )
+  await animate(hop_seconds, share => {
+    at = start.at.toward(home, share).lowered(-420.0 * share * (1.0 - share))
+    @airborne = Airborne { ..start, at }
+  })
 }
 
 pub fn land() { @airborne = none }

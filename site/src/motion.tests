@@ -2,8 +2,8 @@ import test_tabs { wait }
 import ./flight { Course, as_seen }
 import ./gallery { exhibits }
 import ./helpers {
-  at_nothing, cups, drag_to, into_a, lob, looks, news, open_after, open_game, sighting, throws_left,
-  watch_lob,
+  at_nothing, cups, drag_to, follow_hint, into_a, looks, news, open_after, open_game, sighting,
+  throws_left, watch_lob,
 }
 
 with test_tabs
@@ -24,14 +24,14 @@ test "a weight that hits an arm fades and is told apart, and other lobs stay sol
   expect (cups(tab), throws_left(tab)) == ("A 3B", "5")
 }
 
-// One lob at First Pair for each way that a flight can go: caught or not, knocked out by an arm, by
-// a cup or by nothing, and after no rattle, some or too many.
+// One lob at Small Family for each way that a flight can go: caught or not, knocked out by an arm,
+// by a cup or by nothing, and after no rattle, some or too many.
 fn lobs_of_each_kind(loads: [Int]) -> List<Vector> {
-  rig = exhibits[0].rig
+  rig = exhibits[1].rig
   (course, pose) = (Course.through(rig, loads), rig.at_rest(loads))
   var kinds = Map<(Bool, Bool, Bool, Int), Vector>()
-  for x in 330..620 {
-    for y in 30..330 by 10 {
+  for x in 100..800 {
+    for y in 30..430 by 20 {
       peak = Vector { x: F64(x), y: F64(y) }
       flight = course.throw(peak)
       seen = as_seen(flight, pose, loads)
@@ -45,8 +45,8 @@ fn lobs_of_each_kind(loads: [Int]) -> List<Vector> {
 
 test "whatever it hits, a weight is faded in just the frames in which it's out of play" {
   set_time_limit(240s)
-  (rig, weight, loads) = (exhibits[0].rig, 6, [3, 0])
-  tab = open_after(0)
+  (rig, weight, loads) = (exhibits[1].rig, 2, [1, 0, 0])
+  tab = open_after(1)
 
   // At this size a pixel is one of the picture's units, so the page throws exactly these lobs.
   tab.resize(1400, 936)
@@ -54,7 +54,7 @@ test "whatever it hits, a weight is faded in just the frames in which it's out o
   expect peaks.size >= 9
   for peak in peaks {
     tab.click("Start over")
-    lob(tab, into_a)
+    follow_hint(tab)
     flight = Course.through(rig, loads).throw(peak)
     seen = as_seen(flight, rig.at_rest(loads), loads)
     for frame in watch_lob(tab, peak) {
@@ -68,4 +68,14 @@ test "whatever it hits, a weight is faded in just the frames in which it's out o
     expect news(tab).starts_with("Missed. The {weight} is back in the tray.")
       == (seen.landing == :missed and not seen.was_an_arm)
   }
+}
+
+test "starting over while a weight is faded leaves the next one solid" {
+  tab = open_game()
+  drag_to(tab, at_the_arm)
+  tab.pointer_up()
+  wait(1s)
+  expect sighting(tab).is_faded
+  tab.click("Start over")
+  expect not sighting(tab).is_faded and looks(watch_lob(tab, into_a)) == "solid"
 }

@@ -120,16 +120,19 @@ fn play_out(peak: Vector) {
   // The flight was worked out for a mobile at rest, so it mustn't be shown against a swinging one.
   await motion.wait_until_still()
   sound.flight(flight)
-  await motion.fly_along(flight.path)
+  await motion.fly_along(flight)
   if flight.landing == :missed {
     @last_miss = flight.path
     sound.thud()
     await motion.hop_to(@course.origin)
+
+    // A drag may have ended over a cup, whose forecast would hide what went wrong.
+    @cup_in_view = none
   }
 
   motion.land()
   Throw { weight, landing } = @current.land() else panic("a new attempt stops the old one's throw")
-  @news = words.landed(weight, landing)
+  @news = words.landed(weight, flight)
   if landing == :missed { return }
   sound.chime(weight)
   swing()

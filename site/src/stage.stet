@@ -60,7 +60,11 @@ view Thrower() {
 
   <Seal nose={@nose} faces_left={@nose.x > room.width / 2.0}/>
   if play.held is some(weight) {
-    <WeightFigure weight={weight} at={motion.airborne else @nose}/>
+    <WeightFigure
+      weight={weight}
+      at={motion.airborne?.at else @nose}
+      is_faded={motion.airborne?.is_out_of_play else false}
+    />
   }
 }
 

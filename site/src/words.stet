@@ -1,5 +1,6 @@
 // How the page puts things.
-import ./game { Game, Landing }
+import ./flight { Flight }
+import ./game { Game }
 import ./plan { Forecast }
 import ./route { Hint }
 
@@ -8,10 +9,11 @@ pub const how_to_aim = "Drag to where the lob should peak, and let go."
 // Cups are lettered from the left.
 pub fn letter(cup: Int) -> Str { "ABCDEFG"[cup..cup + 1] }
 
-pub fn landed(weight: Int, landing: Landing) -> Text {
-  match landing {
-    :caught(cup) => "Cup {letter(cup)} caught the {weight}."
-    :missed => "Missed. The {weight} is back in the tray."
+pub fn landed(weight: Int, flight: Flight) -> Text {
+  if flight.landing is :caught(cup) { return "Cup {letter(cup)} caught the {weight}." }
+  match flight.knockout?.by {
+    some(:arm) => "Missed. The {weight} hit an arm, and is back in the tray."
+    some(:cup) | none => "Missed. The {weight} is back in the tray."
   }
 }
 
