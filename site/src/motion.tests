@@ -1,4 +1,4 @@
-import test_tabs { wait }
+import test_tabs { css, wait }
 import ./flight { Course, as_seen }
 import ./gallery { exhibits }
 import ./helpers {
@@ -78,4 +78,13 @@ test "starting over while a weight is faded leaves the next one solid" {
   expect sighting(tab).is_faded
   tab.click("Start over")
   expect not sighting(tab).is_faded and looks(watch_lob(tab, into_a)) == "solid"
+}
+
+test "a weight bounces off a sheltered cup, and fades" {
+  tab = open_after(10)
+  expect tab.texts(css(".sheltered .letter")) == ["A", "D", "E"]
+  tab.click("Weight 6")
+  expect looks(watch_lob(tab, Vector { x: 125.0, y: 470.0 })) == "solid faded"
+  expect (tab.count(css(".cup .weight")), throws_left(tab)) == (0, "11")
+  expect news(tab) == "Cup A is sheltered. The 6 is back in the tray."
 }

@@ -82,11 +82,33 @@ test "a sheltered cup has an umbrella, until a catch brings it out" {
   expect cups(tab) == "A 6B C" and tab.count(css(".umbrella")) == 0
 }
 
-test "an umbrella isn't a lid, so a lucky throw into a sheltered cup counts" {
+test "an umbrella is a lid, so even a lucky throw doesn't get into a sheltered cup" {
   tab = open_after(2)
   expect tab.texts(css(".sheltered .letter")) == ["A"]
   lob(tab, Vector { x: 284.0, y: 151.0 })
-  expect (cups(tab), throws_left(tab)) == ("1A B C", "8")
+  expect (cups(tab), throws_left(tab)) == ("A B C", "8")
+}
+
+test "After You can't be won out of order, and can once a cup has been tipped out" {
+  tab = open_after(3)
+  tab.click("Weight 4")
+  lob(tab, Vector { x: 525.0, y: 321.0 })
+  tab.click("Weight 3")
+  lob(tab, Vector { x: 186.0, y: 155.0 })
+  lob(tab, Vector { x: 410.0, y: 355.0 })
+  expect (cups(tab), tray(tab), throws_left(tab)) == ("3A B 4C", "2", "6")
+  expect news(tab)
+    == "Cup B is sheltered. The 2 is back in the tray. "
+      + "Every empty cup is sheltered. Tap a full one to tip it out."
+
+  tab.click("Cup A")
+  expect tab.count(css(".umbrella")) == 0
+  wait(2s)
+  tab.click("Weight 2")
+  lob(tab, Vector { x: 386.0, y: 397.0 })
+  lob(tab, Vector { x: 186.0, y: 155.0 })
+  expect news(tab) == "You won in 5 throws, wasted 2, and took no hint."
+  expect tab.count(css(".earned")) == 2
 }
 
 test "each attempt is judged by itself, after starting over or a reload" {
