@@ -4,6 +4,7 @@ import ./flight { Course, Flight }
 import ./gallery { Exhibit }
 import ./game { Game, Throw }
 import ./route { Hint }
+import ./shelter
 import ./vector { Vector }
 
 // `pending` is the throw that's in the air, or is waiting for the mobile to stop swinging.
@@ -17,6 +18,10 @@ pub type Attempt {
   claim identical(@game.mobile, @exhibit.rig.mobile)
   // A pending throw is of the weight that's shown as held, and the game can't refuse it.
   claim if @pending is some(throw) { throw.weight == held(@game, @picked) and @game.allows(throw) }
+  // A cup that wears an umbrella never catches a weight, however it's thrown.
+  claim if @pending is some(throw) and throw.landing is :caught(cup) {
+    not shelter.is_sheltered(@exhibit.rig, @game.loads, cup)
+  }
   claim every method { identical(@exhibit, old @exhibit) }
   // Whatever is pressed meanwhile, a pending throw lands on the game that it was thrown in.
   claim every method except [land] {
