@@ -22,12 +22,10 @@ The brief doesn't settle these, so each stays as it was built.
    39 of 244 umbrellas are on a cup that does have a clean lob with room for a slip, and a player who
    believes one may tip out a weight, and lose a star, for nothing. A wider search would be more
    truthful, but would swap daily mobiles and take dead ends out of the twelve.
-2. **Should an umbrella be a lid?** Some lob gets into most of those 244 cups, so a good shot can often
-   ignore the order, which the brief calls half of the puzzle. The alternative is to refuse such a catch.
-3. **Should a half-played game be kept?** A reload, or choosing another mobile, loses the game and its
+2. **Should a half-played game be kept?** A reload, or choosing another mobile, loses the game and its
    pencil marks without a warning, and a surprise can't be asked for again. The alternative is to save
    them.
-4. **Should a hint count after Start over?** Someone can take hints for the whole answer, start over,
+3. **Should a hint count after Start over?** Someone can take hints for the whole answer, start over,
    and win the star for taking none. The alternative is to remember a hint for each mobile.
 
 ## How to play
@@ -61,7 +59,10 @@ Decided here, where the brief is silent:
   or touches nothing before the floor, stays solid.
 - A miss's news is shown even if the pointer is resting on a cup. Point at it again for its forecast.
 - A cup wears an umbrella when the page finds no clean lob into it that would survive a small slip of
-  the aim. That's a warning and not a lid, so a lucky throw can still get in, and it counts.
+  the aim, as the mobile rests before the throw. It's then sheltered: it has a lid, and catches nothing.
+- A weight that would have dropped or rattled into a sheltered cup bounces away from where it first
+  touches that cup. It's an ordinary miss, no other cup can catch it, and the news names the cup. A lid
+  changes no other lob, so one that only glances off that rim can still go into an open cup.
 - There's a star for winning, one for taking no hint, and one for wasting no throw. Each attempt is
   judged by itself. The browser keeps your best stars, but not a game that's half played.
 - Choosing the mobile that you're playing goes back to its game. If that's over, it starts again with
@@ -96,7 +97,8 @@ These hold for every mobile and every sequence of moves.
 **A throw on the page** (attempt.stet, flight.stet, play.stet and app.stet)
 
 - While the game is on and no throw is under way, any weight in the tray can be picked and thrown.
-- A throw is of the weight that's held, and is caught, if at all, by an empty cup.
+- A throw is of the weight that's held, and is caught, if at all, by an empty cup that isn't
+  sheltered.
 - While it waits or flies, no pick, tip-out, hint or second throw changes the game.
 - It then lands, unless the player starts over or changes mobile first. That charges one throw, to
   that weight, and can't be repeated. No other move costs a throw.

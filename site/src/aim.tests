@@ -57,6 +57,14 @@ test "the guide warns of a lob that's blocked on its way up" {
   expect tab.count(css(".blocked")) == 1
 }
 
+test "the guide marks a bounce off a sheltered cup, where the weight will touch it" {
+  tab = open_after(10)
+  drag_to(tab, Vector { x: 125.0, y: 470.0 })
+
+  // A's mouth is at y = 496.1, and a weight's radius is 17.
+  expect tab.attribute(css(".blocked"), "cy")?.to_float()?.is_near(479.1, 0.1) == true
+}
+
 test "while a weight is in the air, it can't be swapped and no other can be thrown" {
   tab = open_game()
   drag_to(tab, into_a)

@@ -1,6 +1,6 @@
 // A game as it's played in the room, where a throw takes time. The weight and its landing are
 // settled as it's let go, and nothing else can happen until it has landed.
-import ./flight { Course, Flight }
+import ./flight { Flight }
 import ./gallery { Exhibit }
 import ./game { Game, Throw }
 import ./route { Hint }
@@ -85,7 +85,7 @@ pub fn Attempt.launch(edit self, peak: Vector) -> Flight? {
 
   if not @is_ready() { return none }
   weight = try @held()
-  flight = Course.through(@exhibit.rig, @game.loads).throw(peak)
+  flight = shelter.flight_of(@exhibit.rig, @game.loads, peak)
   @pending = Throw { weight, landing: flight.landing }
   flight
 }

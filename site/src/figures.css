@@ -15,6 +15,7 @@ text { text-anchor: middle; font-weight: 700 }
 .bowl, .letter { transition: fill 0.5s }
 .sheltered .bowl { fill: color-mix(in srgb, var(--paint) 22%, var(--spotlight)) }
 .sheltered .letter { fill: var(--ink) }
+.lid { fill: var(--ink); stroke: var(--ink); stroke-width: 3; stroke-linejoin: round }
 .umbrella {
   fill: var(--spotlight);
   stroke: var(--ink);

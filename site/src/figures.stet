@@ -36,6 +36,9 @@ const rim = room.cup_radius
 const bail_height = 56.0
 pub const bowl_outline = "M {-rim} 0 A {rim} {rim} 0 0 0 {rim} 0 Z"
 
+// It's low, since a weight bounces at the level of the mouth.
+const lid_outline = "M {-rim - 4.0} 2 V -3 Q 0 -19 {rim + 4.0} -3 V 2 Z M -5 -10 a 6 6 0 1 1 10 0 Z"
+
 pub view CupFigure(index: Int, cup: Cup, load: Int, mark: Int, is_sheltered: Bool, sway: F64) {
   <g
     class="cup paint-{index}"
@@ -49,17 +52,20 @@ pub view CupFigure(index: Int, cup: Cup, load: Int, mark: Int, is_sheltered: Boo
     if load > 0 {
       <WeightFigure weight={load} at={Vector { y: -room.weight_lift }}/>
     }
+    <path class="bowl" d={bowl_outline}/>
+    if is_sheltered {
+      <path class="lid" d={lid_outline}/>
+      <Umbrella/>
+    }
     if mark > 0 {
       <g class="mark"><circle cy="-19" r="16"/><text y="-11">"{mark}"</text></g>
     }
-    if is_sheltered { <Umbrella/> }
-    <path class="bowl" d={bowl_outline}/>
     <text class="letter" y="25">{letter(index)}</text>
   </g>
 }
 
-// The sign that a cup has no clear lob. It's a small outline, so that it isn't taken for a thing
-// that a weight could hit.
+// The sign that a cup is sheltered. It's a small outline, since it's the lid below it that a weight
+// can hit.
 pub view Umbrella() {
   <path
     class="umbrella"

@@ -18,6 +18,11 @@ const touching = room.weight_radius
 // A weight that rattles more often than this falls off, so that none can stay perched on a rim.
 const most_rattles = 4
 
+// However gently a weight meets a lid, it springs up at this speed, and comes down this far from
+// the cup's middle, or more. So it's seen to bounce away, and not to sink through.
+const least_lid_speed = 260.0
+const least_lid_distance = room.cup_radius + 2.0 * touching
+
 // The player aims by choosing the top of the arc, which has to be within these limits.
 const highest_peak = room.weight_radius + 5.0
 const lowest_peak = room.throwing_line - 90.0
@@ -147,9 +152,24 @@ fn Body.bounce_off(edit self, point: Vector) {
   @velocity -= outward * (min(@velocity.dot(outward), 0.0) * (1.0 + springiness))
 }
 
+// The point of a lid that's nearest to `position`. A lid lies right across its cup's mouth.
+fn nearest_on_lid(mouth: Vector, position: Vector) -> Vector {
+  Vector { x: position.x.clamp(mouth.x - room.cup_radius, mouth.x + room.cup_radius), y: mouth.y }
+}
+
+fn Body.bounce_off_lid(edit self, mouth: Vector) {
+  @bounce_off(nearest_on_lid(mouth, @position))
+  @velocity.y = min(@velocity.y, -least_lid_speed)
+  seconds = -2.0 * @velocity.y / gravity
+  offset = @position.x + @velocity.x * seconds - mouth.x
+  if offset.abs() < least_lid_distance {
+    @velocity.x += (least_lid_distance.copysign(offset) - offset) / seconds
+  }
+}
+
 fn Body.is_on_floor(self) -> Bool { @position.y >= room.floor - room.weight_radius }
 
-pub type Part = arm | cup
+pub type Part = arm | cup | lid(cup: Size)
 
 // The knock that put a weight out of play.
 pub data Knockout { step: Size, by: Part }
@@ -169,7 +189,7 @@ pub fn Flight.settles_in(self, cup: Size) -> Bool {
 
 // A weight can rattle in off the rim of an empty cup, and once it's inside, it stays. Anything else
 // that it hits knocks it clear of the mobile, since lucky rebounds would otherwise make nonsense of
-// a cup's shelter.
+// a cup's shelter. This leaves the lids off, since it's how shelter is judged.
 pub fn Course.throw(self, peak: Vector) -> Flight {
   claim if result.landing is :caught(cup) { @has_empty(cup) and result.knockout is none }
 
@@ -198,4 +218,33 @@ pub fn Course.throw(self, peak: Vector) -> Flight {
   }
 
   flight
+}
+
+// A throw as it's played. A lid turns away just the weights that its cup would have caught, so one
+// that only glances off that rim still lands where it would have.
+pub fn Course.throw_with_lids(self, peak: Vector, has_lid: fn(Size) -> Bool) -> Flight {
+  flight = @throw(peak)
+  :caught(cup) = flight.landing else return flight
+  if has_lid(cup) { @turned_away(flight, cup) } else { flight }
+}
+
+// The same flight until it first reaches this cup's lid, which knocks it out of play.
+fn Course.turned_away(self, caught: Flight, cup: Size) -> Flight {
+  (_, mouth) = @empty_cups.first_where(empty => empty.0 == cup) else panic("it caught a weight")
+
+  // A knock on the rim leaves a weight exactly touching, so this allows for rounding.
+  step = caught.path.find_where(at => at.distance_to(nearest_on_lid(mouth, at)) < touching + 0.01)
+    else panic("a weight gets in by the mouth")
+  position = caught.path[step]
+  var body = Body { position, velocity: (position - caught.path[step - 1]) * steps_a_second }
+  body.bounce_off_lid(mouth)
+
+  var path = caught.path[..step] + [body.position]
+  while not body.is_on_floor() {
+    body.advance()
+    path.push(body.position)
+  }
+
+  knocks = caught.knocks.filter(knock => knock < step) + [step]
+  Flight { path, knocks, landing: :missed, knockout: Knockout { step, by: :lid(cup) } }
 }

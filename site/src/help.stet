@@ -30,8 +30,9 @@ pub view Help(on.close) {
         </p>
         <p>
           <b>"Mind the order. "</b>
-          "Every catch moves the cups. One that wears an umbrella has no clear lob for now. "
-          "Point at an empty cup to see what a catch there would do."
+          "Every catch moves the cups. One that wears an umbrella is sheltered, and catches "
+          "nothing for now. A weight bounces off its lid, and that's a miss. Point at an empty cup "
+          "to see what a catch there would do."
         </p>
         <p>
           <b>"Tap a cup "</b>

@@ -25,8 +25,9 @@ test "the game's keys do nothing while the help is open" {
   expect tab.count(css("dialog")) == 0 and throws_left(tab) == "8"
 }
 
-test "the help says that hitting an arm is a miss" {
+test "the help says that hitting an arm is a miss, and that a sheltered cup catches nothing" {
   tab = open_game()
   tab.click("How to play")
   expect tab.has_text(css("dialog"), "Hitting an arm is a miss")
+  expect tab.has_text(css("dialog"), "wears an umbrella is sheltered, and catches nothing")
 }

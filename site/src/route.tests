@@ -1,9 +1,8 @@
-import ./flight { Course }
 import ./game { Game, Landing }
-import ./shelter { tight_rig }
+import ./shelter { flight_of, tight_rig }
 
 fn landing_of(rig: Rig, loads: [Int], toss: Toss) -> Landing {
-  Course.through(rig, loads).throw(toss.peak).landing
+  flight_of(rig, loads, toss.peak).landing
 }
 
 // The game that comes of really throwing each lob on the route, wherever it lands.

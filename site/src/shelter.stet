@@ -1,7 +1,7 @@
 // Which cups can be thrown into. A cup is open if some lob drops into it without touching anything,
-// and is still caught when it's aimed a little off. Otherwise it's sheltered, and only a fluke will
-// get in.
-import ./flight { Course }
+// and is still caught when it's aimed a little off. Otherwise it's sheltered, and has a lid that
+// keeps every weight out.
+import ./flight { Course, Flight }
 import ./rig { Rig }
 import ./vector { Vector }
 
@@ -52,4 +52,9 @@ pub fn is_sheltered(rig: Rig, loads: [Int], cup: Size) -> Bool {
 
 pub fn sheltered_cups(rig: Rig, loads: [Int]) -> List<Bool> {
   List.filled_by(loads.size, cup => is_sheltered(rig, loads, cup))
+}
+
+// Where a lob goes, with a lid on each cup that's sheltered as the mobile rests before the throw.
+pub fn flight_of(rig: Rig, loads: [Int], peak: Vector) -> Flight {
+  Course.through(rig, loads).throw_with_lids(peak, cup => is_sheltered(rig, loads, cup))
 }

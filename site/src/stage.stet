@@ -74,7 +74,7 @@ const dot_spacing = 4
 
 // The guide fades out soon after the peak, so that judging the fall is left to the player.
 view Guide(peak: Vector) {
-  live flight = play.course.throw(peak)
+  live flight = play.course.throw_with_lids(peak, cup => play.sheltered[cup])
   live top = play.course.steps_to(peak)
 
   <g class="guide">

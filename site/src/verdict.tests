@@ -70,16 +70,17 @@ test "starting over in the middle of a throw drops it, and keeps the pencil mark
   expect top_arm_dip(tab) == 0.0 and tab.texts(css(".mark text")) == ["3"]
 }
 
-test "a sheltered cup has an umbrella, until a catch brings it out" {
+test "a sheltered cup has an umbrella and a lid, until a catch brings it out" {
   tab = open_after(2)
   expect tab.texts(css(".sheltered .letter")) == ["A"] and tab.count(css(".umbrella")) == 1
+  expect tab.count(css(".lid")) == 1 and tab.count(css(".sheltered .lid")) == 1
   tab.click("Weight 6")
   tab.hover("Cup A")
   expect news(tab).starts_with("This cup is sheltered. The 6 in cup A would")
   tab.hover("Cup B")
   expect news(tab) == "The 6 in cup B would open A."
   lob(tab, Vector { x: 569.0, y: 469.0 })
-  expect cups(tab) == "A 6B C" and tab.count(css(".umbrella")) == 0
+  expect cups(tab) == "A 6B C" and tab.count(css(".umbrella, .lid")) == 0
 }
 
 test "an umbrella is a lid, so even a lucky throw doesn't get into a sheltered cup" {

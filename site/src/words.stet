@@ -12,6 +12,7 @@ pub fn letter(cup: Int) -> Str { "ABCDEFG"[cup..cup + 1] }
 pub fn landed(weight: Int, flight: Flight) -> Text {
   if flight.landing is :caught(cup) { return "Cup {letter(cup)} caught the {weight}." }
   match flight.knockout?.by {
+    some(:lid(cup)) => "Cup {letter(cup)} is sheltered. The {weight} is back in the tray."
     some(:arm) => "Missed. The {weight} hit an arm, and is back in the tray."
     some(:cup) | none => "Missed. The {weight} is back in the tray."
   }
