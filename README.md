@@ -107,8 +107,8 @@ These hold for every mobile and every sequence of moves.
 **Hints and pencil marks** (route.stet, attempt.stet and plan.stet)
 
 - Every hint is counted against the stars. A hint to throw picks a weight from the tray, and names
-  its own cup, which is empty. A hint to tip out names a full cup, and calls its weight wrong only if
-  it is. Wrong weights are pointed out first.
+  its own cup, which is empty, and catches a throw that's made just as the hint aims it. A hint to tip
+  out names a full cup, and calls its weight wrong only if it is. Wrong weights are pointed out first.
 - Penciling a weight on a cup rubs it off any other. A mark counts exactly while its cup is empty
   and its weight is in no other.
 

@@ -83,6 +83,11 @@ pub fn Attempt.launch(edit self, peak: Vector) -> Flight? {
     identical(self, old self)
   }
 
+  // It lands just where a hint works out that it will.
+  claim if result is some(flight) {
+    flight.landing == shelter.flight_of(@exhibit.rig, @game.loads, peak).landing
+  }
+
   if not @is_ready() { return none }
   weight = try @held()
   flight = shelter.flight_of(@exhibit.rig, @game.loads, peak)
@@ -124,6 +129,12 @@ pub fn Attempt.take_hint(edit self) -> Hint? {
   claim (result is not none) == old @is_ready()
   claim if result is not none { @game.was_hinted } else { identical(self, old self) }
   claim if result is some(:toss(toss)) { @held() == toss.weight }
+
+  // A throw that's made just as the hint aims it is caught.
+  claim if result is some(:toss(toss)) {
+    @is_ready()
+      and shelter.flight_of(@exhibit.rig, @game.loads, toss.peak).landing == :caught(toss.cup)
+  }
 
   if not @is_ready() { return none }
   hint =

@@ -1,13 +1,15 @@
 // Finds an order in which the weights can be thrown, and from that, a hint.
 import ./rig { Rig }
-import ./shelter { clear_lob }
+import ./shelter { clear_lob, flight_of }
 import ./vector { Vector }
 
 pub data Toss { weight: Int, cup: Size, peak: Vector }
 
-// Whether a toss takes a weight to its own cup, and that cup is empty.
+// Whether a toss takes a weight to its own cup, and that cup is empty and really catches it.
 pub spec fn is_right(toss: Toss, rig: Rig, loads: [Int]) -> Bool {
-  rig.mobile.answer.get(toss.cup) == toss.weight and loads.get(toss.cup) == 0
+  rig.mobile.answer.get(toss.cup) == toss.weight
+    and loads.get(toss.cup) == 0
+    and flight_of(rig, loads, toss.peak).landing == :caught(toss.cup)
 }
 
 // Clear lobs that put the rest of the answer into the empty cups, in order. It's none if every

@@ -17,6 +17,10 @@ const slips = [
 
 // The peak of a lob that drops into `cup`. It's none if the cup is sheltered, or full.
 pub fn clear_lob(rig: Rig, loads: [Int], cup: Size) -> Vector? {
+  claim if result is some(peak) {
+    Course.through(rig, loads).throw(peak).landing == :caught(cup)
+  }
+
   if loads[cup] != 0 { return none }
   pose = rig.at_rest(loads)
   course = Course(rig.origin(), pose, loads)
