@@ -1,4 +1,4 @@
-import test_tabs { css, wait }
+import test_tabs { BrowserTab, css, wait }
 import ./helpers {
   at_nothing, cups, drag_to, into_a, lob, news, open_after, open_game, then_into_b, throws_left,
   top_arm_dip, tray, win_first_mobile,
@@ -41,6 +41,31 @@ test "a full mobile that isn't level isn't won, and says what to do" {
   expect news(tab) == "Cup B caught the 3. It isn't level yet. Tap a cup to tip it out."
   lob(tab, at_nothing)
   expect throws_left(tab) == "6"
+}
+
+// Fills First Pair the wrong way round, after some misses.
+fn fill_wrongly(misses: Int) -> BrowserTab {
+  tab = open_after(0)
+  for _ in 0..misses { lob(tab, at_nothing) }
+  tab.click("Weight 6")
+  lob(tab, Vector { x: 395.0, y: 205.0 })
+  lob(tab, Vector { x: 510.0, y: 260.0 })
+  tab
+}
+
+test "a full mobile that isn't level can't be put right with one throw, and says so" {
+  tab = fill_wrongly(5)
+  expect (cups(tab), throws_left(tab)) == ("6A 3B", "1")
+  expect news(tab) == "Cup B caught the 3. Too few throws are left to finish."
+}
+
+test "a full mobile that isn't level can be put right with two throws" {
+  tab = fill_wrongly(4)
+  expect news(tab) == "Cup B caught the 3. It isn't level yet. Tap a cup to tip it out."
+  for cup in ["Cup A", "Cup B"] { tab.press_in(cup, "enter") }
+  wait(2s)
+  win_first_mobile(tab)
+  expect news(tab) == "You won in 8 throws, wasted 6, and took no hint."
 }
 
 test "running out of throws ends the game, after a warning" {
