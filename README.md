@@ -51,6 +51,8 @@ Decided here, where the brief is silent:
 - You win when every cup is full and every arm is balanced. An empty mobile is level, but isn't a win.
 - You get a throw for each weight and six to spare, and you lose if they run out. Tipping a weight
   out is free, but it has to be thrown again.
+- The news warns that too few throws are left when there are fewer than the tray has weights, or when
+  a full mobile isn't level and there's only one. It never goes by which weights are wrong.
 - A weight passes through cords, can rattle in off the rim of an empty cup, and stays once it has
   dropped in. If it hits anything else first, it's a miss. A throw waits for the mobile to stop
   swinging.

@@ -132,6 +132,12 @@ pub fn Game.note_hint(edit self) {
 // How many more throws can go wrong. It's negative once there are too few to empty the tray.
 pub fn Game.throws_to_spare(self) -> Int { @throws_left - @tray.size }
 
+// The fewest throws that could win, going only by what the player can see. A full mobile that isn't
+// level has a weight in the wrong cup, and so another in that one's.
+pub fn Game.fewest_throws_to_win(self) -> Int {
+  if @tray.is_empty() and @outcome() != :won { 2 } else { @tray.size }
+}
+
 pub fn Game.throws_made(self) -> Int { @loads.size + spare_throws - @throws_left }
 
 // The angle that each arm swings to. One that looks level really is balanced.

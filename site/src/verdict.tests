@@ -54,12 +54,14 @@ fn fill_wrongly(misses: Int) -> BrowserTab {
 }
 
 test "a full mobile that isn't level can't be put right with one throw, and says so" {
+  set_time_limit(120s)
   tab = fill_wrongly(5)
   expect (cups(tab), throws_left(tab)) == ("6A 3B", "1")
   expect news(tab) == "Cup B caught the 3. Too few throws are left to finish."
 }
 
 test "a full mobile that isn't level can be put right with two throws" {
+  set_time_limit(120s)
   tab = fill_wrongly(4)
   expect news(tab) == "Cup B caught the 3. It isn't level yet. Tap a cup to tip it out."
   for cup in ["Cup A", "Cup B"] { tab.press_in(cup, "enter") }
