@@ -1,5 +1,5 @@
 import test_tabs { becomes_true, css, open_tab, wait }
-import ./helpers { cups, open_after, throws_left, tray }
+import ./helpers { cups, follow_hint, open_after, throws_left, tray }
 
 with test_tabs
 
@@ -34,4 +34,24 @@ test "choosing from the lobby also ends the performance" {
 test "someone who has won before goes straight to a game" {
   tab = open_after(1)
   expect not tab.is_visible("Play") and tab.is_visible("Small Family")
+}
+
+test "someone who has won only today's mobile isn't welcomed again" {
+  tab = open_after(0)
+  tab.click("Mobiles")
+  tab.click("Today's mobile")
+  expect becomes_true(10s, () => tab.count(css(".cup")) == 5)
+  for _ in 0..5 { follow_hint(tab) }
+  tab.reload()
+  expect tab.texts(css("h2")) == ["First Pair"] and not tab.is_visible("Play")
+  tab.click("Mobiles")
+  expect tab.texts(css(".total")) == ["0 of 36 stars"] and tab.count(css(".orders .earned")) == 2
+}
+
+test "someone who has only watched the seal win is welcomed again" {
+  tab = open_tab("/")
+  tab.set_frame_rate(10)
+  expect becomes_true(40s, () => tab.count(css("li.balanced")) == 5)
+  tab.reload()
+  expect tab.is_visible("Play")
 }
