@@ -55,3 +55,19 @@ test "someone who has only watched the seal win is welcomed again" {
   tab.reload()
   expect tab.is_visible("Play")
 }
+
+// A 4 is a damaged entry, and so no star.
+test "the welcome and the demonstration are for just those with no saved star on any mobile" {
+  title = each("First Pair", "Monsoon", "Daily, 2026-12-31", "Untitled No. 7")
+  stars = each(0, 1, 3, 4)
+  tab = test_tabs.open_blank_tab()
+  tab.store(:local, "progress", `{"stars":{"Shy Red":0,` + "\"{title}\":{stars}}}")
+  tab.visit("/")
+
+  is_new = stars is 0 | 4
+  expect tab.is_visible("Play") == is_new
+  if is_new { tab.click("Play") }
+  expect tab.count(css(".demonstration")) == if is_new { 1 } else { 0 }
+  has_won_the_first = title == "First Pair" and not is_new
+  expect tab.texts(css("h2")) == [if has_won_the_first { "Small Family" } else { "First Pair" }]
+}
