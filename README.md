@@ -67,6 +67,8 @@ Decided here, where the brief is silent:
   changes no other lob, so one that only glances off that rim can still go into an open cup.
 - There's a star for winning, one for taking no hint, and one for wasting no throw. Each attempt is
   judged by itself. The browser keeps your best stars, but not a game that's half played.
+- Anyone with a saved star on any mobile opens on the first unsolved of the twelve. Anyone else gets
+  the welcome, and is shown how to make a first throw. The total of stars counts only the twelve.
 - Choosing the mobile that you're playing goes back to its game. If that's over, it starts again with
   your pencil marks kept.
 

@@ -35,7 +35,7 @@ pub live is_ready = @current.is_ready()
 
 pub live is_first_throw = @is_ready
   and @game.throws_made() == 0
-  and progress.total_stars == 0
+  and progress.is_newcomer
   and @exhibit.title == exhibits[0].title
 
 pub live sheltered = shelter.sheltered_cups(@exhibit.rig, @game.loads)

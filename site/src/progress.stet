@@ -34,6 +34,9 @@ fn salvage(text: Str) -> Progress? {
 
 pub live total_stars = exhibits.sum(exhibit => stars_for(exhibit.title))
 
+// The total counts only the collection, but a daily or a surprise is experience too.
+pub live is_newcomer = @saved.value.stars.all((_, stars) => stars == 0)
+
 pub fn stars_for(title: Str) -> Stars { @saved.value.stars.get(title) else 0 }
 
 pub fn record(attempt: Attempt) {

@@ -7,7 +7,7 @@ import ./play
 import ./progress
 import ./route { find_route }
 
-pub var is_showing = progress.total_stars == 0
+pub var is_showing = progress.is_newcomer
 
 pub fn dismiss() { @is_showing = false }
 
