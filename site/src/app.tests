@@ -1,5 +1,6 @@
 import test_tabs { BrowserTab, css, open_tab }
-import ./helpers { follow_hint, open_after }
+import ./helpers { at_nothing, follow_hint, lob, news, open_after }
+import ./vector { Vector }
 
 with test_tabs
 
@@ -58,4 +59,92 @@ test "Constellation can be played to its verdict on a phone that's held sideways
   for _ in 0..7 { follow_hint(tab) }
   expect tab.texts(css(".choices button")) == ["Play again", "More mobiles"]
   expect is_in_window(tab, ".verdict .stars, .choices button", width, height)
+}
+
+// Phones held sideways, with and without a browser's bars, and the least width of the picture on
+// each. That's nine tenths of what it would have with the tray below it.
+const sideways = [
+  (568, 330, 324.0),
+  (667, 375, 324.0),
+  (740, 360, 324.0),
+  (844, 340, 324.0),
+  (844, 390, 324.0),
+  (915, 412, 421.2),
+  (956, 440, 421.2),
+]
+
+const floor_parts = ".news, .slot, .throws, .floor button:not(.slot), .verdict > *"
+
+fn expect_to_fit_sideways(tab: BrowserTab) {
+  for (width, height, least_width) in sideways {
+    tab.resize(width, height)
+    expect is_in_window(tab, ".stage, {floor_parts}", width, height)
+    expect not tab.overflows_horizontally(css("html, .floor"))
+    stage = tab.bounding_box(css(".stage"))
+    expect stage.width >= least_width
+    parts = tab.bounding_boxes(css("{floor_parts}, .ceiling, .placard, .sidebar"))
+    for i, part in parts {
+      expect not part.overlaps(stage) and not parts[..i].any(other => other.overlaps(part))
+    }
+  }
+
+  tab.resize(1280, 800)
+}
+
+type Scene = welcome | most_weights | longest_news | lost | won
+
+test "on any phone that's held sideways, each scene is all in view, with nothing over the mobile" {
+  set_time_limit(120s)
+  scene = Scene.all[each(0..Scene.all.size)]
+  tab = test_tabs.open_blank_tab()
+  if each(false, true) { tab.add_touch_screen() }
+  tab.set_frame_rate(4)
+  tab.store(:local, "sound", "false")
+  tab.visit("/")
+  if scene != :welcome {
+    tab.click("Mobiles")
+    tab.click(
+      if scene is :lost | :won {
+        "First Pair"
+      } else if scene == :longest_news {
+        "After You"
+      } else {
+        "Constellation"
+      }
+    )
+  }
+
+  match scene {
+    :welcome => expect tab.is_visible("Play")
+    :most_weights => tab.click("Hint")
+    :longest_news => {
+      tab.click("Weight 3")
+      lob(tab, Vector { x: 177.0, y: 164.0 })
+      tab.click("Hint")
+      tab.press("up")
+      expect news(tab).size > 110 and tab.is_visible("Throw")
+    }
+    :lost => {
+      for _ in 0..8 { lob(tab, at_nothing) }
+      expect tab.is_visible("Try again")
+    }
+    :won => {
+      for _ in 0..2 { follow_hint(tab) }
+      expect tab.is_visible("Next mobile")
+    }
+  }
+
+  expect_to_fit_sideways(tab)
+}
+
+test "an upright phone, a tablet and a desktop have the floor below the mobile, at its usual size" {
+  tab = open_after(11)
+  for (width, height, stage_width) in [
+    (390, 844, 390.0), (320, 480, 320.0), (800, 600, 459.0), (1280, 460, 468.0), (1280, 800, 747.0),
+  ] {
+    tab.resize(width, height)
+    (stage, floor) = (tab.bounding_box(css(".stage")), tab.bounding_box(css(".floor")))
+    expect stage.y == 52.0 and stage.width.is_near(stage_width, 0.1)
+    expect floor.width.is_near(F64(width), 0.1) and floor.y.is_near(stage.y + stage.height, 0.1)
+  }
 }
