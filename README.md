@@ -69,6 +69,8 @@ Decided here, where the brief is silent:
   judged by itself. The browser keeps your best stars, but not a game that's half played.
 - Anyone with a saved star on any mobile opens on the first unsolved of the twelve. Anyone else gets
   the welcome, and is shown how to make a first throw. The total of stars counts only the twelve.
+- On a phone that's held sideways, the tray, the throws left, the news and the verdict are beside the
+  mobile, all in view. That's any window from 560 to 960 pixels wide and at most 480 high.
 - Choosing the mobile that you're playing goes back to its game. If that's over, it starts again with
   your pencil marks kept.
 

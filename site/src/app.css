@@ -78,3 +78,25 @@ main {
   .placard { margin: 1rem 1rem 0.75rem }
   .placard h2 { font-size: 1.5rem }
 }
+
+/* A phone that's held sideways has no room below the mobile, so the floor's things go beside it. */
+@media (orientation: landscape) and (560px <= width <= 960px) and (height <= 480px) {
+  .room { --ceiling-height: 2.25rem }
+  .ceiling button { min-height: 2rem }
+
+  main {
+    --wall-height: max(18rem, 100dvh - var(--ceiling-height));
+    --stage-width: min(100vw - 15rem, var(--wall-height) * 9 / 8);
+    grid-template:
+      "wall floor" auto
+      "wall side" auto
+      "placard side" 1fr
+      / var(--stage-width) minmax(0, 1fr);
+    background: radial-gradient(ellipse 45vw 70dvh at 25% 35dvh, var(--spotlight), transparent);
+  }
+
+  .wall { grid-row: 1 / 3; overflow: clip }
+  .floor { grid-template: "tray" "throws" "news" / minmax(0, 1fr); gap: 0.4rem; padding: 0.6rem 0.75rem }
+  .sidebar { padding: 0.5rem 0.75rem; contain: none }
+  .placard { margin: 1rem }
+}

@@ -98,7 +98,7 @@ test "on any phone that's held sideways, each scene is all in view, with nothing
   scene = Scene.all[each(0..Scene.all.size)]
   tab = test_tabs.open_blank_tab()
   if each(false, true) { tab.add_touch_screen() }
-  tab.set_frame_rate(4)
+  tab.set_frame_rate(10)
   tab.store(:local, "sound", "false")
   tab.visit("/")
   if scene != :welcome {

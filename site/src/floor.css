@@ -50,3 +50,12 @@ p { margin: 0 }
   .news { min-height: 2.6em; font-size: 0.9rem }
   .throws strong { font-size: 1.4rem }
 }
+
+/* A phone that's held sideways, as in app.css. */
+@media (orientation: landscape) and (560px <= width <= 960px) and (height <= 480px) {
+  .tray { flex-wrap: wrap; justify-content: center; gap: 0.5rem; border-radius: 1.9rem }
+  .slot { width: min(2.75rem, 7vw) }
+  .tally { min-height: 2.75rem }
+  .throws { order: -1; margin-right: auto }
+  .news { min-height: 3.9em; font-size: 0.9rem }
+}

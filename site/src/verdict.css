@@ -19,3 +19,9 @@ h3 { margin: 0; font: italic 500 clamp(1.5rem, 3vw, 2rem) var(--font-heading); w
 @media (max-width: 860px) {
   .choices { grid-area: 3 / 1 / 4 / -1; justify-content: center }
 }
+
+/* A phone that's held sideways, as in app.css. */
+@media (orientation: landscape) and (560px <= width <= 960px) and (height <= 480px) {
+  .verdict, .choices { flex-wrap: wrap; justify-content: center }
+  .choices { grid-area: throws }
+}
