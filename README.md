@@ -14,20 +14,6 @@ It's written in Stet, whose pages are experimental. It has only been tried in Ch
     stet prove          # proves the claims
     stet release        # writes the site to site/dist
 
-## Questions for the owner
-
-The brief doesn't settle these, so each stays as it was built.
-
-1. **Should an umbrella be exact?** The page tries only some lobs. On the way to the twelve's answers,
-   39 of 244 umbrellas are on a cup that does have a clean lob with room for a slip, and a player who
-   believes one may tip out a weight, and lose a star, for nothing. A wider search would be more
-   truthful, but would swap daily mobiles and take dead ends out of the twelve.
-2. **Should a half-played game be kept?** A reload, or choosing another mobile, loses the game and its
-   pencil marks without a warning, and a surprise can't be asked for again. The alternative is to save
-   them.
-3. **Should a hint count after Start over?** Someone can take hints for the whole answer, start over,
-   and win the star for taking none. The alternative is to remember a hint for each mobile.
-
 ## How to play
 
 - Pick a weight from the tray. Drag on the wall to where the lob should peak, and let go. To change
@@ -62,11 +48,15 @@ Decided here, where the brief is silent:
 - A miss's news is shown even if the pointer is resting on a cup. Point at it again for its forecast.
 - A cup wears an umbrella when the page finds no clean lob into it that would survive a small slip of
   the aim, as the mobile rests before the throw. It's then sheltered: it has a lid, and catches nothing.
+- The search for that lob tries only some, and is to get no wider, since that would swap dailies and
+  remove dead ends. So a cup can be sheltered though a clean lob at it exists.
 - A weight that would have dropped or rattled into a sheltered cup bounces away from where it first
   touches that cup. It's an ordinary miss, no other cup can catch it, and the news names the cup. A lid
   changes no other lob, so one that only glances off that rim can still go into an open cup.
 - There's a star for winning, one for taking no hint, and one for wasting no throw. Each attempt is
-  judged by itself. The browser keeps your best stars, but not a game that's half played.
+  judged by itself, so a hint doesn't count after Start over.
+- The browser keeps your best stars, but not a game that's half played. A reload, or choosing another
+  mobile, loses that game and its pencil marks.
 - Anyone with a saved star on any mobile opens on the first unsolved of the twelve. Anyone else gets
   the welcome, and is shown how to make a first throw. The total of stars counts only the twelve.
 - On a phone that's held sideways, the tray, the throws left, the news and the verdict are beside the
@@ -145,8 +135,12 @@ These hold for every mobile and every sequence of moves.
 
 ## What's only tested
 
-- Where a throw lands, which is checked against what its path shows for random lobs on all twelve.
-- Which cups are sheltered, and that each part is drawn where the tree has it.
+- Where a throw lands, and which knock puts it out of play. Both are checked against what its path
+  shows, for random lobs on all twelve.
+- That a lid bounces a weight clear of its cup, and changes no other lob.
+- Which cups are sheltered, that just those are drawn with an umbrella and a lid, and that each part
+  is drawn where the tree has it.
+- The warning of too few throws, in every position of three small mobiles.
 - That a throw is pending just while it's being played out. Page tests check that after each event.
 - That the twelve have room to swing, and can be thrown in some order. Each is won on the page by
   following its hints. Off the page, the hints are followed from every position that has no wrong
@@ -155,7 +149,8 @@ These hold for every mobile and every sequence of moves.
 - That the mobiles stay the same. The twelve and six days' are pinned, with their arms, cords and
   seal. Their search uses floating point, with Stet's own sines and not the browser's, and has been
   tried natively, in Node and in Chromium.
-- Forecasts, and all that the page draws and says, and its handling of the mouse, touch and keys.
+- Forecasts, and all that the page draws and says, and its handling of the mouse, touch and keys. The
+  layout is measured in Chromium at several phones' sizes, but hasn't been seen on a real one.
 
 The sounds are played in the tests, but nothing checks what they sound like. A script wins a game in
 a browser whose audio fails.
@@ -169,7 +164,7 @@ It's all in site/src. Tests and styles sit beside the files that they're for.
 | mobile, game, proofs/mobile | The rules, in whole numbers, and the inductions that prove them |
 | attempt, best | A game whose throws take time, and the stars that are kept |
 | room, vector, rig, flight | Where things hang, and how a weight flies |
-| shelter, route, plan | Open cups, orders that can be thrown, hints and forecasts |
+| shelter, route, plan | Open and sheltered cups, orders that can be thrown, hints and forecasts |
 | workshop, clearance, fairness | Making mobiles at random, and rejecting the unfair ones |
 | gallery, commission | The twelve mobiles, and those made to order |
 | play, aim, keys, motion, sound, progress, welcome | The page's state, and what changes it |

@@ -31,7 +31,7 @@ pub fn nearest_allowed(peak: Vector) -> Vector {
   Vector { x: peak.x.clamp(0.0, room.width), y: peak.y.clamp(highest_peak, lowest_peak) }
 }
 
-// What a weight can hit. Cords are too fine to stop it.
+// What a weight can hit. A full cup has a top and a knob. Cords are too fine to stop it.
 type Obstacle =
   | arm(left: Vector, right: Vector)
   | top(left: Vector, right: Vector)
