@@ -4,7 +4,8 @@ A puzzle in a web page. A seal lobs numbered weights into the cups of a branchin
 try to bring every arm level. Each catch swings the mobile, which shelters some cups and opens
 others. So you need both the right cup for each weight, and an order that you can throw them in.
 
-There are twelve mobiles of two to seven cups, a new one each day, and surprises made to order.
+There are twelve mobiles of two to seven cups, eight more that need a counterweight, a new one each
+day, and surprises made to order.
 
 It's written in Stet, whose pages are experimental. It has only been tried in Chromium.
 
@@ -19,7 +20,10 @@ It's written in Stet, whose pages are experimental. It has only been tried in Ch
 - Pick a weight from the tray. Drag on the wall to where the lob should peak, and let go. To change
   your mind, drag back down to the floor or press Escape.
 - Tap an empty cup to pencil a weight on it, or a full one to tip it out. Point at an empty cup to
-  see how a catch there would move the mobile.
+  see how a catch there would move the mobile, or at a full one to see what tipping it out would do.
+  By touch, hold a full cup for that.
+- On the eight Counterweights, no straight order works. Throw in a weight just to swing the mobile,
+  use the opening, and then tip it out and throw it again.
 - With the keys, a digit picks a weight, the arrows aim, T throws and H gives a hint. Only the arrows
   repeat when they're held.
 
@@ -35,8 +39,14 @@ Decided here, where the brief is silent:
 
 - A cup holds one weight, and no two weights are alike. Arms, cords and cups weigh nothing.
 - You win when every cup is full and every arm is balanced. An empty mobile is level, but isn't a win.
-- You get a throw for each weight and six to spare, and you lose if they run out. Tipping a weight
-  out is free, but it has to be thrown again.
+- Par is the fewest throws that can win. The eight show it beside the throws left. On any other mobile
+  it's the number of cups, and isn't shown.
+- You get par and six throws to spare, and you lose if they run out. Only throws beyond par are wasted.
+  Tipping a weight out is free, but it has to be thrown again.
+- On the eight, a hint gives the first move of a way that wins in the fewest further throws, and never
+  calls a weight wrong. Among equally good moves it takes a throw before a tip-out, then the earliest
+  cup, then the lightest weight. It says "for now" if the hints would tip that weight out again. It's
+  the same hint even if too few throws are left to finish.
 - The news warns that too few throws are left when there are fewer than the tray has weights, or when
   a full mobile isn't level and there's only one. It never goes by which weights are wrong.
 - A weight passes through cords, can rattle in off the rim of an empty cup, and stays once it has
@@ -45,7 +55,12 @@ Decided here, where the brief is silent:
 - From the knock that puts a weight out of play until it's back, it's drawn faded, and falls through
   whatever is below. The news says if that knock was on an arm. A weight that only rattles on a rim,
   or touches nothing before the floor, stays solid.
-- A miss's news is shown even if the pointer is resting on a cup. Point at it again for its forecast.
+- A forecast costs nothing, changes nothing, and shows just what the move then does. A tip-out's lists
+  the tipped cup only if that would be sheltered. There's none during a throw, or once the game is over.
+- By touch, holding a full cup for half a second shows its forecast, and letting go then tips nothing.
+  The forecast stays after the finger lifts, as an empty cup's does. A tap tips at once.
+- A catch's or a miss's news is shown even if the pointer is resting on a cup, or a cup swings under
+  it. Point at the cup again for its forecast.
 - A cup wears an umbrella when the page finds no clean lob into it that would survive a small slip of
   the aim, as the mobile rests before the throw. It's then sheltered: it has a lid, and catches nothing.
 - The search for that lob tries only some, and is to get no wider, since that would swap dailies and
@@ -57,8 +72,10 @@ Decided here, where the brief is silent:
   judged by itself, so a hint doesn't count after Start over.
 - The browser keeps your best stars, but not a game that's half played. A reload, or choosing another
   mobile, loses that game and its pencil marks.
-- Anyone with a saved star on any mobile opens on the first unsolved of the twelve. Anyone else gets
-  the welcome, and is shown how to make a first throw. The total of stars counts only the twelve.
+- Anyone with a saved star on any mobile opens on the first unsolved of the twenty, or on First Pair if
+  there's none. Anyone else gets the welcome, and is shown how to make a first throw.
+- The twelve and the eight are all open from the start, and each has its own total of stars. Next mobile
+  goes through the twelve and then the eight.
 - On a phone that's held sideways, the tray, the throws left, the news and the verdict are beside the
   mobile, all in view. That's any window from 560 to 960 pixels wide and at most 480 high.
 - Choosing the mobile that you're playing goes back to its game. If that's over, it starts again with
