@@ -15,7 +15,7 @@ pub type Attempt {
   picked: Int?,
 }
   // The mobile that's drawn is the one that's played.
-  claim identical(@game.mobile, @exhibit.rig.mobile)
+  claim identical(@game.mobile, @exhibit.rig.mobile) and @game.par == @exhibit.par
   // A pending throw is of the weight that's shown as held, and the game can't refuse it.
   claim if @pending is some(throw) { throw.weight == held(@game, @picked) and @game.allows(throw) }
   // A cup that wears an umbrella never catches a weight, however it's thrown.
@@ -39,10 +39,11 @@ pub type Attempt {
   }
 
 pub fn Attempt.new(exhibit: Exhibit) -> Attempt {
-  claim identical(result.exhibit, exhibit) and identical(result.game, Game(exhibit.rig.mobile))
+  claim identical(result.exhibit, exhibit)
+    and identical(result.game, Game(exhibit.rig.mobile, exhibit.par))
   claim result.is_ready()
 
-  Attempt { exhibit, game: Game(exhibit.rig.mobile), pending: none, picked: none }
+  Attempt { exhibit, game: Game(exhibit.rig.mobile, exhibit.par), pending: none, picked: none }
 }
 
 pub fn Attempt.is_ready(self) -> Bool {

@@ -44,7 +44,9 @@ pub fn Commission.work(edit self) -> Exhibit? {
   for _ in 0..200 {
     @seed += 1
     rig = fair_draft(@cups, @seed) else continue
-    if needs_an_order(rig) { return Exhibit { title: @title, caption: @caption, rig } }
+    if needs_an_order(rig) {
+      return Exhibit { title: @title, caption: @caption, rig, par: @cups }
+    }
   }
 
   none

@@ -3,7 +3,9 @@
 import ./rig { Rig }
 import ./workshop { CupCount, draft }
 
-pub data Exhibit { title: Text, caption: Text, rig: Rig }
+// `par` is the fewest throws that can win.
+pub data Exhibit { title: Text, caption: Text, rig: Rig, par: Int }
+  where par >= rig.mobile.answer.size
 
 pub const exhibits: List<Exhibit> = [
   exhibit(
@@ -79,7 +81,8 @@ pub const showpiece = exhibit(
 )
 
 fn exhibit(title: Str, cups: CupCount, seed: Int, caption: Str) -> Exhibit {
-  Exhibit { title, caption, rig: draft(cups, seed) else panic("{title} has a seed with no draft") }
+  rig = draft(cups, seed) else panic("{title} has a seed with no draft")
+  Exhibit { title, caption, rig, par: cups }
 }
 
 // The next one along. It's none for the last, and for a mobile that isn't in the collection.

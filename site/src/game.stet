@@ -1,7 +1,7 @@
 // One attempt at one mobile: where each weight is, and how many throws are left.
 import ./mobile { Mobile, balances, only_the_answer_balances }
 
-// The player gets a throw for each weight, and this many more.
+// The player gets the mobile's par, and this many throws more.
 pub const spare_throws = 6
 
 pub type Landing = caught(cup: Size) | missed
@@ -9,9 +9,10 @@ pub data Throw { weight: Int, landing: Landing }
 pub type Outcome = playing | won | lost
 
 // `loads` has the weight in each cup, and 0 for an empty one. A weight stays in `tray` until its
-// throw has landed.
+// throw has landed. `par` is the fewest throws that can win, as the mobile is hung.
 pub type Game {
   pub readonly mobile: Mobile,
+  pub readonly par: Int,
   pub readonly loads: List<Int>,
   pub readonly tray: List<Int>,
   pub readonly throws_left: Int,
@@ -20,7 +21,8 @@ pub type Game {
   claim @loads.size == @mobile.answer.size
   claim every load in @loads { load >= 0 }
   claim every weight in @tray { weight > 0 }
-  claim 0 <= @throws_left <= @loads.size + spare_throws
+  claim @par >= @loads.size
+  claim 0 <= @throws_left <= @par + spare_throws
   // No weight is ever lost or copied.
   claim every weight: Int {
     weight == 0 or copies(@tray, weight) + copies(@loads, weight) == copies(@mobile.answer, weight)
@@ -28,10 +30,11 @@ pub type Game {
   // There's an empty cup for each weight in the tray, so an empty tray means a full mobile.
   claim @tray.size == copies(@loads, 0)
   // Each weight that's in a cup took a throw to get there.
-  claim @throws_left <= @tray.size + spare_throws
+  claim @par + spare_throws - @throws_left >= @loads.size - @tray.size
   // No move gives a throw back, makes up for one that was wasted, or forgets a hint.
   claim every method {
     @mobile == old @mobile
+      and @par == old @par
       and @throws_left <= old @throws_left
       and @throws_left - @tray.size <= old @throws_left - (old @tray).size
       and (@was_hinted or not old @was_hinted)
@@ -39,16 +42,18 @@ pub type Game {
 
 spec fn copies(weights: [Int], weight: Int) -> Int { weights.count(other => other == weight) }
 
-pub fn Game.new(mobile: Mobile) -> Game {
+pub fn Game.new(mobile: Mobile, par: Int) -> Game {
+  require par >= mobile.answer.size
   claim result.mobile == mobile and is_permutation(result.tray, mobile.answer)
-  claim result.throws_left == mobile.answer.size + spare_throws
+  claim result.par == par and result.throws_left == par + spare_throws
   claim not result.was_hinted and every load in result.loads { load == 0 }
 
   Game {
     mobile,
+    par,
     loads: List.filled(mobile.cup_count(), 0),
     tray: mobile.weights(),
-    throws_left: mobile.cup_count() + spare_throws,
+    throws_left: par + spare_throws,
     was_hinted: false,
   }
 }
@@ -138,7 +143,9 @@ pub fn Game.fewest_throws_to_win(self) -> Int {
   if @tray.is_empty() and @outcome() != :won { 2 } else { @tray.size }
 }
 
-pub fn Game.throws_made(self) -> Int { @loads.size + spare_throws - @throws_left }
+pub fn Game.throws_made(self) -> Int { @par + spare_throws - @throws_left }
+
+pub fn Game.throws_beyond_par(self) -> Int { @throws_made() - @par }
 
 // The angle that each arm swings to. One that looks level really is balanced.
 pub fn Game.tilts(self) -> List<F64> {
@@ -157,18 +164,18 @@ pub fn Game.tilts(self) -> List<F64> {
 
 pub type Stars = Int where 0 <= it <= 3
 
-// One star is for winning, one for needing no hint, and one for wasting no throw.
+// One star is for winning, one for needing no hint, and one for making no throw beyond par.
 pub fn Game.stars(self) -> Stars {
-  // A win that wastes nothing takes one throw for each cup, and so leaves all the spare ones.
+  // A win that wastes nothing is within par, and so leaves all the spare ones.
   spec is_won = @outcome() == :won
   spec was_wasteful = @throws_left < spare_throws
   claim (result == 0) == not is_won
   claim (result == 1) == (is_won and @was_hinted and was_wasteful)
   claim (result == 2) == (is_won and @was_hinted != was_wasteful)
-  claim (result == 3) == (is_won and not @was_hinted and @throws_left == spare_throws)
+  claim (result == 3) == (is_won and not @was_hinted and not was_wasteful)
 
   if @outcome() != :won { return 0 }
-  1 + (if @was_hinted { 0 } else { 1 }) + (if @throws_to_spare() == spare_throws { 1 } else { 0 })
+  1 + (if @was_hinted { 0 } else { 1 }) + (if @throws_beyond_par() > 0 { 0 } else { 1 })
 }
 
 // A weight's number is enough to say where it is: in one cup, or once in the tray.

@@ -2,13 +2,13 @@ import ./mobile { three_cups }
 
 // Throws each weight into the next cup.
 fn filled_with(weights: [Int]) -> Game {
-  var game = Game(three_cups())
+  var game = Game(three_cups(), 3)
   for cup, weight in weights { expect game.throw(weight, :caught(cup)) }
   game
 }
 
 test "an empty mobile is level, but isn't won" {
-  game = Game(three_cups())
+  game = Game(three_cups(), 3)
   expect game.mobile.is_level(game.loads) and game.outcome() == :playing
   expect game.tray == [1, 2, 6] and game.throws_left == 9
 }
@@ -48,4 +48,15 @@ test "a hint and a wasted throw each cost a star" {
   if is_wasteful { expect game.tip_out(0) and game.throw(1, :caught(0)) }
   expect game.throw(6, :caught(2))
   expect game.stars() == 3 - [is_hinted, is_wasteful].count(it => it)
+}
+
+test "a par above the number of cups gives more throws, and only those beyond it are wasted" {
+  var game = Game(three_cups(), 4)
+  expect game.throws_left == 10
+  misses = each(0, 1, 6)
+  for _ in 0..misses { expect game.throw(6, :missed) }
+  expect game.throw(6, :caught(0)) and game.tip_out(0)
+  for cup, weight in [1, 2, 6] { expect game.throw(weight, :caught(cup)) }
+  expect (game.throws_made(), game.throws_beyond_par()) == (4 + misses, misses)
+  expect game.stars() == if misses == 0 { 3 } else { 2 }
 }

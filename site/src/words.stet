@@ -48,7 +48,7 @@ pub fn summary(game: Game) -> Text? {
     :playing => none
     :lost => "That was your last throw."
     :won => {
-      wasted = game.throws_made() - game.loads.size
+      wasted = game.throws_beyond_par()
       waste = if wasted == 0 { "none" } else { "{wasted}" }
       hints = if game.was_hinted { "a hint" } else { "no hint" }
       "You won in {game.throws_made()} throws, wasted {waste}, and took {hints}."

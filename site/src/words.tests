@@ -31,7 +31,7 @@ test "the player is told of too few throws just when no such game could be finis
     empty = loads.count(load => load == 0)
     alike = unsolved.filter(other => other.count(load => load == 0) == empty)
     for misses in 0..spare_throws + empty {
-      var game = Game(mobile)
+      var game = Game(mobile, answer.size)
       for _ in 0..misses { expect game.throw(answer[0], :missed) }
       for cup, load in loads {
         if load != 0 { expect game.throw(load, :caught(cup)) }
