@@ -1,5 +1,5 @@
-// The mobiles of the permanent collection, from the easiest to the hardest. Each is a draft from
-// the workshop, picked by hand, and the tests check that it's fair.
+// The mobiles of the two collections, each from the easiest to the hardest. Every one is a draft
+// from the workshop, picked by hand, and the tests check that it can be won in its par.
 import ./rig { Rig }
 import ./workshop { CupCount, draft }
 
@@ -72,6 +72,36 @@ pub const exhibits: List<Exhibit> = [
   exhibit("Constellation", 7, 35210, "Seven cups, six arms and one answer."),
 ]
 
+// No straight order works on these. A weight has to go in just to swing the mobile, and out again.
+pub const counterweights: List<Exhibit> = [
+  exhibit(
+    "Helping Hand",
+    4,
+    3798,
+    "No straight order works here. Throw in a weight just to swing the mobile, use the opening, then tip it out and throw it again.",
+    par: 5,
+  ),
+  exhibit("Stand-In", 4, 3695, "A cup won't mind who keeps it warm for a while.", par: 5),
+  exhibit("Musical Chairs", 4, 4877, "Don't let anyone get too comfortable.", par: 6),
+  exhibit(
+    "Out and Back",
+    5,
+    3433,
+    "Point at a full cup, to see what tipping it out would open or shelter.",
+    par: 6,
+  ),
+  exhibit("Borrowed Time", 5, 11971, "An opening may not last, so make the most of it.", par: 6),
+  exhibit("Understudy", 5, 4121, "Any weight can go on stage, but which suits the part?", par: 6),
+  exhibit("Long Way Round", 5, 3598, "The shortest way home doesn't always look like it.", par: 7),
+  exhibit(
+    "Two Helpers",
+    5,
+    2358,
+    "Many hands make light work, if they know when to let go.",
+    par: 7,
+  ),
+]
+
 // The mobile that the seal solves for newcomers. It isn't in the collection, so nothing is spoiled.
 pub const showpiece = exhibit(
   "Bring it level",
@@ -80,9 +110,9 @@ pub const showpiece = exhibit(
   "Toss a weight into every cup, until each arm balances. Every catch swings the whole mobile, so work out where the weights belong, and then an order that you can throw them in.",
 )
 
-fn exhibit(title: Str, cups: CupCount, seed: Int, caption: Str) -> Exhibit {
+fn exhibit(title: Str, cups: CupCount, seed: Int, caption: Str, par: Int? = none) -> Exhibit {
   rig = draft(cups, seed) else panic("{title} has a seed with no draft")
-  Exhibit { title, caption, rig, par: cups }
+  Exhibit { title, caption, rig, par: par else cups }
 }
 
 // The next one along. It's none for the last, and for a mobile that isn't in the collection.

@@ -1,4 +1,5 @@
 import random
+import ./clearance { swings_freely }
 import ./fairness { is_fair }
 import ./rig { blueprint }
 import ./route { after_hint, after_throwing_route, find_route, hint_for }
@@ -73,6 +74,57 @@ test "the exhibits stay as they are" {
     answer 1 2 9 4 8 3 5, arms ABCDE 3:9 FG, ABC 3:3 DE, AB 3:1 C, A 2:1 B, D 2:1 E, F 5:3 G
     cords 128.6 66.9 62.6 72.8 71.6 101.1 and 141.8 158.0 188.8 208.6 246.9 238.7 235.2
     notch 32.6, hook 433.7, seal 712.4
+    """
+}
+
+test "each counterweight mobile has room to swing, and no straight order" {
+  rig = counterweights[each(0..counterweights.size)].rig
+  expect swings_freely(rig)
+  expect find_route(rig, List.filled(rig.mobile.cup_count(), 0)) is none
+}
+
+test "the counterweight mobiles stay as they are" {
+  blueprints = counterweights.map(it => "{it.title}, par {it.par}\n{blueprint(it.rig)}")
+  expect blueprints.join("\n\n") == """
+    Helping Hand, par 5
+    answer 4 2 5 3, arms AB 8:6 CD, A 1:2 B, C 3:5 D
+    cords 128.7 71.5 94.6 and 162.9 190.8 210.0 237.0
+    notch 37.5, hook 412.5, seal 637.2
+
+    Stand-In, par 5
+    answer 2 8 7 3, arms AB 4:4 CD, A 4:1 B, C 3:7 D
+    cords 99.4 102.9 119.9 and 255.5 150.8 167.1 133.3
+    notch 39.5, hook 390.8, seal 547.4
+
+    Musical Chairs, par 6
+    answer 2 3 1 5, arms ABC 5:6 D, A 4:2 BC, B 1:3 C
+    cords 146.3 117.4 88.1 and 134.0 101.4 106.4 200.3
+    notch 50.0, hook 525.0, seal 658.2
+
+    Out and Back, par 6
+    answer 3 5 2 4 6, arms AB 9:6 CDE, A 5:3 B, C 5:1 DE, D 3:2 E
+    cords 141.8 108.9 106.3 73.9 and 218.1 184.0 148.1 134.5 95.8
+    notch 32.6, hook 531.5, seal 225.1
+
+    Borrowed Time, par 6
+    answer 3 7 5 1 4, arms AB 6:6 CDE, A 7:3 B, CD 4:6 E, C 1:5 D
+    cords 91.1 96.1 106.3 99.8 and 191.0 241.7 194.2 92.5 240.0
+    notch 30.0, hook 465.0, seal 271.8
+
+    Understudy, par 6
+    answer 1 3 6 4 8, arms ABC 6:5 DE, AB 3:2 C, A 3:1 B, D 2:1 E
+    cords 132.5 85.6 76.8 83.8 and 118.5 132.6 221.2 159.1 223.2
+    notch 41.7, hook 575.0, seal 513.0
+
+    Long Way Round, par 7
+    answer 3 4 2 5 1, arms AB 8:7 CDE, A 4:3 B, C 3:1 DE, D 1:5 E
+    cords 133.8 74.2 72.7 103.5 and 207.8 253.5 215.8 144.0 133.4
+    notch 30.0, hook 435.0, seal 443.3
+
+    Two Helpers, par 7
+    answer 6 4 2 9 5, arms ABC 7:6 DE, AB 1:5 C, A 2:3 B, D 5:9 E
+    cords 110.9 104.6 87.0 119.5 and 142.1 100.9 205.1 183.8 241.8
+    notch 30.0, hook 375.0, seal 496.6
     """
 }
 
