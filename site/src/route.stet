@@ -3,7 +3,8 @@ import ./rig { Rig }
 import ./shelter { clear_lob, flight_of }
 import ./vector { Vector }
 
-pub data Toss { weight: Int, cup: Size, peak: Vector }
+// A toss that's only for now is a counterweight, which is to be tipped out again.
+pub data Toss { weight: Int, cup: Size, peak: Vector, is_for_now: Bool = false }
 
 // Whether a toss takes a weight to its own cup, and that cup is empty and really catches it.
 pub spec fn is_right(toss: Toss, rig: Rig, loads: [Int]) -> Bool {
@@ -40,7 +41,7 @@ pub fn with_load(loads: [Int], cup: Size, weight: Int) -> List<Int> {
   List.filled_by(loads.size, i => if i == cup { weight } else { loads[i] })
 }
 
-pub type Hint = toss(Toss) | wrong_cup(cup: Size) | too_soon(cup: Size)
+pub type Hint = toss(Toss) | wrong_cup(cup: Size) | too_soon(cup: Size) | tip_out(cup: Size)
 
 pub spec fn is_misplaced(rig: Rig, loads: [Int], cup: Int) -> Bool {
   loads.get(cup) is some(load) and load != 0 and rig.mobile.answer.get(cup) != load
@@ -52,6 +53,9 @@ pub fn hint_for(rig: Rig, loads: [Int]) -> Hint? {
   claim if result is some(:toss(toss)) { is_right(toss, rig, loads) and not loads.has(toss.weight) }
   claim if result is some(:wrong_cup(cup)) { is_misplaced(rig, loads, cup) }
   claim if result is some(:too_soon(cup)) { cup < loads.size and loads[cup] != 0 }
+
+  // It always says why a cup has to be emptied.
+  claim result is not some(:tip_out(_))
 
   // A weight in the wrong cup is pointed out before anything else.
   claim (result is some(:wrong_cup(_)))

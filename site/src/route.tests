@@ -31,6 +31,7 @@ pub fn after_hint(rig: Rig, loads: [Int], hint: Hint) -> List<Int> {
       expect loads[cup] == rig.mobile.answer[cup]
       with_load(loads, cup, 0)
     }
+    :tip_out(_) => panic("these hints say why a cup has to be emptied")
   }
 }
 

@@ -24,7 +24,11 @@ pub fn tipped(weight: Int, cup: Int) -> Text {
 
 pub fn hint(step: Hint, loads: [Int]) -> Text {
   match step {
-    :toss(toss) => "The {toss.weight} goes in cup {letter(toss.cup)} next. It's aimed for you."
+    :toss(toss) => {
+      when = if toss.is_for_now { "for now" } else { "next" }
+      "The {toss.weight} goes in cup {letter(toss.cup)} {when}. It's aimed for you."
+    }
+    :tip_out(cup) => "Tip the {loads[cup]} out of cup {letter(cup)} next."
     :wrong_cup(cup) => "The {loads[cup]} doesn't belong in cup {letter(cup)}. Tip it out."
     :too_soon(cup) =>
       "The {loads[cup]} is right for cup {letter(cup)}, but it's too soon. Tip it out."

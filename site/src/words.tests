@@ -3,7 +3,7 @@ import ./gallery { exhibits }
 import ./route { with_load }
 
 // Every way to have some of these weights in the cups.
-fn positions(answer: [Int]) -> List<List<Int>> {
+pub fn positions(answer: [Int]) -> List<List<Int>> {
   var found = [List.filled(answer.size, 0)].list()
   for weight in answer {
     for loads in copy found {

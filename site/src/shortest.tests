@@ -1,0 +1,113 @@
+import random
+import ./gallery { counterweights }
+import ./shelter { flight_of, is_sheltered }
+import ./words { positions }
+
+// A weight of 0 is a tip-out.
+data Move { cup: Size, weight: Int }
+
+fn Move.cost(self) -> Int {
+  if @weight == 0 { 0 } else { 1 }
+}
+
+fn Move.after(self, loads: [Int]) -> List<Int> {
+  var next = loads.list()
+  next[@cup] = @weight
+  next
+}
+
+fn legal_moves(rig: Rig, loads: [Int]) -> List<Move> {
+  var moves = List<Move>()
+  for cup, load in loads {
+    if load != 0 {
+      moves.push(Move { cup, weight: 0 })
+    } else if not is_sheltered(rig, loads, cup) {
+      for weight in rig.mobile.answer {
+        if not loads.has(weight) { moves.push(Move { cup, weight }) }
+      }
+    }
+  }
+
+  moves
+}
+
+// A slow model, with every move from every position, and the fewest throws that win from each.
+data Chart { moves: Map<List<Int>, List<Move>>, fewest: Map<List<Int>, Int> }
+
+fn Chart.new(rig: Rig) -> Chart {
+  moves = Map.of(positions(rig.mobile.answer), loads => (loads, legal_moves(rig, loads)))
+  var fewest = Map<List<Int>, Int>()
+  fewest[rig.mobile.answer] = 0
+  loop {
+    before = copy fewest
+    for loads, choices in moves {
+      for move in choices {
+        throws = move.cost() + (fewest.get(move.after(loads)) else continue)
+        fewest[loads] = min(throws, fewest.get(loads) else throws)
+      }
+    }
+
+    if fewest == before { return Chart { moves, fewest } }
+  }
+}
+
+// The best move from each position in turn, until the mobile is won.
+fn Chart.way(self, start: [Int]) -> List<Move> {
+  var loads = start.list(), way = List<Move>()
+  while @fewest[loads] > 0 {
+    best = @moves[loads].min_by(
+      it => (it.cost() + @fewest[it.after(loads)], it.weight == 0, it.cup, it.weight)
+    ) else panic("there's no move from {loads}")
+    way.push(best)
+    loads = best.after(loads)
+  }
+
+  way
+}
+
+fn move_for(hint: Hint) -> Move {
+  match hint {
+    :toss(toss) => Move { cup: toss.cup, weight: toss.weight }
+    :tip_out(cup) => Move { cup, weight: 0 }
+    :wrong_cup(_) | :too_soon(_) => panic("these hints never call a weight wrong")
+  }
+}
+
+fn expect_the_best_way(rig: Rig, chart: Chart, loads: [Int], found: List<Hint>?) {
+  way = found else panic("there's no way from {loads}")
+  best = chart.way(loads)
+  expect way.map(move_for) == best
+  if way.first() is some(:toss(toss)) {
+    expect flight_of(rig, loads, toss.peak).landing == :caught(toss.cup)
+    expect toss.is_for_now == best.has(Move { cup: toss.cup, weight: 0 })
+  }
+}
+
+test "each counterweight mobile can be won in its par, and never in fewer" {
+  set_time_limit(120s)
+  exhibit = counterweights[each(0..counterweights.size)]
+  empty = List.filled(exhibit.rig.mobile.cup_count(), 0)
+  expect Chart(exhibit.rig).fewest[empty] == exhibit.par
+  expect find_way(exhibit.rig, empty, exhibit.par) is not none
+  expect find_way(exhibit.rig, empty, exhibit.par - 1) is none
+}
+
+// One search serves every position, so that no lob is looked for twice. A hint starts afresh, which
+// is tried from a sample.
+test "from every position on the eight, the way that's found is the model's, and its lob is caught" {
+  set_time_limit(120s)
+  index = each(0..counterweights.size)
+  (rig, par) = (counterweights[index].rig, counterweights[index].par)
+  (chart, all) = (Chart(rig), positions(rig.mobile.answer))
+  expect all.size == if rig.mobile.cup_count() == 4 { 209 } else { 1546 }
+
+  var search = Search { rig }
+  for loads in all {
+    expect_the_best_way(rig, chart, loads, search.shortest(loads, par))
+  }
+
+  var rng = random.new(index)
+  for loads in rng.sample(all, 10) {
+    expect_the_best_way(rig, chart, loads, find_way(rig, loads, par))
+  }
+}
