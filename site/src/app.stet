@@ -10,6 +10,7 @@ import ./lobby
 import ./play
 import ./progress
 import ./route
+import ./shortest
 import ./sound
 import ./stage { Stage }
 
@@ -18,6 +19,7 @@ claim never uses attempt.Attempt.launch except [play.throw]
 claim never uses attempt.Attempt.land except [play.throw]
 claim never uses attempt.Attempt.new except [play.begin, play.first_attempt]
 claim never uses route.hint_for except [attempt.Attempt.take_hint]
+claim never uses shortest.find_way except [attempt.Attempt.take_hint]
 
 // Nothing else writes to the browser's storage, where it could lower someone's stars.
 claim never uses Storage.set except [progress.save_wins, sound.toggle]

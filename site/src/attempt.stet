@@ -5,6 +5,7 @@ import ./gallery { Exhibit }
 import ./game { Game, Throw }
 import ./route { Hint }
 import ./shelter
+import ./shortest
 import ./vector { Vector }
 
 // `pending` is the throw that's in the air, or is waiting for the mobile to stop swinging.
@@ -138,8 +139,7 @@ pub fn Attempt.take_hint(edit self) -> Hint? {
   }
 
   if not @is_ready() { return none }
-  hint =
-    route.hint_for(@exhibit.rig, @game.loads) else panic("a fair mobile always has a next step")
+  hint = next_step(@exhibit, @game.loads) else panic("a fair mobile always has a next step")
   @game.note_hint()
   if hint is :toss(toss) {
     prove @game.tray.has(toss.weight) by { game.each_weight_is_in_one_place(@game) }
@@ -147,4 +147,10 @@ pub fn Attempt.take_hint(edit self) -> Hint? {
   }
 
   hint
+}
+
+// Tipping out is free, so no position needs more throws than par.
+fn next_step(exhibit: Exhibit, loads: [Int]) -> Hint? {
+  if not exhibit.needs_counterweight() { return route.hint_for(exhibit.rig, loads) }
+  shortest.find_way(exhibit.rig, loads, exhibit.par)?.first()
 }

@@ -1,5 +1,6 @@
-import ./gallery { exhibits }
+import ./gallery { counterweights, exhibits }
 import ./helpers { at_nothing, into_a, then_into_b }
+import ./route { Toss }
 
 test "a throw is charged when it lands, and only then" {
   var attempt = Attempt(exhibits[0])
@@ -19,4 +20,30 @@ test "with every weight in a cup, there's nothing to throw" {
 
   expect attempt.is_ready() and attempt.launch(at_nothing) is none
   expect attempt.tip_out(1) == 3 and attempt.launch(at_nothing) is not none
+}
+
+test "doing as the hints say wins each counterweight mobile in its par" {
+  exhibit = counterweights[each(0..counterweights.size)]
+  var attempt = Attempt(exhibit)
+  while attempt.take_hint() is some(hint) {
+    match hint {
+      :toss(toss) => {
+        expect attempt.launch(toss.peak) is not none
+        expect attempt.land() == Throw { weight: toss.weight, landing: :caught(toss.cup) }
+      }
+      :tip_out(cup) => expect attempt.tip_out(cup) is not none
+      :wrong_cup(_) | :too_soon(_) => panic("a counterweight is never called wrong")
+    }
+  }
+
+  expect attempt.game.throws_made() == exhibit.par and attempt.game.stars() == 2
+}
+
+test "there's still a hint when too few throws are left to follow it" {
+  var attempt = Attempt(counterweights[0])
+  for _ in 0..10 {
+    expect attempt.launch(at_nothing)?.landing == :missed and attempt.land() is not none
+  }
+
+  expect attempt.take_hint() is some(:toss(Toss { weight: 2, cup: 2, is_for_now: true, .. }))
 }

@@ -7,6 +7,9 @@ import ./workshop { CupCount, draft }
 pub data Exhibit { title: Text, caption: Text, rig: Rig, par: Int }
   where par >= rig.mobile.answer.size
 
+// Whether some weight has to be thrown more than once.
+pub fn Exhibit.needs_counterweight(self) -> Bool { @par > @rig.mobile.cup_count() }
+
 pub const exhibits: List<Exhibit> = [
   exhibit(
     "First Pair",
