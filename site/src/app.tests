@@ -29,7 +29,7 @@ test "the largest mobile, its ending and the lobby all fit a small phone" {
   expect not tab.overflows_horizontally(css(".ceiling, .floor, .sidebar"))
   for _ in 0..7 { follow_hint(tab) }
   expect not tab.overflows_horizontally(css(".floor"))
-  tab.click("More mobiles")
+  tab.click("Mobiles")
   expect not tab.overflows_horizontally(css("dialog"))
 }
 
@@ -57,7 +57,7 @@ test "Constellation can be played to its verdict on a phone that's held sideways
   }
 
   for _ in 0..7 { follow_hint(tab) }
-  expect tab.texts(css(".choices button")) == ["Play again", "More mobiles"]
+  expect tab.texts(css(".choices button")) == ["Play again", "Next mobile"]
   expect is_in_window(tab, ".verdict .stars, .choices button", width, height)
 }
 

@@ -81,7 +81,7 @@ pub const counterweights: List<Exhibit> = [
     "Helping Hand",
     4,
     3798,
-    "No straight order works here. Throw in a weight just to swing the mobile, use the opening, then tip it out and throw it again.",
+    "No straight order works here. Toss in a weight just to swing the mobile, use the opening, then tip it out and throw it again.",
     par: 5,
   ),
   exhibit("Stand-In", 4, 3695, "A cup won't mind who keeps it warm for a while.", par: 5),
@@ -105,7 +105,10 @@ pub const counterweights: List<Exhibit> = [
   ),
 ]
 
-// The mobile that the seal solves for newcomers. It isn't in the collection, so nothing is spoiled.
+// Both collections, in the order that they're offered.
+pub const tour = exhibits + counterweights
+
+// The mobile that the seal solves for newcomers. It isn't in a collection, so nothing is spoiled.
 pub const showpiece = exhibit(
   "Bring it level",
   6,
@@ -118,7 +121,7 @@ fn exhibit(title: Str, cups: CupCount, seed: Int, caption: Str, par: Int? = none
   Exhibit { title, caption, rig, par: par else cups }
 }
 
-// The next one along. It's none for the last, and for a mobile that isn't in the collection.
+// The next one along. It's none for the last, and for a mobile that isn't in a collection.
 pub fn after(current: Exhibit) -> Exhibit? {
-  exhibits.get(1 + try exhibits.find_where(exhibit => exhibit.title == current.title))
+  tour.get(1 + try tour.find_where(exhibit => exhibit.title == current.title))
 }

@@ -176,3 +176,8 @@ test "the hints reach the answer from every position that has no weight in a wro
     expect loads == answer
   }
 }
+
+test "the next mobile goes on from the twelve to the eight, and stops at the last" {
+  expect after(exhibits[11])?.title == "Helping Hand"
+  for i, exhibit in counterweights { expect after(exhibit) == counterweights.get(i + 1) }
+}

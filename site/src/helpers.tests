@@ -1,6 +1,6 @@
 // Steps and questions that the page tests share.
 import test_tabs { BrowserTab, css, wait }
-import ./gallery { exhibits }
+import ./gallery { tour }
 import ./vector { Vector }
 
 // Lobs for the first mobile, whose answer is 3 in A and 6 in B.
@@ -68,7 +68,7 @@ pub fn win_first_mobile(tab: BrowserTab) {
 // Opens the page as someone who has won a star on each of the first `solved` mobiles.
 pub fn open_after(solved: Int) -> BrowserTab {
   tab = open_game()
-  stars = exhibits[..solved].map(exhibit => "\"{exhibit.title}\":1").join(",")
+  stars = tour[..solved].map(exhibit => "\"{exhibit.title}\":1").join(",")
   tab.store(:local, "progress", "\{\"stars\":\{{stars}}}")
 
   // Sound needs a real browser, which is much slower than the simulated one.
@@ -76,6 +76,25 @@ pub fn open_after(solved: Int) -> BrowserTab {
   tab.reload()
   if solved == 0 { tab.click("Play") }
   tab
+}
+
+pub fn lob_weight(tab: BrowserTab, weight: Int, x: Int, y: Int) {
+  tab.click("Weight {weight}")
+  lob(tab, Vector { x: F64(x), y: F64(y) })
+}
+
+// On Helping Hand, this leaves the 4 in A, the 3 in D, and the 2 in C as a counterweight.
+pub fn lend_a_hand(tab: BrowserTab) {
+  lob_weight(tab, 2, 555, 370)
+  lob_weight(tab, 4, 260, 165)
+  lob_weight(tab, 3, 760, 300)
+}
+
+pub fn finish_helping_hand(tab: BrowserTab) {
+  tab.click("Cup C")
+  wait(2s)
+  lob_weight(tab, 2, 300, 355)
+  lob_weight(tab, 5, 560, 295)
 }
 
 pub fn follow_hint(tab: BrowserTab) {

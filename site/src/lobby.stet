@@ -4,7 +4,7 @@ import locale
 import widgets/dialog
 import ./commission { Commission, Scale }
 import ./figures { Line, bowl_outline, moved_to }
-import ./gallery { Exhibit, exhibits }
+import ./gallery { Exhibit, counterweights, exhibits }
 import ./play
 import ./progress
 import ./rig { Rig }
@@ -50,16 +50,17 @@ pub view Lobby() {
   <dialog.Dialog class="lobby" aria-label="Mobiles" on.close={close()}>
     <header>
       <h2>"The collection"</h2>
-      <p class="total">"{progress.total_stars} of {3 * exhibits.size} stars"</p>
+      <Total collection={exhibits}/>
       <button class="ghost icon" aria-label="Close" on.click={close()}>
         <Icon name={icons.x}/>
       </button>
     </header>
-    <div class="cards">
-      for i, exhibit in exhibits key i {
-        <Card exhibit={exhibit} on.choose={choose(exhibit)}/>
-      }
-    </div>
+    <Cards collection={exhibits}/>
+    <header>
+      <h2>"Counterweights"</h2>
+      <Total collection={counterweights}/>
+    </header>
+    <Cards collection={counterweights}/>
     <h2>"Made to order"</h2>
     <div class="orders">
       if @today is some(date) {
@@ -78,6 +79,18 @@ pub view Lobby() {
       </span>
     </div>
   </dialog.Dialog>
+}
+
+view Total(collection: [Exhibit]) {
+  <p class="total">"{progress.total_stars(collection)} of {3 * collection.size} stars"</p>
+}
+
+view Cards(collection: [Exhibit]) {
+  <div class="cards">
+    for i, exhibit in collection key i {
+      <Card exhibit={exhibit} on.choose={choose(exhibit)}/>
+    }
+  </div>
 }
 
 view Card(exhibit: Exhibit, on.choose) {

@@ -1,5 +1,7 @@
 import test_tabs { BrowserTab, becomes_true, css, wait }
-import ./helpers { cups, follow_hint, open_after, open_game, throws_left, tray }
+import ./helpers {
+  cups, finish_helping_hand, follow_hint, lend_a_hand, open_after, open_game, throws_left, tray,
+}
 
 with test_tabs
 
@@ -7,7 +9,7 @@ test "the lobby shows the stars that have been won, and opens any mobile" {
   tab = open_after(2)
   for _ in 0..3 { follow_hint(tab) }
   tab.click("Mobiles")
-  expect tab.texts(css(".total")) == ["4 of 36 stars"]
+  expect tab.texts(css(".total")) == ["4 of 36 stars", "0 of 24 stars"]
   expect tab.attribute("Shy Red", "aria-description") == "3 cups, 2 of 3 stars"
   expect tab.count(css(".exhibit .earned")) == 4
   tab.click("Constellation")
@@ -37,7 +39,7 @@ test "today's mobile can be won, and its stars are kept" {
   for _ in 0..5 { follow_hint(tab) }
   tab.click("More mobiles")
   expect tab.count(css(".orders .earned")) == 2
-  expect tab.texts(css(".total")) == ["0 of 36 stars"]
+  expect tab.texts(css(".total")) == ["0 of 36 stars", "0 of 24 stars"]
 }
 
 // A test begins at 09:00 UTC on 1 March 2027. commission.tests pins the mobiles for both dates.
@@ -83,7 +85,7 @@ test "saved progress that can't be read is treated as none" {
   tab.store(:local, "progress", `{"stars":{"First Pair":99}}`)
   tab.reload()
   tab.click("Mobiles")
-  expect tab.texts(css(".total")) == ["0 of 36 stars"]
+  expect tab.texts(css(".total")) == ["0 of 36 stars", "0 of 24 stars"]
 }
 
 test "choosing the mobile that's being played goes back to its game" {
@@ -172,4 +174,38 @@ test "the day's mobile and its stars go by the date now, whenever the lobby was 
   expect tab.count(css(".orders .earned")) == stars
   tab.click("Today's mobile")
   expect becomes_true(10s, () => tab.texts(css("h2")) == ["Daily, {date}"])
+}
+
+test "the counterweights are listed between the twelve and Made to order, and all are open" {
+  tab = open_game()
+  tab.click("Mobiles")
+  expect tab.texts(css("dialog h2")) == ["The collection", "Counterweights", "Made to order"]
+  expect tab.texts(css("header + .cards ~ .cards .title")) == [
+    "Helping Hand", "Stand-In", "Musical Chairs", "Out and Back", "Borrowed Time", "Understudy",
+    "Long Way Round", "Two Helpers",
+  ]
+
+  tab.click("Two Helpers")
+  expect (tray(tab), throws_left(tab)) == ("2 4 5 6 9", "13")
+}
+
+test "someone who has solved the twelve goes on to the counterweights, which have their own total" {
+  set_time_limit(120s)
+  tab = open_after(12)
+  expect tab.texts(css("h2")) == ["Helping Hand"]
+  lend_a_hand(tab)
+  finish_helping_hand(tab)
+  expect tab.count(css(".earned")) == 3
+  tab.click("Next mobile")
+  expect tab.texts(css("h2")) == ["Stand-In"]
+  tab.reload()
+  expect tab.texts(css("h2")) == ["Stand-In"]
+  tab.click("Mobiles")
+  expect tab.texts(css(".total")) == ["12 of 36 stars", "3 of 24 stars"]
+  expect tab.attribute("Helping Hand", "aria-description") == "4 cups, 3 of 3 stars"
+}
+
+test "a returning player opens on the first unsolved of all twenty, or else on First Pair" {
+  (solved, title) = each((11, "Constellation"), (19, "Two Helpers"), (20, "First Pair"))
+  expect open_after(solved).texts(css("h2")) == [title]
 }

@@ -2,8 +2,8 @@ import test_tabs { BrowserTab, css, wait }
 import ./vector { Vector }
 import ./gallery { exhibits }
 import ./helpers {
-  cups, drag_to, follow_hint, into_a, lob, news, open_after, open_game, then_into_b, throws_left,
-  tray,
+  cups, drag_to, follow_hint, into_a, lob, lob_weight, news, open_after, open_game, then_into_b,
+  throws_left, tray,
 }
 
 with test_tabs
@@ -153,4 +153,76 @@ test "a forecast draws the cups where the catch then puts them" {
   for i, bowl in tab.bounding_boxes(css(".bowl")) {
     expect bowl.x.is_near(foreseen[i].x, 2.0) and bowl.y.is_near(foreseen[i].y, 2.0)
   }
+}
+
+// Asks for a hint, expects these words, and does as they say.
+fn expect_hint(tab: BrowserTab, sentence: Str) {
+  tab.click("Hint")
+  if sentence.starts_with("Tip") {
+    expect news(tab).starts_with(sentence) and not tab.is_visible("Throw")
+    tab.click("Cup {sentence.words().list()[6]}")
+  } else {
+    expect news(tab) == "{sentence} It's aimed for you."
+    tab.click("Throw")
+  }
+
+  wait(4s)
+}
+
+test "the hints win Helping Hand in par, by way of a counterweight" {
+  tab = open_after(12)
+  for sentence in [
+    "The 2 goes in cup C for now.", "The 4 goes in cup A next.", "The 3 goes in cup D next.",
+    "Tip the 2 out of cup C next.", "The 2 goes in cup B next.", "The 5 goes in cup C next.",
+  ] {
+    expect_hint(tab, sentence)
+  }
+
+  expect news(tab) == "You won in 5 throws, wasted none, and took a hint."
+  expect tab.count(css(".earned")) == 2
+}
+
+test "the hints go on from wherever the player has got to" {
+  set_time_limit(120s)
+  tab = open_after(12)
+  lob_weight(tab, 4, 760, 300)
+  for sentence in [
+    "The 2 goes in cup C for now.", "Tip the 4 out of cup D next.", "The 4 goes in cup A next.",
+    "The 3 goes in cup D next.", "Tip the 2 out of cup C next.", "The 2 goes in cup B next.",
+    "The 5 goes in cup C next.",
+  ] {
+    expect_hint(tab, sentence)
+  }
+
+  expect news(tab) == "You won in 6 throws, wasted 1, and took a hint."
+  expect tab.count(css(".earned")) == 1
+}
+
+test "on Out and Back, a weight goes in its own cup for now, and later for good" {
+  tab = open_after(15)
+  expect tab.texts(css(".sheltered .letter")) == ["C", "D", "E"] and throws_left(tab) == "12"
+  for sentence in [
+    "The 3 goes in cup A for now.", "The 2 goes in cup C next.", "Tip the 3 out of cup A next.",
+    "The 6 goes in cup E next.", "The 3 goes in cup A next.", "The 4 goes in cup D next.",
+    "The 5 goes in cup B next.",
+  ] {
+    expect_hint(tab, sentence)
+  }
+
+  expect news(tab) == "You won in 6 throws, wasted none, and took a hint."
+}
+
+test "Two Helpers takes two counterweights, and is the last mobile" {
+  tab = open_after(19)
+  expect tab.texts(css(".sheltered .letter")) == ["A", "B", "C"] and throws_left(tab) == "13"
+  for sentence in [
+    "The 4 goes in cup D for now.", "The 5 goes in cup E for now.", "The 2 goes in cup C next.",
+    "Tip the 4 out of cup D next.", "Tip the 5 out of cup E next.", "The 6 goes in cup A next.",
+    "The 4 goes in cup B next.", "The 9 goes in cup D next.", "The 5 goes in cup E next.",
+  ] {
+    expect_hint(tab, sentence)
+  }
+
+  expect news(tab) == "You won in 7 throws, wasted none, and took a hint."
+  expect tab.texts(css(".choices button")) == ["Play again", "More mobiles"]
 }

@@ -3,7 +3,7 @@ import json { Json }
 import storage
 import ./attempt { Attempt }
 import ./best { keep_best, merge }
-import ./gallery { Exhibit, exhibits }
+import ./gallery { Exhibit, tour }
 import ./game { Stars }
 
 // The best result so far, by the mobile's title.
@@ -32,9 +32,11 @@ fn salvage(text: Str) -> Progress? {
   progress
 }
 
-pub live total_stars = exhibits.sum(exhibit => stars_for(exhibit.title))
+pub fn total_stars(collection: [Exhibit]) -> Int {
+  collection.sum(exhibit => stars_for(exhibit.title))
+}
 
-// The total counts only the collection, but a daily or a surprise is experience too.
+// The totals count only the collections, but a daily or a surprise is experience too.
 pub live is_newcomer = @saved.value.stars.all((_, stars) => stars == 0)
 
 pub fn stars_for(title: Str) -> Stars { @saved.value.stars.get(title) else 0 }
@@ -51,5 +53,5 @@ pub fn save_wins() {
 }
 
 pub fn first_unsolved() -> Exhibit {
-  exhibits.first_where(exhibit => stars_for(exhibit.title) == 0) else exhibits[0]
+  tour.first_where(exhibit => stars_for(exhibit.title) == 0) else tour[0]
 }

@@ -1,5 +1,6 @@
 import random
 import test_tabs { BrowserTab, css, open_tab }
+import ./gallery { exhibits }
 import ./helpers { follow_hint, open_after }
 
 with test_tabs
@@ -33,7 +34,7 @@ test "two tabs that win at the same time both keep their stars" {
 
   for tab in [first, second] {
     tab.click("Mobiles")
-    expect tab.texts(css(".total")) == ["5 of 36 stars"]
+    expect tab.texts(css(".total")) == ["5 of 36 stars", "0 of 24 stars"]
   }
 }
 
@@ -42,7 +43,7 @@ test "one damaged entry in the saved progress doesn't cost the other stars" {
   tab.store(:local, "progress", `{"stars":{"First Pair":3,"Monsoon":4,"Shy Red":2}}`)
   tab.reload()
   tab.click("Mobiles")
-  expect tab.texts(css(".total")) == ["5 of 36 stars"]
+  expect tab.texts(css(".total")) == ["5 of 36 stars", "0 of 24 stars"]
 }
 
 const damage = ["4", "-1", "2.5", `"3"`, "null", "true", "[3]", `{"best":3}`, "1e99"]

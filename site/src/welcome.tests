@@ -45,7 +45,8 @@ test "someone who has won only today's mobile isn't welcomed again" {
   tab.reload()
   expect tab.texts(css("h2")) == ["First Pair"] and not tab.is_visible("Play")
   tab.click("Mobiles")
-  expect tab.texts(css(".total")) == ["0 of 36 stars"] and tab.count(css(".orders .earned")) == 2
+  expect tab.texts(css(".total")) == ["0 of 36 stars", "0 of 24 stars"]
+    and tab.count(css(".orders .earned")) == 2
 }
 
 test "someone who has only watched the seal win is welcomed again" {
