@@ -61,6 +61,24 @@ test "Constellation can be played to its verdict on a phone that's held sideways
   expect is_in_window(tab, ".verdict .stars, .choices button", width, height)
 }
 
+test "the par is in view beside the throws left, with the mobile and the tray, in every layout" {
+  set_time_limit(120s)
+  tab = open_after(19)
+  tab.click("Hint")
+  expect tab.texts(css(".par")) == ["Par 7"] and tab.texts(css(".throws")) == ["13 throws left"]
+  for (width, height) in [(390, 800), (667, 375), (340, 700), (800, 600), (870, 700), (1280, 800)] {
+    tab.resize(width, height)
+    for part in [".par", ".stage", ".cup", ".slot", "#throw", ".news", ".throws"] {
+      expect is_in_window(tab, part, width, height)
+    }
+
+    (par, throws) = (tab.bounding_box(css(".par")), tab.bounding_box(css(".throws")))
+    expect not par.overlaps(throws)
+    expect throws.x <= par.x < throws.x + throws.width + 20.0
+    expect throws.y <= par.y < throws.y + throws.height + 5.0
+  }
+}
+
 // Phones held sideways, with and without a browser's bars, and the least width of the picture on
 // each. That's nine tenths of what it would have with the tray below it.
 const sideways = [
@@ -73,7 +91,7 @@ const sideways = [
   (956, 440, 421.2),
 ]
 
-const floor_parts = ".news, .slot, .throws, .floor button:not(.slot), .verdict > *"
+const floor_parts = ".news, .slot, .throws, .par, .floor button:not(.slot), .verdict > *"
 
 fn expect_to_fit_sideways(tab: BrowserTab) {
   for (width, height, least_width) in sideways {
@@ -91,7 +109,15 @@ fn expect_to_fit_sideways(tab: BrowserTab) {
   tab.resize(1280, 800)
 }
 
-type Scene = welcome | most_weights | longest_news | lost | won
+// The mobile on which each scene is played.
+table Scene    | title: Str {
+  welcome      | ""
+  most_weights | "Constellation"
+  longest_news | "After You"
+  with_par     | "Two Helpers"
+  lost         | "First Pair"
+  won          | "First Pair"
+}
 
 test "on any phone that's held sideways, each scene is all in view, with nothing over the mobile" {
   set_time_limit(120s)
@@ -103,20 +129,12 @@ test "on any phone that's held sideways, each scene is all in view, with nothing
   tab.visit("/")
   if scene != :welcome {
     tab.click("Mobiles")
-    tab.click(
-      if scene is :lost | :won {
-        "First Pair"
-      } else if scene == :longest_news {
-        "After You"
-      } else {
-        "Constellation"
-      }
-    )
+    tab.click(scene.title)
   }
 
   match scene {
     :welcome => expect tab.is_visible("Play")
-    :most_weights => tab.click("Hint")
+    :most_weights | :with_par => tab.click("Hint")
     :longest_news => {
       tab.click("Weight 3")
       lob(tab, Vector { x: 177.0, y: 164.0 })

@@ -2,7 +2,8 @@ p { margin: 0 }
 
 .news { grid-area: news; font-size: 1rem; line-height: 1.3 }
 .tally { grid-area: throws; display: flex; align-items: center; justify-content: end; gap: 1rem }
-.throws { white-space: nowrap }
+.counts { display: flex; align-items: baseline; gap: 0 0.9rem; white-space: nowrap }
+.par { color: var(--brass); font-weight: 600; line-height: 1.1 }
 .throws strong { font: 700 1.9rem var(--font-heading) }
 
 .tight strong { color: #ff9d8a }
@@ -48,6 +49,7 @@ p { margin: 0 }
 
 @media (max-width: 860px) {
   .news { min-height: 2.6em; font-size: 0.9rem }
+  .counts { flex-direction: column; align-items: end }
   .throws strong { font-size: 1.4rem }
 }
 
@@ -56,6 +58,6 @@ p { margin: 0 }
   .tray { flex-wrap: wrap; justify-content: center; gap: 0.5rem; border-radius: 1.9rem }
   .slot { width: min(2.75rem, 7vw) }
   .tally { min-height: 2.75rem }
-  .throws { order: -1; margin-right: auto }
+  .counts { order: -1; align-items: baseline; margin-right: auto }
   .news { min-height: 3.9em; font-size: 0.9rem }
 }

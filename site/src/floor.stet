@@ -35,10 +35,13 @@ view Tray() {
         "Throw"
       </button>
     }
-    <p class="throws" class.tight={play.game.throws_to_spare() <= 1}>
-      <strong>"{play.game.throws_left}"</strong>
-      if play.game.throws_left == 1 { " throw left" } else { " throws left" }
-    </p>
+    <div class="counts">
+      <p class="throws" class.tight={play.game.throws_to_spare() <= 1}>
+        <strong>"{play.game.throws_left}"</strong>
+        if play.game.throws_left == 1 { " throw left" } else { " throws left" }
+      </p>
+      if play.exhibit.needs_counterweight() { <p class="par">"Par {play.game.par}"</p> }
+    </div>
   </div>
 }
 

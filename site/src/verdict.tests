@@ -1,7 +1,7 @@
 import test_tabs { BrowserTab, css, wait }
 import ./helpers {
-  at_nothing, cups, drag_to, into_a, lob, news, open_after, open_game, then_into_b, throws_left,
-  top_arm_dip, tray, win_first_mobile,
+  at_nothing, cups, drag_to, finish_helping_hand, into_a, lob, lob_weight, news, open_after,
+  open_game, then_into_b, throws_left, top_arm_dip, tray, win_first_mobile,
 }
 import ./vector { Vector }
 
@@ -172,4 +172,29 @@ test "for someone who prefers less motion, the mobile neither swings nor turns" 
   at_rest = tab.attribute(css(".rod"), "x1")
   win_first_mobile(tab)
   expect tab.is_visible("Perfectly level") and tab.attribute(css(".rod"), "x1") == at_rest
+}
+
+test "Helping Hand is won in its par with a counterweight, and only a throw beyond that is wasted" {
+  set_time_limit(120s)
+  tab = open_after(12)
+  expect tab.texts(css(".sheltered .letter")) == ["A", "B"] and tab.count(css(".umbrella")) == 2
+  expect tab.texts(css(".par")) == ["Par 5"] and throws_left(tab) == "11"
+  (misses, stars, summary) = each(
+    (0, 3, "You won in 5 throws, wasted none, and took no hint."),
+    (1, 2, "You won in 6 throws, wasted 1, and took no hint."),
+  )
+  for _ in 0..misses { lob_weight(tab, 2, 640, 540) }
+  lob_weight(tab, 2, 555, 370)
+  expect cups(tab) == "A B 2C D" and tab.count(css(".umbrella")) == 0
+  lob_weight(tab, 4, 260, 165)
+  lob_weight(tab, 3, 760, 300)
+  expect news(tab)
+    == "Cup D caught the 3. Every empty cup is sheltered. Tap a full one to tip it out."
+  finish_helping_hand(tab)
+  expect news(tab) == summary and tab.count(css(".earned")) == stars
+}
+
+test "a mobile that needs no counterweight shows no par" {
+  tab = open_after(3)
+  expect tab.count(css(".par")) == 0 and throws_left(tab) == "9"
 }
