@@ -11,6 +11,19 @@ pub view CupButton(index: Size, cup: Cup) {
   live mark = play.marks[index]
   live is_sheltered = play.sheltered[index]
 
+  // A cup can swing under a pointer that's resting, which mustn't hide the news. So a pointer that
+  // has come over the cup only points at it once it moves.
+  var has_new_pointer = false
+
+  fn enter(event: PointerEvent) {
+    if event.touch { play.look_at(index) } else { @has_new_pointer = true }
+  }
+
+  fn point() {
+    if @has_new_pointer { play.look_at(index) }
+    @has_new_pointer = false
+  }
+
   <g
     class="cup-button"
     role="button"
@@ -20,12 +33,12 @@ pub view CupButton(index: Size, cup: Cup) {
     on.click={play.press_cup(index)}
     on.keydown.enter.prevent={if not event.repeat { play.press_cup(index) }}
     on.keydown.space.prevent={if not event.repeat { play.press_cup(index) }}
-    on.pointerenter={play.look_at(index)}
+    on.pointerenter={enter(event)}
     on.pointerleave={if not event.touch { play.look_at(none) }}
     on.focus={play.look_at(index)}
     on.blur={play.look_at(none)}
   >
-    <circle class="halo" cx={cup.mouth.x} cy={cup.mouth.y + 4.0} r="48"/>
+    <circle class="halo" cx={cup.mouth.x} cy={cup.mouth.y + 4.0} r="48" on.pointermove={point()}/>
     <CupFigure
       index={index}
       cup={cup}
@@ -37,7 +50,7 @@ pub view CupButton(index: Size, cup: Cup) {
   </g>
 }
 
-// An outline of the mobile as it would hang after a catch.
+// An outline of the mobile as it would hang after a catch or a tip-out.
 pub view Ghost(forecast: Forecast) {
   live pose = play.exhibit.rig.at_rest(forecast.loads)
 

@@ -1,6 +1,7 @@
 import test_tabs { css, wait }
 import ./helpers {
-  cups, drag_to, into_a, lob, news, open_game, then_into_b, throws_left, top_arm_dip, tray,
+  at_nothing, cups, drag_to, follow_hint, into_a, lend_a_hand, lob, lob_weight, news, open_after,
+  open_game, point_to, then_into_b, throws_left, top_arm_dip, tray,
 }
 import ./vector { Vector }
 
@@ -57,4 +58,94 @@ test "a drag that ends over an empty cup is told of its miss, and can then ask f
   tab.hover(css("h1"))
   tab.hover("Cup A")
   expect news(tab) == "The 3 in cup A would open or shelter no other cup."
+}
+
+test "pointing at a full cup, or reaching it by the keys, says what tipping it out would do" {
+  set_time_limit(120s)
+  tab = open_after(12)
+  lend_a_hand(tab)
+  is_by_keys = each(false, true)
+  for (cup, sentence) in [
+    ("Cup C", "Tipping the 2 out of cup C would open B."),
+    ("Cup A", "Tipping the 4 out of cup A would open B, and shelter A."),
+    ("Cup D", "Tipping the 3 out of cup D would open or shelter no other cup."),
+  ] {
+    if is_by_keys { tab.focus(cup) } else { tab.hover(cup) }
+    expect news(tab) == sentence and tab.count(css(".ghost-mobile")) == 1
+    expect (cups(tab), throws_left(tab)) == ("4A B 2C 3D", "8")
+  }
+
+  tab.click("Weight 5")
+  expect news(tab).starts_with("Cup D caught the 3.") and tab.count(css(".ghost-mobile")) == 0
+}
+
+test "a tip-out's forecast draws the cups and the umbrella where the tip-out then puts them" {
+  set_time_limit(120s)
+  tab = open_after(12)
+  lend_a_hand(tab)
+  tab.hover("Cup A")
+  foreseen = tab.bounding_boxes(css(".ghost-mobile path.outline"))
+  expect foreseen.size == 4 and tab.count(css(".ghost-mobile .umbrella")) == 1
+  tab.click("Cup A")
+  wait(2s)
+  expect news(tab) == "You tipped the 4 out of cup A, and back into the tray."
+  expect tab.texts(css(".sheltered .letter")) == ["A"]
+  for i, bowl in tab.bounding_boxes(css(".bowl")) {
+    expect bowl.x.is_near(foreseen[i].x, 2.0) and bowl.y.is_near(foreseen[i].y, 2.0)
+  }
+}
+
+test "After You forecasts a tip-out too, and keeps its own hint" {
+  tab = open_after(3)
+  lob_weight(tab, 4, 525, 321)
+  lob_weight(tab, 3, 186, 155)
+  tab.hover("Cup A")
+  expect news(tab) == "Tipping the 3 out of cup A would open B."
+  tab.click("Hint")
+  expect news(tab).starts_with("The 3 is right for cup A, but it's too soon. Tip it out.")
+}
+
+test "a full mobile that isn't level has forecasts, though there's no weight to hold" {
+  tab = open_after(0)
+  tab.click("Weight 6")
+  for peak in [into_a, then_into_b] { lob(tab, peak) }
+  tab.hover("Cup A")
+  expect news(tab) == "Tipping the 6 out of cup A would open or shelter no other cup."
+}
+
+test "there's no forecast during a throw, or once the game is over" {
+  set_time_limit(120s)
+  tab = open_after(0)
+  follow_hint(tab)
+  is_won = each(true, false)
+  if not is_won {
+    for _ in 0..6 { lob(tab, at_nothing) }
+  }
+
+  drag_to(tab, if is_won { then_into_b } else { at_nothing })
+  tab.pointer_up()
+  wait(200ms)
+  tab.hover("Cup A")
+  expect tab.count(css(".ghost-mobile")) == 0 and not news(tab).contains("Tipping")
+  wait(12s)
+  tab.hover(css("h1"))
+  tab.hover("Cup A")
+  expect tab.count(css(".ghost-mobile")) == 0
+  expect news(tab).starts_with(if is_won { "You won" } else { "That was your last throw." })
+}
+
+// Cup A's mouth is at (345, 305) until the catch, and then swings down to (350, 342).
+test "a catch's news is shown, though the pointer rests on a cup or a cup swings under it" {
+  tab = open_after(0)
+  tab.set_reduced_motion(each(false, true))
+  drag_to(tab, into_a)
+  tab.pointer_up()
+  wait(200ms)
+  if each(true, false) { tab.hover("Cup A") } else { point_to(tab, Vector { x: 348.0, y: 380.0 }) }
+  wait(4s)
+  expect tab.count(css(".cup-button:hover")) == 1
+  expect news(tab) == "Cup A caught the 3." and tab.count(css(".ghost-mobile")) == 0
+  tab.hover(css("h1"))
+  tab.hover("Cup A")
+  expect news(tab) == "Tipping the 3 out of cup A would open or shelter no other cup."
 }

@@ -1,4 +1,4 @@
-// Two aids to thinking, neither of which changes the game: pencil marks, and a forecast of a catch.
+// Two aids to thinking, neither of which changes the game: pencil marks, and a forecast of a move.
 import ./mobile { Arm, Pull }
 import ./rig { Rig }
 import ./route { with_load }
@@ -50,8 +50,8 @@ pub fn penciled_pull(arm: Arm, loads: [Int], marks: [Int]) -> Pull? {
   if is_completed { arm.pull(planned) } else { none }
 }
 
-// What would follow if `cup` caught `weight`. `opened` and `closed` are the other cups whose
-// shelter would change.
+// What would follow if `cup` caught `weight`, or had it tipped out. `opened` and `closed` are the
+// cups whose shelter would change, but for one that has just been filled.
 pub data Forecast {
   cup: Size,
   weight: Int,
@@ -60,11 +60,21 @@ pub data Forecast {
   closed: List<Size>,
 }
 
+pub fn Forecast.is_tip_out(self) -> Bool { @loads[@cup] == 0 }
+
 pub fn forecast(rig: Rig, loads: [Int], cup: Size, weight: Int) -> Forecast {
-  var next = Forecast { cup, weight, loads: with_load(loads, cup, weight), opened: [], closed: [] }
-  for other in 0..loads.size {
-    if other == cup { continue }
-    match (is_sheltered(rig, loads, other), is_sheltered(rig, next.loads, other)) {
+  compare(rig, loads, with_load(loads, cup, weight), cup, weight)
+}
+
+pub fn forecast_tip_out(rig: Rig, loads: [Int], cup: Size) -> Forecast {
+  compare(rig, loads, with_load(loads, cup, 0), cup, loads[cup])
+}
+
+fn compare(rig: Rig, before: [Int], after: [Int], cup: Size, weight: Int) -> Forecast {
+  var next = Forecast { cup, weight, loads: after, opened: [], closed: [] }
+  for other, load in after {
+    if load != 0 { continue }
+    match (is_sheltered(rig, before, other), is_sheltered(rig, after, other)) {
       (true, false) => next.opened.push(other)
       (false, true) => next.closed.push(other)
       else => {}

@@ -1,4 +1,4 @@
-import ./gallery { exhibits }
+import ./gallery { counterweights, exhibits }
 import ./shelter { tight_rig }
 
 test "a weight is penciled on one cup at a time" {
@@ -17,4 +17,11 @@ test "a forecast lists just the cups that change" {
   expect closing.opened.is_empty() and closing.closed == [2]
   opening = forecast(exhibits[2].rig, [0, 0, 0], 1, 6)
   expect opening.opened == [0] and opening.closed.is_empty()
+}
+
+test "a tip-out's forecast lists the tipped cup only if that would be sheltered" {
+  rig = counterweights[0].rig
+  (cup, opened, closed) = each((0, "[1]", "[0]"), (2, "[1]", "[]"), (3, "[]", "[]"))
+  next = forecast_tip_out(rig, [4, 0, 2, 3], Size(cup))
+  expect ("{next.opened}", "{next.closed}") == (opened, closed)
 }

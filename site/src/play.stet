@@ -46,7 +46,8 @@ fn first_attempt() -> Attempt { Attempt(progress.first_unsolved()) }
 
 fn forecast_in_view() -> plan.Forecast? {
   cup = try @cup_in_view
-  if not @is_ready or @game.loads[cup] != 0 { return none }
+  if not @is_ready { return none }
+  if @game.loads[cup] != 0 { return plan.forecast_tip_out(@exhibit.rig, @game.loads, cup) }
   plan.forecast(@exhibit.rig, @game.loads, cup, try @held)
 }
 
@@ -125,11 +126,10 @@ fn play_out(peak: Vector) {
     @last_miss = flight.path
     sound.thud()
     await motion.hop_to(@course.origin)
-
-    // A drag may have ended over a cup, whose forecast would hide what went wrong.
-    @cup_in_view = none
   }
 
+  // A drag may have ended over a cup, whose forecast would hide the news.
+  @cup_in_view = none
   motion.land()
   Throw { weight, landing } = @current.land() else panic("a new attempt stops the old one's throw")
   @news = words.landed(weight, flight)

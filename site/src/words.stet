@@ -71,7 +71,8 @@ pub fn forecast(next: Forecast) -> Text {
   if not next.opened.is_empty() { changes.push("open {letters(next.opened)}") }
   if not next.closed.is_empty() { changes.push("shelter {letters(next.closed)}") }
   if changes.is_empty() { changes.push("open or shelter no other cup") }
-  "The {next.weight} in cup {letter(next.cup)} would {changes.join(", and ")}."
+  move = if next.is_tip_out() { "Tipping the {next.weight} out of" } else { "The {next.weight} in" }
+  "{move} cup {letter(next.cup)} would {changes.join(", and ")}."
 }
 
 fn letters(cups: [Size]) -> Text {
@@ -80,5 +81,10 @@ fn letters(cups: [Size]) -> Text {
   "{names[..names.size - 1].join(", ")} and {names[names.size - 1]}"
 }
 
-expect forecast(Forecast { cup: 2, weight: 4, loads: [], opened: [0], closed: [1, 3, 4] })
-  == "The 4 in cup C would open A, and shelter B, D and E."
+expect forecast(Forecast {
+  cup: 2,
+  weight: 4,
+  loads: [0, 0, 4, 0, 0],
+  opened: [0],
+  closed: [1, 3, 4],
+}) == "The 4 in cup C would open A, and shelter B, D and E."
