@@ -6,6 +6,9 @@ import ./play
 import ./rig { Cup }
 import ./words
 
+// A finger that stays on a full cup for this long is asking what tipping it out would do.
+const hold_time = 500ms
+
 pub view CupButton(index: Size, cup: Cup) {
   live load = play.game.loads[index]
   live mark = play.marks[index]
@@ -15,13 +18,37 @@ pub view CupButton(index: Size, cup: Cup) {
   // has come over the cup only points at it once it moves.
   var has_new_pointer = false
 
+  // Whether the latest press was a finger's, and lasted for `hold_time`.
+  var was_held = false
+
   fn enter(event: PointerEvent) {
-    if event.touch { play.look_at(index) } else { @has_new_pointer = true }
+    @has_new_pointer = not event.touch
+    if event.touch {
+      play.look_at(if @load == 0 { index } else { none })
+    }
   }
 
   fn point() {
     if @has_new_pointer { play.look_at(index) }
     @has_new_pointer = false
+  }
+
+  fn press_down(event: PointerEvent) {
+    @was_held = false
+    if event.touch { hold() }
+  }
+
+  action hold() {
+    restart if running
+
+    await sleep(hold_time)
+    @was_held = true
+    if @load != 0 { play.look_at(index) }
+  }
+
+  fn click() {
+    if not (@was_held and @load != 0) { play.press_cup(index) }
+    @was_held = false
   }
 
   <g
@@ -30,7 +57,11 @@ pub view CupButton(index: Size, cup: Cup) {
     tabindex="0"
     aria-label="Cup {words.letter(index)}"
     aria-description={words.cup_state(@load, @mark, @is_sheltered)}
-    on.click={play.press_cup(index)}
+    on.click={click()}
+    on.pointerdown={press_down(event)}
+    on.pointerup={hold.stop()}
+    on.pointercancel={hold.stop()}
+    on.contextmenu={if hold.running or @was_held { event.prevent_default() }}
     on.keydown.enter.prevent={if not event.repeat { play.press_cup(index) }}
     on.keydown.space.prevent={if not event.repeat { play.press_cup(index) }}
     on.pointerenter={enter(event)}

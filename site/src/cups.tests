@@ -1,4 +1,4 @@
-import test_tabs { css, wait }
+import test_tabs { BrowserTab, css, wait }
 import ./helpers {
   at_nothing, cups, drag_to, follow_hint, into_a, lend_a_hand, lob, lob_weight, news, open_after,
   open_game, point_to, then_into_b, throws_left, top_arm_dip, tray,
@@ -148,4 +148,67 @@ test "a catch's news is shown, though the pointer rests on a cup or a cup swings
   tab.hover(css("h1"))
   tab.hover("Cup A")
   expect news(tab) == "Tipping the 3 out of cup A would open or shelter no other cup."
+}
+
+fn put_finger_on(tab: BrowserTab, cup: Str) {
+  halo = css("[aria-label='{cup}'] .halo")
+  box = tab.bounding_box(halo)
+  tab.finger_down(halo, box.width / 2.0, box.height / 2.0)
+}
+
+test "a finger that's held on a full cup gets its forecast, and tips nothing until it taps" {
+  set_time_limit(120s)
+  tab = open_after(12)
+  lend_a_hand(tab)
+  put_finger_on(tab, "Cup C")
+  wait(450ms)
+  expect tab.count(css(".ghost-mobile")) == 0
+  wait(each(100ms, 550ms))
+  expect news(tab) == "Tipping the 2 out of cup C would open B."
+  expect tab.count(css(".ghost-mobile")) == 1
+  if each(true, false) { tab.finger_up() } else { tab.cancel_touch() }
+  wait(1s)
+  expect (cups(tab), throws_left(tab)) == ("4A B 2C 3D", "8")
+  expect news(tab) == "Tipping the 2 out of cup C would open B."
+  tab.tap("Cup C")
+  expect (cups(tab), throws_left(tab)) == ("4A B C 3D", "8")
+}
+
+test "a shorter touch tips at once, and no forecast follows it" {
+  tab = open_after(0)
+  follow_hint(tab)
+  put_finger_on(tab, "Cup A")
+  wait(each(0ms, 450ms))
+  tab.finger_up()
+  expect cups(tab) == "A B"
+  wait(2s)
+  expect news(tab) == "You tipped the 3 out of cup A, and back into the tray."
+}
+
+test "a touch that's interrupted early forecasts nothing, and tips nothing" {
+  tab = open_after(0)
+  follow_hint(tab)
+  put_finger_on(tab, "Cup A")
+  tab.cancel_touch()
+  wait(2s)
+  expect cups(tab) == "3A B" and news(tab) == "Cup A caught the 3."
+}
+
+test "a finger on an empty cup gets its forecast at once, and pencils however long it stays" {
+  tab = open_after(0)
+  put_finger_on(tab, "Cup B")
+  expect news(tab) == "The 3 in cup B would open or shelter no other cup."
+  wait(1s)
+  tab.finger_up()
+  expect tab.texts(css(".mark text")) == ["3"]
+}
+
+test "a slow click of the mouse still tips" {
+  tab = open_after(0)
+  follow_hint(tab)
+  tab.hover("Cup A")
+  tab.pointer_down()
+  wait(1s)
+  tab.pointer_up()
+  expect cups(tab) == "A B"
 }
