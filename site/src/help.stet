@@ -36,13 +36,21 @@ pub view Help(on.close) {
         </p>
         <p>
           <b>"Tap a cup "</b>
-          "to pencil a weight on it, or to tip it out if it's full."
+          "to pencil a weight on it, or to tip it out if it's full. Point at a full cup, or hold a "
+          "finger on it, to see what tipping it out would do."
         </p>
         <p>
           <b>"You have {spare_throws} throws to spare. "</b>
           "A miss returns to the tray and costs a throw. Hitting an arm is a miss, and the weight "
           "fades to show it. You get a star for winning, one for taking no hint, and one for "
           "wasting no throw."
+        </p>
+        <p>
+          <b>"Some mobiles need a counterweight. "</b>
+          "No straight order works on those. Throw in a weight just to swing the mobile, use the "
+          "opening, then tip it out and throw it again. They show their par, which is the fewest "
+          "throws that can win. Your spare throws are on top of that, and only throws beyond "
+          "par are wasted."
         </p>
       </div>
       <div class="wide-only">

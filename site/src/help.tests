@@ -31,3 +31,15 @@ test "the help says that hitting an arm is a miss, and that a sheltered cup catc
   expect tab.has_text(css("dialog"), "Hitting an arm is a miss")
   expect tab.has_text(css("dialog"), "wears an umbrella is sheltered, and catches nothing")
 }
+
+test "the help explains counterweights, par and a tip-out's forecast" {
+  tab = open_game()
+  tab.click("How to play")
+  for words in [
+    "Throw in a weight just to swing the mobile",
+    "par, which is the fewest throws that can win",
+    "or hold a finger on it, to see what tipping it out would do",
+  ] {
+    expect tab.has_text(css("dialog"), words)
+  }
+}
