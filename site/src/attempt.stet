@@ -138,6 +138,21 @@ pub fn Attempt.take_hint(edit self) -> Hint? {
       and shelter.flight_of(@exhibit.rig, @game.loads, toss.peak).landing == :caught(toss.cup)
   }
 
+  // Where a counterweight is needed, it's the first move of a way to win in the fewest throws, and
+  // it never calls a weight wrong.
+  claim if result is some(given) and @exhibit.needs_counterweight() {
+    given is not (:wrong_cup(_) | :too_soon(_)) and any way: List<Hint> {
+      way.first() is some(move)
+        and identical(move, given)
+        and shortest.is_shortest(way, @exhibit.rig, @game.loads)
+    }
+  }
+
+  // Any other mobile has the hints that go by the answer alone.
+  claim if result is not none and not @exhibit.needs_counterweight() {
+    identical(result, route.hint_for(@exhibit.rig, @game.loads))
+  }
+
   if not @is_ready() { return none }
   hint = next_step(@exhibit, @game.loads) else panic("a fair mobile always has a next step")
   @game.note_hint()

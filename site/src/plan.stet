@@ -63,14 +63,43 @@ pub data Forecast {
 pub fn Forecast.is_tip_out(self) -> Bool { @loads[@cup] == 0 }
 
 pub fn forecast(rig: Rig, loads: [Int], cup: Size, weight: Int) -> Forecast {
+  claim result.cup == cup and result.weight == weight
+  claim result.loads.size == loads.size
+  claim every i, load in loads {
+    result.loads[i] == if i == cup { weight } else { load }
+  }
+
   compare(rig, loads, with_load(loads, cup, weight), cup, weight)
 }
 
 pub fn forecast_tip_out(rig: Rig, loads: [Int], cup: Size) -> Forecast {
+  claim result.cup == cup and result.weight == loads[cup]
+  claim result.loads.size == loads.size
+  claim every i, load in loads {
+    result.loads[i] == if i == cup { 0 } else { load }
+  }
+
   compare(rig, loads, with_load(loads, cup, 0), cup, loads[cup])
 }
 
 fn compare(rig: Rig, before: [Int], after: [Int], cup: Size, weight: Int) -> Forecast {
+  // It lists just the empty cups that would lose an umbrella, and those that would gain one.
+  claim every other: Size {
+    result.opened.has(other)
+      == (after.get(other) == 0
+        and is_sheltered(rig, before, other)
+        and not is_sheltered(rig, after, other))
+  }
+
+  claim every other: Size {
+    result.closed.has(other)
+      == (after.get(other) == 0
+        and not is_sheltered(rig, before, other)
+        and is_sheltered(rig, after, other))
+  }
+
+  claim result.cup == cup and result.weight == weight and result.loads == after
+
   var next = Forecast { cup, weight, loads: after, opened: [], closed: [] }
   for other, load in after {
     if load != 0 { continue }
