@@ -88,7 +88,8 @@ fn Search.shortest(edit self, loads: [Int], most_throws: Int) -> List<Hint>? {
   claim if result is some(way) { not can_win(@rig, loads, throws_in(way) - 1) }
 
   for throws in 0..=most_throws {
-    invariant identical(@rig, old @rig) and not can_win(@rig, loads, throws - 1)
+    // So the first way that's found is a shortest one.
+    invariant not can_win(@rig, loads, throws - 1)
 
     if @way_within(loads, throws) is some(way) { return way }
   }
@@ -171,8 +172,6 @@ fn unfinished_cups(loads: [Int], answer: [Int]) -> Int {
 
   var count = 0
   for cup, load in loads {
-    invariant count == differences(loads[..cup], answer)
-
     if load != answer[cup] { count += 1 }
   }
 

@@ -41,9 +41,7 @@ proof fn a_win_needs_a_first_move(rig: Rig, loads: [Int], throws: Int) {
   prove every way: List<Hint> { not wins(way, rig, loads) or throws_in(way) > throws } by {
     if way.first() is some(move) and wins(way, rig, loads) {
       rest = way[1..]
-      prove can_win(rig, after(move, loads), throws_in(rest)) by {
-        prove wins(rest.list(), rig, after(move, loads))
-      }
+      prove can_win(rig, after(move, loads), throws_in(rest))
     }
   }
 }
