@@ -111,3 +111,12 @@ test "from every position on the eight, the way that's found is the model's, and
     expect_the_best_way(rig, chart, loads, find_way(rig, loads, par))
   }
 }
+
+// A hint has to take under a second. Its time goes on looking for lobs, and most of all on
+// sheltered cups, at under 1 ms each. A count of every position found these two to be the hardest.
+test "a hint looks for few lobs, even from the hardest positions" {
+  (index, loads) = each((6, [2, 0, 0, 4, 0]), (7, [0, 0, 0, 2, 0]))
+  var search = Search { rig: counterweights[index].rig }
+  expect search.shortest(loads, counterweights[index].par) is not none
+  expect search.lobs.size <= 300 and search.lobs.count((_, peak) => peak is none) <= 170
+}
