@@ -98,14 +98,15 @@ These hold for every mobile and every sequence of moves.
 
 **The game** (game.stet)
 
-- It starts with empty cups, the answer's weights in the tray, its full count of throws and no hint.
+- It starts with empty cups, the answer's weights in the tray, its par and six more throws, and no
+  hint.
 - It's won exactly when every cup is full and every arm's products match, which is exactly when the
   answer is in the cups. It's lost exactly when the throws are gone without that.
 - Each weight is always in just one place: a cup, or the tray.
 - A throw costs exactly one. A miss leaves the tray and the cups as they were, and a catch fills just
   the one empty cup. Tipping out empties just that cup, and costs nothing.
-- Only a win has stars. It has three with no hint and no wasted throw, one with both, and otherwise
-  two. No move undoes a hint or a wasted throw.
+- Only a win has stars. It has three with no hint and no throw beyond par, one with both, and
+  otherwise two. No move undoes a hint or gives a throw back.
 
 **A throw on the page** (attempt.stet, flight.stet, play.stet and app.stet)
 
@@ -117,11 +118,18 @@ These hold for every mobile and every sequence of moves.
   that weight, and can't be repeated. No other move costs a throw.
 - A game that's over stays as it ended.
 
-**Hints and pencil marks** (route.stet, attempt.stet and plan.stet)
+**Hints, forecasts and pencil marks** (route.stet, shortest.stet, attempt.stet and plan.stet)
 
-- Every hint is counted against the stars. A hint to throw picks a weight from the tray, and names
-  its own cup, which is empty, and catches a throw that's made just as the hint aims it. A hint to tip
-  out names a full cup, and calls its weight wrong only if it is. Wrong weights are pointed out first.
+- Every hint is counted against the stars. A hint to throw picks a weight from the tray, and names an
+  empty cup, which catches a throw that's made just as the hint aims it. A hint to tip out names a
+  full cup.
+- On a mobile that needs a counterweight, a hint is the first move of a way to win, and no other
+  catches in open cups and tip-outs win in fewer throws. It never calls a weight wrong.
+- On any other, a hint sends a weight only to its own cup, and calls a weight wrong only if it is.
+  Wrong weights are pointed out first.
+- A forecast has the cups as they are, but for the one that's filled or emptied. It lists just the
+  empty cups that would lose an umbrella, and those that would gain one. That the page asks for the
+  right forecast, and then draws and words it, is only tested.
 - Penciling a weight on a cup rubs it off any other. A mark counts exactly while its cup is empty
   and its weight is in no other.
 
@@ -148,7 +156,8 @@ These hold for every mobile and every sequence of moves.
 
 - A daily or surprise mobile is discarded unless it has room to swing and an order in which it can be
   thrown. The checks themselves are only tested, as is that the search finds a mobile.
-- Asking for a hint panics if there's none to give, which a throwable order should rule out.
+- Asking for a hint panics if there's none to give, which a mobile that can be won in its par should
+  rule out.
 
 ## What's only tested
 
@@ -162,12 +171,19 @@ These hold for every mobile and every sequence of moves.
 - That the twelve have room to swing, and can be thrown in some order. Each is won on the page by
   following its hints. Off the page, the hints are followed from every position that has no wrong
   weight and from some that have, and each lob is really thrown.
+- That the eight have room to swing and no straight order, and that each one's par is the fewest throws
+  that can win. A slow model works that out from every move in every position.
+- Which of the equally good moves a hint takes, when it says "for now", and that following the hints
+  ends in a win. These are compared with that model from all 8,357 positions of the eight.
+- That a hint is quick. A test limits its work from the two hardest positions. Timed by hand on a
+  desktop, those took about 0.2 s. In Chromium, opening one of the eight took at most 0.05 s, and its
+  first hint 0.12 s. None has been timed on a phone.
 - That daily and surprise mobiles can be won, by really throwing the routes of a sample.
-- That the mobiles stay the same. The twelve and six days' are pinned, with their arms, cords and
+- That the mobiles stay the same. The twenty and six days' are pinned, with their arms, cords and
   seal. Their search uses floating point, with Stet's own sines and not the browser's, and has been
   tried natively, in Node and in Chromium.
-- Forecasts, and all that the page draws and says, and its handling of the mouse, touch and keys. The
-  layout is measured in Chromium at several phones' sizes, but hasn't been seen on a real one.
+- All that the page draws and says, and its handling of the mouse, touch and keys. The layout and a
+  held finger are tried in Chromium, at several phones' sizes for the layout, but not on a real phone.
 
 The sounds are played in the tests, but nothing checks what they sound like. A script wins a game in
 a browser whose audio fails.
@@ -182,8 +198,9 @@ It's all in site/src. Tests and styles sit beside the files that they're for.
 | attempt, best | A game whose throws take time, and the stars that are kept |
 | room, vector, rig, flight | Where things hang, and how a weight flies |
 | shelter, route, plan | Open and sheltered cups, orders that can be thrown, hints and forecasts |
+| shortest, proofs/shortest | The way to win in the fewest throws, and why the search misses none |
 | workshop, clearance, fairness | Making mobiles at random, and rejecting the unfair ones |
-| gallery, commission | The twelve mobiles, and those made to order |
+| gallery, commission | The twelve mobiles, the eight, and those made to order |
 | play, aim, keys, motion, sound, progress, welcome | The page's state, and what changes it |
 | app, stage, figures, cups, confetti, floor, verdict, ledger, lobby, help, words | What it shows |
 
