@@ -70,14 +70,27 @@ Decided here, where the brief is silent:
   changes no other lob, so one that only glances off that rim can still go into an open cup.
 - There's a star for winning, one for taking no hint, and one for wasting no throw. Each attempt is
   judged by itself, so a hint doesn't count after Start over.
-- The browser keeps your best stars, but not a game that's half played. A reload, or choosing another
-  mobile, loses that game and its pencil marks.
-- Anyone with a saved star on any mobile opens on the first unsolved of the twenty, or on First Pair if
-  there's none. Anyone else gets the welcome, and is shown how to make a first throw.
+- The browser keeps your best stars, and one half-played game. That's a game that isn't over, and has
+  had a throw or has a pencil mark. The seal's own demonstration is never kept.
+- The page opens on the kept game, with no welcome, whether it's one of the twenty, a surprise or any
+  day's daily. It has the same cups, tray, throws left and pencil marks, and a hint that was taken still
+  counts. The mobile is at rest, the lightest weight is held, and nothing is aimed.
+- A throw counts once it has been charged. A reload before then puts the weight back, at no cost.
+- Choosing another mobile loses the kept game. Start over clears all of it but the pencil marks.
+- Each open tab goes on with its own game, and the browser keeps the one that last had a throw, a
+  tip-out, a hint or a change of marks, or was started over with marks. A reload of any tab opens that
+  one. A tab that ends or leaves its game doesn't erase one that another tab has played since.
+- A kept game is ignored if it can't be read, if it's over, or if its weights, marks or throws don't fit
+  its mobile. If the browser won't store a game, play goes on with no notice, and a reload doesn't go
+  back to an earlier position of it.
+- With no kept game, anyone with a saved star on any mobile opens on the first unsolved of the twenty,
+  or on First Pair if there's none. Anyone else gets the welcome, and is shown how to make a first throw.
 - The twelve and the eight are all open from the start, and each has its own total of stars. Next mobile
   goes through the twelve and then the eight.
 - On a phone that's held sideways, the tray, the throws left, the news and the verdict are beside the
   mobile, all in view. That's any window from 560 to 960 pixels wide and at most 480 high.
+- In any other window, the floor runs unbroken from the seal down to the tray. Sums that are beside the
+  mobile stay on the wall, and scroll if there's no room for them above the floor.
 - Choosing the mobile that you're playing goes back to its game. If that's over, it starts again with
   your pencil marks kept.
 
