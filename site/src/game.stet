@@ -58,6 +58,26 @@ pub fn Game.new(mobile: Mobile, par: Int) -> Game {
   }
 }
 
+// A game that's partway through. It's none if these weights or throws don't fit the mobile.
+pub fn Game.resume(
+  mobile: Mobile,
+  par: Int,
+  loads: [Int],
+  throws_left: Int,
+  was_hinted: Bool,
+) -> Game? {
+  require par >= mobile.answer.size
+
+  if loads.size != mobile.cup_count() { return none }
+  var game = Game(mobile, par)
+  for cup, weight in loads {
+    if weight != 0 and not game.throw(weight, :caught(cup)) { return none }
+  }
+
+  if not (0 <= throws_left <= game.throws_left) { return none }
+  Game { ..game, throws_left, was_hinted }
+}
+
 pub fn Game.outcome(self) -> Outcome {
   // An empty mobile hangs level too, but that's no win.
   spec is_full = every load in @loads { load > 0 }

@@ -60,3 +60,21 @@ test "a par above the number of cups gives more throws, and only those beyond it
   expect (game.throws_made(), game.throws_beyond_par()) == (4 + misses, misses)
   expect game.stars() == if misses == 0 { 3 } else { 2 }
 }
+
+test "a game is resumed with its cups, its throws and its hint, and the other weights in the tray" {
+  (throws_left, was_hinted) = (each(1, 8), each(false, true))
+  game = Game.resume(three_cups(), 3, [0, 6, 0], throws_left, was_hinted) else panic("that fits")
+  expect game.loads == [0, 6, 0] and game.tray == [1, 2]
+  expect (game.throws_left, game.was_hinted) == (throws_left, was_hinted)
+}
+
+test "a game isn't resumed with weights that don't fit its mobile" {
+  misfits: List<List<Int>> = [[], [0, 0], [0, 0, 0, 0], [9, 0, 0], [-1, 0, 0], [2, 0, 2]]
+  for loads in misfits { expect Game.resume(three_cups(), 3, loads, 4, false) is none }
+}
+
+// Of the nine throws, each full cup has taken one.
+test "a game isn't resumed with throws that it couldn't have left" {
+  throws_left = each(Int.min_value(), -1, 8, 9, 10, Int.max_value())
+  expect Game.resume(three_cups(), 3, [1, 2, 0], throws_left, false) is none
+}
