@@ -1,4 +1,5 @@
 // Mobiles that are made to order: one for each day, and as many surprises as anyone wants.
+import json { Json }
 import time
 import ./fairness { fair_draft }
 import ./gallery { Exhibit }
@@ -13,14 +14,27 @@ pub table Scale | cups: CupCount | label: Str {
   large         | 6              | "Large"
 }
 
+pub Scale is Json
+
+pub const surprise_count = 9999
+pub type SurpriseNumber = Int where 1 <= it <= surprise_count
+
+pub type Order = daily(date: time.Date) | surprise(scale: Scale, number: SurpriseNumber)
+pub Order is Json
+
+// An order and the seed at which its search ended, so that its mobile can be made again at once.
+pub data Recipe { order: Order, seed: Int }
+pub Recipe is Json
+
 // A search for the first good draft from some seed onward.
-pub data Commission { title: Text, caption: Text, cups: CupCount, seed: Int }
+pub data Commission { order: Order, title: Text, caption: Text, cups: CupCount, seed: Int }
 
 // Searches start this far apart, so that one day's doesn't run on into the next's.
 const seeds_apart = 1_000_000
 
 pub fn daily(date: time.Date) -> Commission {
   Commission {
+    order: :daily(date),
     title: daily_title(date),
     caption: "Made for today, and the same for everyone.",
     cups: 5,
@@ -30,8 +44,9 @@ pub fn daily(date: time.Date) -> Commission {
 
 pub fn daily_title(date: time.Date) -> Text { "Daily, {date}" }
 
-pub fn surprise(scale: Scale, number: Int) -> Commission {
+pub fn surprise(scale: Scale, number: SurpriseNumber) -> Commission {
   Commission {
+    order: :surprise(scale, number),
     title: "Untitled No. {number}",
     caption: "Fresh from the workshop. It has one answer, and an order in which that can be thrown.",
     cups: scale.cups,
@@ -43,13 +58,33 @@ pub fn surprise(scale: Scale, number: Int) -> Commission {
 pub fn Commission.work(edit self) -> Exhibit? {
   for _ in 0..200 {
     @seed += 1
-    rig = fair_draft(@cups, @seed) else continue
-    if needs_an_order(rig) {
-      return Exhibit { title: @title, caption: @caption, rig, par: @cups }
-    }
+    if @exhibit_at(@seed) is some(exhibit) { return exhibit }
   }
 
   none
+}
+
+fn Commission.exhibit_at(self, seed: Int) -> Exhibit? {
+  rig = try fair_draft(@cups, seed)
+  if not needs_an_order(rig) { return none }
+  Exhibit {
+    title: @title,
+    caption: @caption,
+    rig,
+    par: @cups,
+    recipe: Recipe { order: @order, seed },
+  }
+}
+
+// It's none if the seed belongs to another order's search, or has no good draft.
+pub fn Recipe.remake(self) -> Exhibit? {
+  search = match @order {
+    :daily(date) => daily(date)
+    :surprise(scale, number) => surprise(scale, number)
+  }
+
+  if not (search.seed < @seed <= search.seed + seeds_apart) { return none }
+  search.exhibit_at(@seed)
 }
 
 // Whether some cup is sheltered along the way, so that not every order will do.

@@ -83,3 +83,23 @@ test "each day's mobile stays as it is" {
 test "a mobile with every cup always open needs no order" {
   expect not needs_an_order(exhibits[0].rig) and needs_an_order(exhibits[2].rig)
 }
+
+fn recipe_of(exhibit: Exhibit) -> Recipe { exhibit.recipe else panic("it was made to order") }
+
+test "a daily or a surprise is made again from its recipe, just as it was" {
+  set_time_limit(120s)
+  date = time.Date.of(each(1969, 2027, 9999), 1, 9) else panic("that's a date")
+  for order in [daily(date), surprise(:small, 1), surprise(:medium, 9999), surprise(:large, 12)] {
+    exhibit = finish(order)
+    expect recipe_of(exhibit).remake() == exhibit
+  }
+}
+
+test "a recipe makes nothing from a seed that its search passed over, or would never have tried" {
+  found = recipe_of(finish(surprise(:large, 12)))
+  for seed in [found.seed - 1, 0, Int.min_value(), Int.max_value()] {
+    expect Recipe { ..found, seed }.remake() is none
+  }
+
+  expect Recipe { ..found, order: :surprise(:large, each(11, 13)) }.remake() is none
+}

@@ -1,10 +1,11 @@
 // The mobiles of the two collections, each from the easiest to the hardest. Every one is a draft
 // from the workshop, picked by hand, and the tests check that it can be won in its par.
+import ./commission { Recipe }
 import ./rig { Rig }
 import ./workshop { CupCount, draft }
 
-// `par` is the fewest throws that can win.
-pub data Exhibit { title: Text, caption: Text, rig: Rig, par: Int }
+// `par` is the fewest throws that can win. Only a mobile that was made to order has a `recipe`.
+pub data Exhibit { title: Text, caption: Text, rig: Rig, par: Int, recipe: Recipe? = none }
   where par >= rig.mobile.answer.size
 
 // Whether some weight has to be thrown more than once.
