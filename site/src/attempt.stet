@@ -47,6 +47,17 @@ pub fn Attempt.new(exhibit: Exhibit) -> Attempt {
   Attempt { exhibit, game: Game(exhibit.rig.mobile, exhibit.par), pending: none, picked: none }
 }
 
+// Goes on from partway through. It's none if these weights or throws don't fit the mobile.
+pub fn Attempt.resume(
+  exhibit: Exhibit,
+  loads: [Int],
+  throws_left: Int,
+  was_hinted: Bool,
+) -> Attempt? {
+  resumed = try Game.resume(exhibit.rig.mobile, exhibit.par, loads, throws_left, was_hinted)
+  Attempt { exhibit, game: resumed, pending: none, picked: none }
+}
+
 pub fn Attempt.is_ready(self) -> Bool {
   claim result == (@pending is none and @game.outcome() is not (:won | :lost))
 

@@ -3,7 +3,7 @@ import ./gallery { exhibits }
 import ./rig { blueprint }
 import ./route { after_throwing_route }
 
-fn finish(take order: Commission) -> Exhibit {
+pub fn finish(take order: Commission) -> Exhibit {
   for _ in 0..1000 {
     if order.work() is some(exhibit) { return exhibit }
   }

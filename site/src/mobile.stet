@@ -149,6 +149,13 @@ pub fn Mobile.weights(self) -> List<Int> {
   @answer.sorted()
 }
 
+// Whether `numbers` has one of this mobile's weights or a 0 for each cup, and no weight twice.
+pub fn Mobile.fits(self, numbers: [Int]) -> Bool {
+  numbers.size == @answer.size and numbers.all(number => {
+    number == 0 or (@answer.has(number) and numbers.count(other => other == number) == 1)
+  })
+}
+
 pub fn Mobile.is_level(self, loads: [Int]) -> Bool {
   require loads.size == @answer.size
   claim result == every arm in @arms { balances(arm, loads) }
