@@ -4,6 +4,7 @@ import ./attempt
 import ./welcome
 import ./floor { Floor }
 import ./help { Help }
+import ./keeper
 import ./keys
 import ./ledger { Ledger }
 import ./lobby
@@ -18,11 +19,12 @@ import ./stage { Stage }
 claim never uses attempt.Attempt.launch except [play.throw]
 claim never uses attempt.Attempt.land except [play.throw]
 claim never uses attempt.Attempt.new except [play.begin, play.first_attempt]
+claim never uses attempt.Attempt.resume except [keeper.resume]
 claim never uses route.hint_for except [attempt.Attempt.take_hint]
 claim never uses shortest.find_way except [attempt.Attempt.take_hint]
 
 // Nothing else writes to the browser's storage, where it could lower someone's stars.
-claim never uses Storage.set except [progress.save_wins, sound.toggle]
+claim never uses Storage.set except [progress.save_wins, sound.toggle, keeper.keep]
 
 view Page() {
   var shows_help = false

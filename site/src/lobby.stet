@@ -70,7 +70,9 @@ pub view Lobby() {
         <StarRow stars={progress.stars_for(commission.daily_title(date))}/>
       }
       for scale in Scale.all {
-        <button on.click={order(commission.surprise(scale, 1 + Random.below(commission.surprise_count)))}>
+        <button
+          on.click={order(commission.surprise(scale, 1 + Random.below(commission.surprise_count)))}
+        >
           <Icon name={icons.dices}/>"{scale.label} surprise"
         </button>
       }

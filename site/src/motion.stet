@@ -1,5 +1,6 @@
 // What's moving at the moment. None of this decides anything: it only plays out what has happened.
 import ./flight { Flight, steps_a_second }
+import ./keeper
 import ./workshop { most_cups }
 import ./vector { Vector }
 
@@ -9,7 +10,7 @@ const hop_seconds = 0.55
 const twirl_seconds = 7.0
 
 // Each arm's angle as it's drawn, and the angle of the cups' cords, in degrees.
-pub var tilts = List.filled(most_arms, 0.0)
+pub var tilts = keeper.resumed?.attempt.game.tilts() else List.filled(most_arms, 0.0)
 pub var sway = 0.0
 
 // How far each arm has turned on its cord, which only happens after a win.

@@ -1,9 +1,11 @@
 // The game that's being played, and the things that the player can do to it.
 import ./aim
 import ./attempt { Attempt }
+import ./bookmark { Bookmark }
 import ./flight { Course }
 import ./gallery { Exhibit, exhibits }
 import ./game { Throw }
+import ./keeper
 import ./motion
 import ./plan
 import ./progress
@@ -21,12 +23,12 @@ pub live game = @current.game
 tested claim (@current.pending is not none) == throw.running
 
 // A sentence about what has just happened.
-pub var news: Text = words.how_to_aim
+pub var news: Text = if keeper.resumed is none { words.how_to_aim } else { words.carrying_on }
 
 // The path of the last throw if it missed, which helps with aiming the next.
 pub var last_miss = List<Vector>()
 
-var penciled = List.filled(@game.loads.size, 0)
+var penciled = keeper.resumed?.marks else List.filled(@game.loads.size, 0)
 var cup_in_view: Size? = none
 
 pub live held = @current.held()
@@ -42,7 +44,12 @@ pub live sheltered = shelter.sheltered_cups(@exhibit.rig, @game.loads)
 pub live marks = plan.open_marks(@penciled, @game.loads)
 pub live forecast = forecast_in_view()
 
-fn first_attempt() -> Attempt { Attempt(progress.first_unsolved()) }
+fn first_attempt() -> Attempt { keeper.resumed?.attempt else Attempt(progress.first_unsolved()) }
+
+// The seal's own game is never kept.
+fn keep() {
+  if not welcome.is_showing { keeper.keep(Bookmark.of(@current, @penciled)) }
+}
 
 fn forecast_in_view() -> plan.Forecast? {
   cup = try @cup_in_view
@@ -73,6 +80,7 @@ fn begin(next: Exhibit) {
   @cup_in_view = none
   @last_miss = []
   @news = words.how_to_aim
+  keep()
 }
 
 pub fn say(sentence: Str) { @news = sentence }
@@ -91,10 +99,13 @@ pub fn press_cup(cup: Size) {
   } else if @held is some(weight) {
     @penciled = plan.toggle_mark(@penciled, cup, weight)
   }
+
+  keep()
 }
 
 pub fn ask_for_hint() {
   hint = @current.take_hint() else return
+  keep()
   @news = words.hint(hint, @game.loads)
   @cup_in_view = none
   if hint is :toss(toss) {
@@ -132,6 +143,7 @@ fn play_out(peak: Vector) {
   @cup_in_view = none
   motion.land()
   Throw { weight, landing } = @current.land() else panic("a new attempt stops the old one's throw")
+  keep()
   @news = words.landed(weight, flight)
   if landing == :missed { return }
   sound.chime(weight)

@@ -139,15 +139,14 @@ test "After You can't be won out of order, and can once a cup has been tipped ou
   expect tab.count(css(".earned")) == 2
 }
 
-test "each attempt is judged by itself, after starting over or a reload" {
+test "each attempt is judged by itself, after starting over, even with a reload" {
   tab = open_game()
   tab.click("Hint")
   lob(tab, at_nothing)
   lob(tab, into_a)
   expect (cups(tab), throws_left(tab)) == ("3A B", "6")
-  if each(true, false) {
-    tab.click("Start over")
-  } else {
+  tab.click("Start over")
+  if each(false, true) {
     tab.reload()
     tab.click("Play")
   }

@@ -2,12 +2,13 @@
 import icons { Icon }
 import ./aim
 import ./gallery { showpiece }
+import ./keeper
 import ./motion
 import ./play
 import ./progress
 import ./route { find_route }
 
-pub var is_showing = progress.is_newcomer
+pub var is_showing = progress.is_newcomer and keeper.resumed is none
 
 pub fn dismiss() { @is_showing = false }
 

@@ -5,6 +5,7 @@ import ./plan { Forecast }
 import ./route { Hint }
 
 pub const how_to_aim = "Drag to where the lob should peak, and let go."
+pub const carrying_on = "Carrying on where you left off."
 
 // Cups are lettered from the left.
 pub fn letter(cup: Int) -> Str { "ABCDEFG"[cup..cup + 1] }

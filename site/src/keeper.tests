@@ -1,0 +1,211 @@
+import clock { FakeClock }
+import test_tabs { BrowserTab, becomes_true, css, open_tab, wait }
+import ./helpers {
+  at_nothing, cups, drag_to, follow_hint, into_a, lob, lob_weight, news, open_after, then_into_b,
+  throws_left, tray,
+}
+
+with test_tabs
+
+const carrying_on = "Carrying on where you left off."
+
+fn title(tab: BrowserTab) -> Text { tab.texts(css(".placard h2")).join("") }
+fn held(tab: BrowserTab) -> Text { tab.texts(css(".slot[aria-pressed=true]")).join(" ") }
+
+// Each pencil mark and its cup's letter, as in "4A 2C".
+fn marks(tab: BrowserTab) -> Text {
+  letters = tab.texts(css(".cup:has(.mark) .letter"))
+  numbers = tab.texts(css(".mark text"))
+  List.filled_by(numbers.size, i => numbers[i] + letters[i]).join(" ")
+}
+
+// Where the ends of every arm are drawn.
+fn arms(tab: BrowserTab) -> List<Text?> {
+  var ends = List<Text?>()
+  for i in 1..=tab.count(css(".mobile .arm")) {
+    rod = css(".mobile .arm:nth-child({i} of .arm) .rod")
+    for name in ["x1", "y1", "x2", "y2"] { ends.push(tab.attribute(rod, name)) }
+  }
+
+  ends
+}
+
+fn pencil(tab: BrowserTab, weight: Int, cup: Str) {
+  tab.click("Weight {weight}")
+  tab.press_in("Cup {cup}", "enter")
+}
+
+fn choose(tab: BrowserTab, button: Str) {
+  tab.click("Mobiles")
+  tab.click(button)
+  expect becomes_true(10s, () => tab.count(css("dialog")) == 0)
+}
+
+// A miss, the 2 in C, and the 4 penciled on A.
+fn begin_helping_hand() -> BrowserTab {
+  tab = open_after(12)
+  lob_weight(tab, 2, 640, 540)
+  lob_weight(tab, 2, 555, 370)
+  pencil(tab, 4, "A")
+  tab
+}
+
+test "a reload brings back the cups, the tray, the throws and the marks, at rest and unaimed" {
+  set_time_limit(120s)
+  tab = begin_helping_hand()
+  tab.press("up")
+  expect held(tab) == "4" and tab.count(css(".guide")) == 1 and tab.is_visible("Throw")
+  at_rest = arms(tab)
+  for _ in 0..2 {
+    tab.reload()
+    expect (title(tab), cups(tab), marks(tab)) == ("Helping Hand", "A B 2C D", "4A")
+    expect tab.count(css(".umbrella")) == 0 and arms(tab) == at_rest
+    expect tab.texts(css(".par")) == ["Par 5"] and throws_left(tab) == "9"
+    expect (tray(tab), held(tab), news(tab)) == ("3 4 5", "3", carrying_on)
+    expect tab.count(css(".guide")) == 0 and not tab.is_visible("Throw")
+  }
+}
+
+test "a game is played to its end through reloads, and is then no longer kept" {
+  set_time_limit(120s)
+  tab = begin_helping_hand()
+  tab.reload()
+  lob_weight(tab, 4, 260, 165)
+  lob_weight(tab, 3, 760, 300)
+  tab.reload()
+  expect tab.texts(css(".sheltered .letter")) == ["B"] and throws_left(tab) == "7"
+  expect news(tab) == "{carrying_on} Every empty cup is sheltered. Tap a full one to tip it out."
+  tab.click("Cup C")
+  tab.reload()
+  expect (cups(tab), tray(tab), throws_left(tab)) == ("4A B C 3D", "2 5", "7")
+  lob_weight(tab, 2, 300, 355)
+  lob_weight(tab, 5, 560, 295)
+  expect news(tab) == "You won in 6 throws, wasted 1, and took no hint."
+  expect tab.count(css(".earned")) == 2
+  tab.reload()
+  expect (title(tab), throws_left(tab)) == ("Stand-In", "11")
+  expect news(tab) == "Drag to where the lob should peak, and let go."
+}
+
+test "the seal's game is never kept, and a newcomer's own skips the welcome" {
+  set_time_limit(120s)
+  tab = open_tab("/")
+  tab.set_frame_rate(10)
+  expect becomes_true(20s, () => tab.count(css(".cup .weight")) == 2)
+  expect tab.stored_keys(:local).is_empty()
+  tab.reload()
+  tab.click("Play")
+  lob(tab, into_a)
+  tab.reload()
+  wait(5s)
+  expect not tab.is_visible("Play")
+  expect (title(tab), cups(tab), throws_left(tab)) == ("First Pair", "3A B", "7")
+  lob(tab, then_into_b)
+  expect tab.count(css(".earned")) == 3
+}
+
+test "a newcomer who has lost is welcomed again" {
+  tab = open_after(0)
+  for _ in 0..8 { lob(tab, at_nothing) }
+  tab.reload()
+  expect tab.is_visible("Play")
+}
+
+test "a pencil mark keeps a game through Start over, but not once another mobile is chosen" {
+  tab = open_after(1)
+  choose(tab, "Monsoon")
+  pencil(tab, 6, "A")
+  tab.reload()
+  expect (title(tab), marks(tab), throws_left(tab)) == ("Monsoon", "6A", "12")
+  lob(tab, at_nothing)
+  expect throws_left(tab) == "11"
+  tab.click("Start over")
+  tab.reload()
+  expect (title(tab), marks(tab), throws_left(tab)) == ("Monsoon", "6A", "12")
+  choose(tab, "After You")
+  tab.reload()
+  expect title(tab) == "Small Family"
+  choose(tab, "Monsoon")
+  expect marks(tab) == ""
+}
+
+test "a game whose only mark has been rubbed out isn't kept" {
+  tab = open_after(1)
+  choose(tab, "Monsoon")
+  for _ in 0..2 { pencil(tab, 6, "A") }
+  tab.reload()
+  expect title(tab) == "Small Family"
+}
+
+test "a mark that a catch is hiding outlasts a reload" {
+  tab = open_after(0)
+  pencil(tab, 6, "A")
+  lob_weight(tab, 3, 375, 241)
+  tab.reload()
+  expect marks(tab) == ""
+  tab.click("Cup A")
+  expect marks(tab) == "6A"
+}
+
+test "a hint still costs its star after a reload" {
+  tab = open_after(0)
+  lob(tab, into_a)
+  tab.click("Hint")
+  tab.reload()
+  lob(tab, then_into_b)
+  expect news(tab) == "You won in 2 throws, wasted none, and took a hint."
+}
+
+test "a reload during a throw puts that weight back, and keeps the catches before it" {
+  tab = open_after(0)
+  lob(tab, into_a)
+  drag_to(tab, each(then_into_b, at_nothing))
+  tab.pointer_up()
+  wait(300ms)
+  expect tray(tab) == ""
+  tab.reload()
+  wait(4s)
+  expect (cups(tab), tray(tab), throws_left(tab)) == ("3A B", "6", "7")
+}
+
+// 09:00 UTC on 9 January 2027.
+const ninth_of_january = 1_799_485_200_000
+
+test "a daily is kept after its day, and its stars go under its own date"
+    with Clock = FakeClock { ms: ninth_of_january } {
+  set_time_limit(120s)
+  tab = open_after(1)
+  choose(tab, "Today's mobile")
+  lob(tab, at_nothing)
+  shape = arms(tab)
+  tab.close()
+  wait(24h)
+
+  later = open_tab("/")
+  later.set_frame_rate(10)
+  expect (title(later), throws_left(later)) == ("Daily, 2027-01-09", "10") and arms(later) == shape
+  for _ in 0..5 { follow_hint(later) }
+  expect later.stored(:local, "progress") == `{"stars":{"First Pair":1,"Daily, 2027-01-09":1}}`
+  choose(later, "Today's mobile")
+  expect title(later) == "Daily, 2027-01-10"
+}
+
+test "choosing today's mobile after a reload goes back to its game" {
+  tab = open_after(1)
+  choose(tab, "Today's mobile")
+  lob(tab, at_nothing)
+  tab.reload()
+  choose(tab, "Today's mobile")
+  expect throws_left(tab) == "10"
+}
+
+test "a surprise comes back with its title and its shape" {
+  set_time_limit(120s)
+  tab = open_after(1)
+  choose(tab, "Large surprise")
+  lob(tab, at_nothing)
+  (name, shape, weights) = (title(tab), arms(tab), tray(tab))
+  expect name.starts_with("Untitled No.") and tab.count(css(".cup")) == 6
+  tab.reload()
+  expect (title(tab), tray(tab), throws_left(tab)) == (name, weights, "11") and arms(tab) == shape
+}
