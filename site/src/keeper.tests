@@ -1,5 +1,5 @@
 import clock { FakeClock }
-import test_tabs { BrowserTab, becomes_true, css, open_tab, wait }
+import test_tabs { BrowserTab, becomes_true, css, open_tab, role, wait }
 import ./helpers {
   at_nothing, cups, drag_to, follow_hint, into_a, lob, lob_weight, news, open_after, then_into_b,
   throws_left, tray,
@@ -208,4 +208,144 @@ test "a surprise comes back with its title and its shape" {
   expect name.starts_with("Untitled No.") and tab.count(css(".cup")) == 6
   tab.reload()
   expect (title(tab), tray(tab), throws_left(tab)) == (name, weights, "11") and arms(tab) == shape
+}
+
+fn another_tab() -> BrowserTab {
+  tab = open_tab("/")
+  tab.set_frame_rate(10)
+  tab
+}
+
+test "each tab goes on with its own game, and a new one opens on whichever was played last" {
+  set_time_limit(120s)
+  (first, second) = (open_after(12), another_tab())
+  choose(first, "After You")
+  lob_weight(first, 4, 525, 321)
+  lob_weight(second, 2, 555, 370)
+  expect (title(first), cups(first), throws_left(first)) == ("After You", "A B 4C", "8")
+  third = another_tab()
+  expect (title(third), cups(third), throws_left(third)) == ("Helping Hand", "A B 2C D", "10")
+
+  pencil(first, 3, "A")
+  third.reload()
+  expect (title(third), cups(third), marks(third)) == ("After You", "A B 4C", "3A")
+  expect (title(second), cups(second)) == ("Helping Hand", "A B 2C D")
+}
+
+test "when two tabs throw at once, the game whose weight lands last is kept whole" {
+  (first, second) = (open_after(12), another_tab())
+  choose(first, "After You")
+  for tab in [first, second] { tab.click("Hint") }
+  for tab in [first, second] { tab.click("Throw") }
+  expect becomes_true(5s, () => throws_left(first) == "8" or throws_left(second) == "10")
+  last = if throws_left(first) == "8" { second } else { first }
+  wait(4s)
+  third = another_tab()
+  expect (throws_left(first), throws_left(second)) == ("8", "10")
+  expect (title(third), cups(third), tray(third)) == (title(last), cups(last), tray(last))
+}
+
+type Ending = win | start_over | choose_another
+
+test "a tab that ends or leaves its game doesn't erase one that another has played since" {
+  first = open_after(0)
+  follow_hint(first)
+  first.click("Hint")
+  second = another_tab()
+  choose(second, "Monsoon")
+  pencil(second, 6, "A")
+  match Ending.all[each(0..Ending.all.size)] {
+    :win => {
+      first.click("Throw")
+      expect becomes_true(4s, () => first.is_visible("Perfectly level"))
+    }
+    :start_over => first.click("Start over")
+    :choose_another => choose(first, "Shy Red")
+  }
+
+  second.reload()
+  expect (title(second), marks(second)) == ("Monsoon", "6A")
+}
+
+test "a welcome in one tab, and pressing its Play, leave another tab's game alone" {
+  (watching, playing) = (another_tab(), open_after(0))
+  pencil(playing, 6, "B")
+  wait(40s)
+  watching.click("Play")
+  playing.reload()
+  expect (title(playing), marks(playing)) == ("First Pair", "6B")
+}
+
+// What `begin_helping_hand` leaves in the browser.
+const kept_text =
+  `{"title":"Helping Hand","loads":[0,0,2,0],"throws_left":9,"was_hinted":false,"marks":[4,0,0,0]}`
+
+fn expect_a_fresh_start(tab: BrowserTab, kept: Str?) {
+  stars = tab.stored(:local, "progress")
+  tab.store(:local, "game", kept)
+  tab.reload()
+  expect (title(tab), throws_left(tab)) == ("Helping Hand", "11")
+  expect (cups(tab), marks(tab)) == ("A B C D", "")
+  expect news(tab) == "Drag to where the lob should peak, and let go."
+  tab.click("Mobiles")
+  expect tab.texts(css(".total"))[0] == "12 of 36 stars"
+  expect tab.stored(:local, "progress") == stars
+}
+
+test "a kept game that's spoiled or missing is ignored, and costs no star" {
+  set_time_limit(120s)
+  tab = begin_helping_hand()
+  expect tab.stored(:local, "game") == kept_text
+  for spoiled in [
+    kept_text.replace("]}", ""),
+    kept_text.replace("Helping Hand", "Helping Foot"),
+    kept_text.replace("[0,0,2,0]", "[0,0,9,0]"),
+    kept_text.replace("[0,0,2,0]", "[0,2,2,0]"),
+    kept_text.replace(":9", ":12"),
+    "",
+    "null",
+    "[".repeat(100_000) + "]".repeat(100_000),
+  ] {
+    expect_a_fresh_start(tab, spoiled)
+  }
+
+  expect_a_fresh_start(tab, none)
+}
+
+const odd_values = [
+  "-1", "2.5", "1e99", "9007199254740993", "9223372036854775807", "-9223372036854775808", "null",
+  `"2"`, "[]",
+]
+
+test "no odd value in a kept game stops the page from opening" {
+  set_time_limit(120s)
+  tab = open_after(12)
+  surprise =
+    `{"title":"Untitled No. 12","recipe":{"order":{"surprise":["large",12]},"seed":12000099},`
+      + `"loads":[0,0,0,0,0,0],"throws_left":11,"was_hinted":false,"marks":[0,0,0,0,0,0]}`
+  tab.store(:local, "game", surprise)
+  tab.reload()
+  expect (title(tab), throws_left(tab)) == ("Untitled No. 12", "11")
+
+  odd = odd_values[each(0..odd_values.size)]
+  for number in ["2", "9", "4"] { expect_a_fresh_start(tab, kept_text.replace(number, odd)) }
+  expect_a_fresh_start(tab, surprise.replace("12000099", odd))
+  expect_a_fresh_start(tab, surprise.replace("12]", "{odd}]"))
+}
+
+test "if the browser won't store the game, it plays as usual, and no older position comes back" {
+  tab = open_after(1)
+  was_kept = each(false, true)
+  tab.set_storage_full(not was_kept)
+  follow_hint(tab)
+  tab.set_storage_full(true)
+  follow_hint(tab)
+  expect (cups(tab), news(tab)) == ("1A 2B C", "Cup B caught the 2.")
+  expect tab.count(role(:alert)) == 0
+  tab.reload()
+  expect (title(tab), cups(tab), throws_left(tab)) == ("Small Family", "A B C", "9")
+
+  // A setting that can't be saved does raise a notice.
+  tab.click("Sound")
+  expect tab.count(role(:alert)) == 1
 }

@@ -31,6 +31,9 @@ pub var last_miss = List<Vector>()
 var penciled = keeper.resumed?.marks else List.filled(@game.loads.size, 0)
 var cup_in_view: Size? = none
 
+// No change to the game or its marks is left unsaved.
+tested claim keeper.own == if welcome.is_showing { none } else { Bookmark.of(@current, @penciled) }
+
 pub live held = @current.held()
 pub live course = Course.through(@exhibit.rig, @game.loads)
 pub live is_ready = @current.is_ready()
