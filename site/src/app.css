@@ -36,11 +36,22 @@ main {
 
 .wall { grid-area: wall; grid-row: 1 / 3; height: calc(var(--stage-width) * 8 / 9) }
 
+/* A tall window has room below the picture, which the floor fills as far as the tray. */
+.ground { grid-area: 1 / 1 / 3 / -1; margin-top: calc(var(--stage-width) * 8 / 9); background: var(--floor-edge) }
+
 .placard { grid-area: placard; margin: 1.5rem 0 0.75rem }
 .placard h2 { margin: 0; font: italic 500 2.1rem / 1.15 var(--font-heading) }
 .placard p { margin: 0.35rem 0 0; color: var(--faint-ink) }
 
-.sidebar { grid-area: side; position: relative; padding-bottom: 3rem; overflow-y: auto; contain: size }
+/* Ink can't be read on the floor, which begins 770 of the picture's units down. */
+.sidebar {
+  grid-area: side;
+  position: relative;
+  margin-bottom: calc(var(--wall-height) - var(--stage-width) * 770 / 900);
+  padding-bottom: 0.5rem;
+  overflow-y: auto;
+  contain: size;
+}
 
 .tools { display: flex; gap: 0.5rem; padding: 0.25rem 0.25rem 1rem }
 
@@ -73,7 +84,8 @@ main {
   }
 
   .wall { grid-row: 1 }
-  .sidebar { padding: 0 1rem 1.5rem; contain: none }
+  .ground { display: none }
+  .sidebar { margin: 0; padding: 0 1rem 1.5rem; contain: none }
   .floor { grid-template: "tray tray" "news throws" / 1fr auto; gap: 0.5rem 1rem; padding: 0.75rem 1rem }
   .placard { margin: 1rem 1rem 0.75rem }
   .placard h2 { font-size: 1.5rem }
@@ -97,6 +109,7 @@ main {
 
   .wall { grid-row: 1 / 3; overflow: clip }
   .floor { grid-template: "tray" "throws" "news" / minmax(0, 1fr); gap: 0.4rem; padding: 0.6rem 0.75rem }
-  .sidebar { padding: 0.5rem 0.75rem; contain: none }
+  .ground { display: none }
+  .sidebar { margin: 0; padding: 0.5rem 0.75rem; contain: none }
   .placard { margin: 1rem }
 }

@@ -36,6 +36,7 @@ view Page() {
         <h2>{play.exhibit.title}</h2>
         <p>{play.exhibit.caption}</p>
       </hgroup>
+      <div class="ground"></div>
       <div class="wall" inert={welcome.is_showing}><Stage/></div>
       <div class="floor">
         if welcome.is_showing { <welcome.PlayButton/> } else { <Floor/> }

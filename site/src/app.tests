@@ -166,3 +166,26 @@ test "an upright phone, a tablet and a desktop have the floor below the mobile, 
     expect floor.width.is_near(F64(width), 0.1) and floor.y.is_near(stage.y + stage.height, 0.1)
   }
 }
+
+test "the floor runs unbroken from the seal down to the tray, and the sums stay above it" {
+  set_time_limit(120s)
+  tab = open_after(11)
+  for (width, height) in [
+    (870, 700), (960, 1000), (1024, 1366), (861, 2400), (1280, 800), (1280, 460), (2560, 1440),
+  ] {
+    tab.resize(width, height)
+    (edge, ground) = (tab.bounding_box(css(".floor-edge")), tab.bounding_box(css(".ground")))
+    (floor, sidebar) = (tab.bounding_box(css(".floor")), tab.bounding_box(css(".sidebar")))
+    expect edge.y < ground.y < edge.y + edge.height
+    expect (ground.y + ground.height).is_near(floor.y, 0.1)
+    expect ground.x == 0.0 and ground.width == floor.width
+    expect sidebar.y + sidebar.height < edge.y + 0.1
+  }
+
+  // A narrow window has the tray just under the picture, however tall it is.
+  for (width, height) in [(390, 800), (860, 2400)] {
+    tab.resize(width, height)
+    (stage, floor) = (tab.bounding_box(css(".stage")), tab.bounding_box(css(".floor")))
+    expect floor.y.is_near(stage.y + stage.height, 0.1)
+  }
+}
