@@ -2,7 +2,7 @@
 // settled as it's let go, and nothing else can happen until it has landed.
 import ./flight { Flight }
 import ./gallery { Exhibit }
-import ./game { Game, Throw }
+import ./game { Game, Throw, is_position }
 import ./route { Hint }
 import ./shelter
 import ./shortest
@@ -54,6 +54,19 @@ pub fn Attempt.resume(
   throws_left: Int,
   was_hinted: Bool,
 ) -> Attempt? {
+  claim (result is not none) == is_position(exhibit.rig.mobile, exhibit.par, loads, throws_left)
+  claim if result is some(attempt) {
+    identical(attempt.exhibit, exhibit)
+      and attempt.game.loads == loads
+      and attempt.game.throws_left == throws_left
+      and attempt.game.was_hinted == was_hinted
+  }
+
+  // Nothing is in the air, and the lightest weight is held.
+  claim if result is some(attempt) {
+    attempt.pending is none and attempt.held() == attempt.game.tray.min()
+  }
+
   resumed = try Game.resume(exhibit.rig.mobile, exhibit.par, loads, throws_left, was_hinted)
   Attempt { exhibit, game: resumed, pending: none, picked: none }
 }

@@ -3,7 +3,8 @@ import json { Json }
 import ./attempt { Attempt }
 import ./commission { Recipe }
 import ./gallery { Exhibit, tour }
-import ./game { Game }
+import ./game { Game, is_position, spare_throws }
+import ./mobile { is_placing }
 
 // `marks` has every pencil mark, even one that a catch is hiding for now.
 pub data Bookmark {
@@ -23,6 +24,13 @@ fn is_half_played(game: Game, marks: [Int]) -> Bool {
 
 // It's none unless the game is half played. A throw that hasn't landed is left out.
 pub fn Bookmark.of(attempt: Attempt, marks: [Int]) -> Bookmark? {
+  spec game = attempt.game
+  spec is_touched = game.throws_left < game.par + spare_throws or any mark in marks { mark != 0 }
+  claim (result is not none) == (game.outcome() is not (:won | :lost) and is_touched)
+  claim if result is some(kept) {
+    kept.title == attempt.exhibit.title and kept.recipe == attempt.exhibit.recipe
+  }
+
   if not is_half_played(attempt.game, marks) { return none }
   Bookmark {
     title: attempt.exhibit.title,
@@ -35,7 +43,16 @@ pub fn Bookmark.of(attempt: Attempt, marks: [Int]) -> Bookmark? {
 }
 
 // It's none unless this is a half-played game that fits its mobile.
-pub fn Bookmark.resume(self) -> Attempt? { @resume_on(try @exhibit()) }
+pub fn Bookmark.resume(self) -> Attempt? {
+  claim if result is some(attempt) {
+    attempt.exhibit.title == @title
+      and attempt.is_ready()
+      and is_position(attempt.game.mobile, attempt.game.par, @loads, @throws_left)
+      and is_placing(attempt.game.mobile, @marks)
+  }
+
+  @resume_on(try @exhibit())
+}
 
 fn Bookmark.exhibit(self) -> Exhibit? {
   recipe = @recipe else return tour.first_where(exhibit => exhibit.title == @title)
@@ -47,4 +64,23 @@ fn Bookmark.resume_on(self, exhibit: Exhibit) -> Attempt? {
   resumed = try Attempt.resume(exhibit, @loads, @throws_left, @was_hinted)
   if not exhibit.rig.mobile.fits(@marks) { return none }
   if is_half_played(resumed.game, @marks) { resumed } else { none }
+}
+
+// Writing a game down and picking it up on the same mobile loses no catch and no pencil mark. Nor
+// does it give back a throw, or forget a hint.
+pub proof fn nothing_is_lost(attempt: Attempt, marks: [Int]) {
+  require is_placing(attempt.game.mobile, marks)
+  claim if Bookmark.of(attempt, marks) is some(kept) {
+    kept.marks == marks
+      and kept.resume_on(attempt.exhibit) is some(resumed)
+      and resumed.game.loads == attempt.game.loads
+      and resumed.game.throws_left == attempt.game.throws_left
+      and resumed.game.was_hinted == attempt.game.was_hinted
+  }
+
+  game.each_game_is_a_position(attempt.game)
+}
+
+pub proof fn a_bookmark_reads_back(kept: Bookmark) {
+  claim json.try_decode<Bookmark>(json.encode(kept)) == kept
 }

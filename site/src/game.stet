@@ -1,5 +1,5 @@
 // One attempt at one mobile: where each weight is, and how many throws are left.
-import ./mobile { Mobile, balances, only_the_answer_balances }
+import ./mobile { Mobile, balances, is_placing, only_the_answer_balances }
 
 // The player gets the mobile's par, and this many throws more.
 pub const spare_throws = 6
@@ -58,6 +58,12 @@ pub fn Game.new(mobile: Mobile, par: Int) -> Game {
   }
 }
 
+// Whether a game could stand like this. Each weight that's in a cup took a throw to get there.
+pub spec fn is_position(mobile: Mobile, par: Int, loads: [Int], throws_left: Int) -> Bool {
+  is_placing(mobile, loads)
+    and 0 <= throws_left <= par + spare_throws - loads.count(load => load != 0)
+}
+
 // A game that's partway through. It's none if these weights or throws don't fit the mobile.
 pub fn Game.resume(
   mobile: Mobile,
@@ -67,13 +73,39 @@ pub fn Game.resume(
   was_hinted: Bool,
 ) -> Game? {
   require par >= mobile.answer.size
+  claim (result is not none) == is_position(mobile, par, loads, throws_left)
+  claim if result is some(game) {
+    identical(game.mobile, mobile)
+      and game.par == par
+      and game.loads == loads
+      and game.throws_left == throws_left
+      and game.was_hinted == was_hinted
+  }
 
   if loads.size != mobile.cup_count() { return none }
   var game = Game(mobile, par)
   for cup, weight in loads {
+    invariant identical(game.mobile, mobile) and game.par == par
+    invariant every i, load in game.loads {
+      load == if i < cup { loads[i] } else { 0 }
+    }
+
+    invariant game.throws_left == par + spare_throws - loads[..cup].count(load => load != 0)
+
+    prove if weight != 0 and is_position(mobile, par, loads, throws_left) {
+      game.allows(Throw { weight, landing: :caught(cup) })
+    } by {
+      prove not game.loads.has(weight)
+      prove copies(game.loads, weight) == 0
+      prove copies(mobile.answer, weight) >= 1
+      prove game.tray.has(weight)
+      prove loads[..cup].count(load => load != 0) <= cup
+    }
+
     if weight != 0 and not game.throw(weight, :caught(cup)) { return none }
   }
 
+  proof each_game_is_a_position(game)
   if not (0 <= throws_left <= game.throws_left) { return none }
   Game { ..game, throws_left, was_hinted }
 }
@@ -202,6 +234,19 @@ pub fn Game.stars(self) -> Stars {
 pub proof fn each_weight_is_in_one_place(game: Game) {
   claim every weight in game.mobile.answer {
     copies(game.tray, weight) + copies(game.loads, weight) == 1
+  }
+}
+
+// No game that's really played is ever taken for a spoiled one.
+pub proof fn each_game_is_a_position(game: Game) {
+  claim is_position(game.mobile, game.par, game.loads, game.throws_left)
+
+  prove every i, load in game.loads {
+    load == 0 or (game.mobile.answer.has(load) and not game.loads[..i].has(load))
+  } by {
+    prove copies(game.loads, load) == copies(game.loads[..i], load) + copies(game.loads[i..], load)
+    prove copies(game.loads[i..], load) >= 1
+    prove copies(game.mobile.answer, load) <= 1
   }
 }
 

@@ -4,7 +4,7 @@ import json
 import ./attempt { Attempt }
 import ./bookmark { Bookmark }
 
-pub const storage_key = "game"
+const storage_key = "game"
 
 pub data Resumed { attempt: Attempt, marks: List<Int> }
 
@@ -26,6 +26,9 @@ fn stored() -> Bookmark? {
 // Keeps this tab's game. If it isn't half played, or there's no room for it, this tab's earlier
 // bookmark is out of date, and is erased. One that another tab has stored since is left alone.
 pub fn keep(latest: Bookmark?) {
+  // The stars are under another key, so a kept game can't cost one.
+  claim before Storage.set(_, key, _) { key == "game" }
+
   is_stored = latest is some(it) and Storage.set(:local, storage_key, json.encode(it))
   if not is_stored and @own is not none and stored() == @own {
     _ = Storage.set(:local, storage_key, none)

@@ -149,11 +149,22 @@ pub fn Mobile.weights(self) -> List<Int> {
   @answer.sorted()
 }
 
-// Whether `numbers` has one of this mobile's weights or a 0 for each cup, and no weight twice.
+// Whether `numbers` has one of the mobile's weights or a 0 for each cup, and no weight twice.
+pub spec fn is_placing(mobile: Mobile, numbers: [Int]) -> Bool {
+  numbers.size == mobile.answer.size and every i, number in numbers {
+    number == 0 or (mobile.answer.has(number) and not numbers[..i].has(number))
+  }
+}
+
 pub fn Mobile.fits(self, numbers: [Int]) -> Bool {
-  numbers.size == @answer.size and numbers.all(number => {
-    number == 0 or (@answer.has(number) and numbers.count(other => other == number) == 1)
-  })
+  claim result == is_placing(self, numbers)
+
+  if numbers.size != @answer.size { return false }
+  for i, number in numbers {
+    if number != 0 and (not @answer.has(number) or numbers[..i].has(number)) { return false }
+  }
+
+  true
 }
 
 pub fn Mobile.is_level(self, loads: [Int]) -> Bool {

@@ -1,5 +1,5 @@
 // Two aids to thinking, neither of which changes the game: pencil marks, and a forecast of a move.
-import ./mobile { Arm, Pull }
+import ./mobile { Arm, Mobile, Pull, is_placing }
 import ./rig { Rig }
 import ./route { with_load }
 import ./shelter { is_sheltered }
@@ -22,6 +22,12 @@ pub fn toggle_mark(marks: [Int], cup: Size, weight: Int) -> List<Int> {
   List.filled_by(marks.size, i => {
     if marks[i] == weight { 0 } else if i == cup { weight } else { marks[i] }
   })
+}
+
+// Marks that fit their mobile still do after another, so they're never taken for spoiled ones.
+pub proof fn marks_go_on_fitting(mobile: Mobile, marks: [Int], cup: Size, weight: Int) {
+  require is_placing(mobile, marks) and mobile.answer.has(weight)
+  claim is_placing(mobile, toggle_mark(marks, cup, weight))
 }
 
 // The marks that still apply, since their cup is empty and their weight isn't in another.

@@ -47,7 +47,9 @@ pub live sheltered = shelter.sheltered_cups(@exhibit.rig, @game.loads)
 pub live marks = plan.open_marks(@penciled, @game.loads)
 pub live forecast = forecast_in_view()
 
-fn first_attempt() -> Attempt { keeper.resumed?.attempt else Attempt(progress.first_unsolved()) }
+fn first_attempt() -> Attempt {
+  keeper.resumed?.attempt else Attempt(progress.first_unsolved())
+}
 
 // The seal's own game is never kept.
 fn keep() {
