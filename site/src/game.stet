@@ -85,21 +85,18 @@ pub fn Game.resume(
   if loads.size != mobile.cup_count() { return none }
   var game = Game(mobile, par)
   for cup, weight in loads {
-    invariant identical(game.mobile, mobile) and game.par == par
     invariant every i, load in game.loads {
       load == if i < cup { loads[i] } else { 0 }
     }
 
     invariant game.throws_left == par + spare_throws - loads[..cup].count(load => load != 0)
 
+    // If the loads fit, this weight is in no cup yet, so it's still in the tray.
     prove if weight != 0 and is_position(mobile, par, loads, throws_left) {
       game.allows(Throw { weight, landing: :caught(cup) })
     } by {
-      prove not game.loads.has(weight)
       prove copies(game.loads, weight) == 0
       prove copies(mobile.answer, weight) >= 1
-      prove game.tray.has(weight)
-      prove loads[..cup].count(load => load != 0) <= cup
     }
 
     if weight != 0 and not game.throw(weight, :caught(cup)) { return none }
@@ -245,8 +242,6 @@ pub proof fn each_game_is_a_position(game: Game) {
     load == 0 or (game.mobile.answer.has(load) and not game.loads[..i].has(load))
   } by {
     prove copies(game.loads, load) == copies(game.loads[..i], load) + copies(game.loads[i..], load)
-    prove copies(game.loads[i..], load) >= 1
-    prove copies(game.mobile.answer, load) <= 1
   }
 }
 
