@@ -5,7 +5,7 @@ try to bring every arm level. Each catch swings the mobile, which shelters some 
 others. So you need both the right cup for each weight, and an order that you can throw them in.
 
 There are twelve mobiles of two to seven cups, eight more that need a counterweight, a new one each
-day, and surprises made to order.
+day, and surprises made to order. The browser keeps the game that you're in, so a reload carries on.
 
 It's written in Stet, whose pages are experimental. It has only been tried in Chromium.
 
@@ -111,8 +111,8 @@ These hold for every mobile and every sequence of moves.
 
 **The game** (game.stet)
 
-- It starts with empty cups, the answer's weights in the tray, its par and six more throws, and no
-  hint.
+- A new one starts with empty cups, the answer's weights in the tray, its par and six more throws, and
+  no hint.
 - It's won exactly when every cup is full and every arm's products match, which is exactly when the
   answer is in the cups. It's lost exactly when the throws are gone without that.
 - Each weight is always in just one place: a cup, or the tray.
@@ -127,8 +127,8 @@ These hold for every mobile and every sequence of moves.
 - A throw is of the weight that's held, and is caught, if at all, by an empty cup that isn't
   sheltered.
 - While it waits or flies, no pick, tip-out, hint or second throw changes the game.
-- It then lands, unless the player starts over or changes mobile first. That charges one throw, to
-  that weight, and can't be repeated. No other move costs a throw.
+- It then lands, unless the player starts over, changes mobile or leaves the page first. That charges
+  one throw, to that weight, and can't be repeated. No other move costs a throw.
 - A game that's over stays as it ended.
 
 **Hints, forecasts and pencil marks** (route.stet, shortest.stet, attempt.stet and plan.stet)
@@ -146,11 +146,24 @@ These hold for every mobile and every sequence of moves.
 - Penciling a weight on a cup rubs it off any other. A mark counts exactly while its cup is empty
   and its weight is in no other.
 
-**Saved stars** (best.stet and app.stet)
+**A kept game** (bookmark.stet, game.stet, attempt.stet and plan.stet)
+
+- A game has a bookmark to keep exactly when it's half played, and a bookmark's text reads back as it
+  was written.
+- Picked up on the same mobile, it has the same cups, throws left and pencil marks, and a hint still
+  counts. No game that's really played is refused there, if its marks fit, and penciling one of the
+  mobile's weights keeps them fitting. Finding that mobile again is only tested.
+- A bookmark is picked up only on a mobile of its title, and only if the game isn't over. Its cups and
+  its marks must each have just that mobile's weights, with none twice. Its throws left must be no more
+  than the mobile starts with, less one for each full cup.
+- A game that's picked up has no throw under way, and its lightest weight is held.
+
+**Saved stars** (best.stet, keeper.stet and app.stet)
 
 - Recording a win keeps the better of its stars and the best so far under that title, and leaves
   every other title's alone. Adding a tab's wins to the saved stars keeps the better for each title.
-  Nothing on the page writes to storage but that and the sound switch.
+  Nothing on the page writes to storage but that, the sound switch and the kept game, which writes
+  only under its own key.
 
 ### Where the proofs stop
 
@@ -162,6 +175,10 @@ These hold for every mobile and every sequence of moves.
   is only tested. So is that a damaged entry costs only its own stars, and that a tab saves its wins
   again when another has overwritten them. Stars can still be lost if the saved text isn't JSON at
   all, or if a tab is closed at the moment that it's overwritten.
+- That each move is stored, that the page opens on what was stored, and what several tabs or a full
+  browser do, is only tested. Page tests check after each event that the latest game was sent to be
+  kept. A browser that's killed can lose its last minute of saves.
+- That no spoiled text stops the page from opening is only tested.
 - Surprises of different sizes can share a title, and so a saved best. Nothing shows a surprise's best.
 - That a hint calls a right weight too soon only at a dead end is only tested.
 
@@ -169,6 +186,8 @@ These hold for every mobile and every sequence of moves.
 
 - A daily or surprise mobile is discarded unless it has room to swing and an order in which it can be
   thrown. The checks themselves are only tested, as is that the search finds a mobile.
+- A kept daily or surprise is made again from the seed that its search ended on, and goes through the
+  same checks. In Chromium on a desktop, opening on a kept large surprise took at most 0.12 s.
 - Asking for a hint panics if there's none to give, which a mobile that can be won in its par should
   rule out.
 
@@ -208,13 +227,13 @@ It's all in site/src. Tests and styles sit beside the files that they're for.
 | Files | What they have |
 |-|-|
 | mobile, game, proofs/mobile | The rules, in whole numbers, and the inductions that prove them |
-| attempt, best | A game whose throws take time, and the stars that are kept |
+| attempt, best, bookmark | A game whose throws take time, and the stars and the game that are kept |
 | room, vector, rig, flight | Where things hang, and how a weight flies |
 | shelter, route, plan | Open and sheltered cups, orders that can be thrown, hints and forecasts |
 | shortest, proofs/shortest | The way to win in the fewest throws, and why the search misses none |
 | workshop, clearance, fairness | Making mobiles at random, and rejecting the unfair ones |
 | gallery, commission | The twelve mobiles, the eight, and those made to order |
-| play, aim, keys, motion, sound, progress, welcome | The page's state, and what changes it |
+| play, aim, keys, motion, sound, progress, keeper, welcome | The page's state, and what changes it |
 | app, stage, figures, cups, confetti, floor, verdict, ledger, lobby, help, words | What it shows |
 
 Of Stet's own parts, it uses the look, icons, dialog and shortcuts. It leaves out extra/data_table,
