@@ -96,7 +96,8 @@ Decided here, where the brief is silent:
 
 ## What's proved
 
-These hold for every mobile and every sequence of moves.
+These hold for every mobile and every sequence of moves. Start over isn't a move: it begins a new
+game, with no hint counted. So does a reload before any throw or pencil mark.
 
 **Mobiles** (mobile.stet)
 
@@ -127,8 +128,8 @@ These hold for every mobile and every sequence of moves.
 - A throw is of the weight that's held, and is caught, if at all, by an empty cup that isn't
   sheltered.
 - While it waits or flies, no pick, tip-out, hint or second throw changes the game.
-- It then lands, unless the player starts over, changes mobile or leaves the page first. That charges
-  one throw, to that weight, and can't be repeated. No other move costs a throw.
+- It then lands, which costs one throw, just once. No other move costs a throw. It costs nothing if the
+  player first starts over, changes mobile, reloads or leaves, even after seeing it miss.
 - A game that's over stays as it ended.
 
 **Hints, forecasts and pencil marks** (route.stet, shortest.stet, attempt.stet and plan.stet)
@@ -136,8 +137,8 @@ These hold for every mobile and every sequence of moves.
 - Every hint is counted against the stars. A hint to throw picks a weight from the tray, and names an
   empty cup, which catches a throw that's made just as the hint aims it. A hint to tip out names a
   full cup.
-- On a mobile that needs a counterweight, a hint is the first move of a way to win, and no other
-  catches in open cups and tip-outs win in fewer throws. It never calls a weight wrong.
+- On a mobile that needs a counterweight, a hint is the first move of a way to win in the fewest
+  throws, which may be more than are left. It never calls a weight wrong.
 - On any other, a hint sends a weight only to its own cup, and calls a weight wrong only if it is.
   Wrong weights are pointed out first.
 - A forecast has the cups as they are, but for the one that's filled or emptied. It lists just the
@@ -148,22 +149,26 @@ These hold for every mobile and every sequence of moves.
 
 **A kept game** (bookmark.stet, game.stet, attempt.stet and plan.stet)
 
-- A game has a bookmark to keep exactly when it's half played, and a bookmark's text reads back as it
-  was written.
-- Picked up on the same mobile, it has the same cups, throws left and pencil marks, and a hint still
-  counts. No game that's really played is refused there, if its marks fit, and penciling one of the
-  mobile's weights keeps them fitting. Finding that mobile again is only tested.
-- A bookmark is picked up only on a mobile of its title, and only if the game isn't over. Its cups and
-  its marks must each have just that mobile's weights, with none twice. Its throws left must be no more
-  than the mobile starts with, less one for each full cup.
-- A game that's picked up has no throw under way, and its lightest weight is held.
+- A game can be written down exactly when it's half played. What's written has its cups, its throws
+  left, its pencil marks and whether a hint was taken, and reads back unchanged.
+- Given the same mobile, a game that's rebuilt from that has the same cups and throws left, and a hint
+  still counts. No throw is under way, and the lightest weight in the tray is held.
+- On its own mobile, a half-played game is always rebuilt if its pencil marks are that mobile's
+  weights, with none twice. Penciling one of those weights keeps the marks that way.
+- A kept game is refused if it's over, or if its cups or its marks have a weight twice, or one that
+  isn't its mobile's. So is one with more throws left than the mobile starts with, less one for each
+  full cup. Nothing checks that play could have reached its position.
+
+That a reload loses no catch and no pencil mark also needs the steps around these, which are only
+tested: storing each move, erasing only a game that's done with, finding the same mobile again, and
+putting the rebuilt game and its marks on the page.
 
 **Saved stars** (best.stet, keeper.stet and app.stet)
 
 - Recording a win keeps the better of its stars and the best so far under that title, and leaves
   every other title's alone. Adding a tab's wins to the saved stars keeps the better for each title.
-  Nothing on the page writes to storage but that, the sound switch and the kept game, which writes
-  only under its own key.
+- The game writes to storage only to save the stars, the sound switch and the kept game. Keeping or
+  erasing a game never writes over the stars.
 
 ### Where the proofs stop
 
@@ -175,9 +180,8 @@ These hold for every mobile and every sequence of moves.
   is only tested. So is that a damaged entry costs only its own stars, and that a tab saves its wins
   again when another has overwritten them. Stars can still be lost if the saved text isn't JSON at
   all, or if a tab is closed at the moment that it's overwritten.
-- That each move is stored, that the page opens on what was stored, and what several tabs or a full
-  browser do, is only tested. Page tests check after each event that the latest game was sent to be
-  kept. A browser that's killed can lose its last minute of saves.
+- What several tabs or a full browser do to a kept game is only tested. A browser that's killed can
+  lose its last minute of saves.
 - That no spoiled text stops the page from opening is only tested.
 - Surprises of different sizes can share a title, and so a saved best. Nothing shows a surprise's best.
 - That a hint calls a right weight too soon only at a dead end is only tested.
