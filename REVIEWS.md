@@ -73,3 +73,72 @@ Each of these was seen, and README.md allows it.
   saved alone. The old text stays under "progress.unread", which the page never reads.
 - **A kept position needn't be one that play can reach.** Helping Hand, edited by hand to have 4, 2
   and 3 in A, B and D with 8 throws left, is picked up. It ends "You won in 4 throws, wasted -1".
+
+## 9 January 2027, a second review, of commit 47ecdeb
+
+Three more bugs, none of them serious. The first review's four weren't tried again, and the code is
+unchanged since. This one looked at the throw, the controls and the display, and not at the kept game.
+
+### What was tried
+
+On the built site, in Chromium, with touch emulated:
+
+- About 1,400 quick random moves by mouse, finger and keys, with dialogs, interrupted touches and a
+  turned screen. No error showed, and the cups, tray, top sum and kept game agreed after each move.
+- A newcomer's first throw by mouse and by finger, held fingers, a pinch, and a double click or tap on
+  a mobile's card. A drag that leaves the window, or meets a key, the right button or a dialog.
+- Digits with Shift and from the keypad, a capital H, and the arrows on a full mobile and in How to play.
+- Forced colors, and six sideways windows from 260 to 320 pixels high.
+- 20 large surprises, half of them with the processor four times slower. The slowest took 1.9 s.
+
+Off the page:
+
+- Every whole-number aim on each of the twenty, with the cups empty: 9.8 million lobs, with no panic.
+- The arrow keys' steps can reach every open cup, in about 16,000 positions of the twenty.
+- The searches for 100 small, 2,000 medium and 600 large surprises all ended within 25,000 seeds.
+
+### Bugs
+
+**1. On a short sideways phone, a finger can't call off a drag, so it costs a throw.**
+
+- Input: open Constellation on a touch screen at 640 × 280, as a small phone's is under its browser's
+  bars. Start a drag on the wall, bring the finger down to the window's bottom edge, and let go.
+- Right: nothing is thrown, and 13 throws are left. README.md and How to play both say to drag back
+  down to the floor to change your mind, and a phone has no Escape. README.md's sideways layout is for
+  any window "at most 480 high".
+- Seen: "Missed. The 1 is back in the tray.", and 12 throws left. The floor and nearly all of the seal
+  are below the window, and the aim stays on at its edge. It's the same at 740 × 280, 640 × 290 and
+  568 × 260. It works at 667 × 300, or if the page is scrolled down first.
+
+**2. A weight that only rattles on an open cup's rim can fade, and fall through that cup.**
+
+- Input: on a fresh First Pair, lob the 3 at (390, 287) or (390, 288). In a 1280 × 936 window, that's
+  letting go of the mouse at pixel (408, 339) or (408, 340).
+- Right: A catches it, as it does at (390, 286), or else it falls off outside the cup. README.md says
+  that a weight "can rattle in off the rim of an empty cup", and that one that "only rattles on a rim"
+  stays solid.
+- Seen: it skips over A's rim, touching nothing else, and fades above the mouth. It then drops through
+  the mouth and the bowl. The news is "Missed", and 7 throws are left.
+- All twenty have such lobs, about one for every 250 that are caught. A test expects a weight to fall
+  off at its fifth knock, but neither README.md nor How to play has that rule.
+
+**3. With forced colors, stars that weren't won look won.**
+
+- Input: turn on forced colors, as Windows' contrast themes do. Here Chromium emulated them. On First
+  Pair, miss once and then win by the hints. Or open Mobiles with one star on each of the first ten.
+- Right: one star of three for that win, and none on a mobile that hasn't been played.
+- Seen: three solid stars beside "Perfectly level". Every card but the current one shows three too,
+  even under "0 of 24 stars". In the dark theme the current card's title is black on dark gray, and in
+  the light one the Sound button is all but invisible.
+
+### For the owner to decide
+
+Each of these was seen, and README.md doesn't rule it out.
+
+- **A pinch or a swipe on the wall throws a weight.** At 390 × 664, a pinch to zoom in on Constellation
+  and a swipe to reach its sums each cost a throw. The page neither zoomed nor scrolled.
+- **A finger aims 100 units above itself, and nothing says so.** With a finger on "Drag to here", the
+  lob peaks well above that ring. A still catches it.
+- **A hint's news outlasts its aim.** After H and then Escape, the news still says "It's aimed for you",
+  though nothing is aimed and T does nothing.
+- **H does nothing on a Russian layout,** where that key types "р". The Hint button is still there.
