@@ -22,10 +22,14 @@ pub fn drag_to(tab: BrowserTab, peak: Vector) {
   point_to(tab, peak)
 }
 
-// Throws, and waits for everything to settle.
-pub fn lob(tab: BrowserTab, peak: Vector) {
+pub fn let_go(tab: BrowserTab, peak: Vector) {
   drag_to(tab, peak)
   tab.pointer_up()
+}
+
+// Throws, and waits for everything to settle.
+pub fn lob(tab: BrowserTab, peak: Vector) {
+  let_go(tab, peak)
   wait(4s)
 }
 

@@ -1,9 +1,10 @@
 import clock { FakeClock }
 import test_tabs { BrowserTab, becomes_true, css, open_tab, role, wait }
 import ./helpers {
-  at_nothing, cups, drag_to, follow_hint, into_a, lob, lob_weight, news, open_after, then_into_b,
+  at_nothing, cups, follow_hint, into_a, let_go, lob, lob_weight, news, open_after, then_into_b,
   throws_left, tray,
 }
+import ./vector { Vector }
 
 with test_tabs
 
@@ -156,16 +157,88 @@ test "a hint still costs its star after a reload" {
   expect news(tab) == "You won in 2 throws, wasted none, and took a hint."
 }
 
-test "a reload during a throw puts that weight back, and keeps the catches before it" {
+test "each miss costs its throw, though the page is reloaded as the weight hops home" {
+  set_time_limit(120s)
   tab = open_after(0)
   lob(tab, into_a)
-  drag_to(tab, each(then_into_b, at_nothing))
-  tab.pointer_up()
-  wait(300ms)
-  expect tray(tab) == ""
+  for left in reverse 1..=6 {
+    let_go(tab, at_nothing)
+    wait(1200ms)
+    expect throws_left(tab) == "{left + 1}"
+    tab.reload()
+    expect (cups(tab), tray(tab), throws_left(tab)) == ("3A B", "6", "{left}")
+  }
+
+  if each(false, true) {
+    lob(tab, then_into_b)
+    expect news(tab) == "You won in 8 throws, wasted 6, and took no hint."
+    expect tab.count(css(".earned")) == 2
+  } else {
+    let_go(tab, at_nothing)
+    tab.reload()
+    expect tab.is_visible("Play")
+  }
+}
+
+const into_c = Vector { x: 555.0, y: 370.0 }
+const under_helping_hand = Vector { x: 640.0, y: 540.0 }
+
+test "a weight that's on its way into a cup is there after a reload" {
+  tab = open_after(12)
+  let_go(tab, into_c)
   tab.reload()
-  wait(4s)
-  expect (cups(tab), tray(tab), throws_left(tab)) == ("3A B", "6", "7")
+  expect (cups(tab), throws_left(tab), news(tab)) == ("A B 2C D", "10", carrying_on)
+}
+
+test "a throw that's still waiting for the swing is charged once, however many reloads follow" {
+  tab = open_after(12)
+  let_go(tab, into_c)
+  expect becomes_true(3s, () => cups(tab) == "A B 2C D")
+  let_go(tab, under_helping_hand)
+  wait(200ms)
+  expect (tray(tab), throws_left(tab)) == ("3 4 5", "10")
+  for _ in 0..2 {
+    tab.reload()
+    wait(4s)
+    expect (cups(tab), tray(tab), throws_left(tab)) == ("A B 2C D", "3 4 5", "9")
+  }
+}
+
+fn total(tab: BrowserTab) -> Text {
+  tab.click("Mobiles")
+  stars = tab.texts(css(".total"))[0]
+  tab.click("Close")
+  stars
+}
+
+type Interruption = reload | close | start_over | choose_another | nothing
+
+test "a winning throw earns its stars, whatever happens before it lands" {
+  var tab = open_after(0)
+  lob(tab, into_a)
+  let_go(tab, then_into_b)
+  wait(each(0ms, 300ms))
+  expect (cups(tab), throws_left(tab)) == ("3A B", "7") and not tab.is_visible("Perfectly level")
+  match Interruption.all[each(0..Interruption.all.size)] {
+    :reload => {
+      tab.reload()
+      expect (title(tab), cups(tab), throws_left(tab)) == ("Small Family", "A B C", "9")
+    }
+    :close => {
+      tab.close()
+      tab = another_tab()
+      expect (title(tab), cups(tab), throws_left(tab)) == ("Small Family", "A B C", "9")
+    }
+    :start_over => {
+      tab.click("Start over")
+      wait(4s)
+      expect (title(tab), cups(tab), throws_left(tab)) == ("First Pair", "A B", "8")
+    }
+    :choose_another => choose(tab, "Monsoon")
+    :nothing => expect becomes_true(3s, () => tab.is_visible("Perfectly level"))
+  }
+
+  expect total(tab) == "3 of 36 stars"
 }
 
 // 09:00 UTC on 9 January 2027.
