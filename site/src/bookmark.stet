@@ -3,7 +3,7 @@ import json { Json }
 import ./attempt { Attempt }
 import ./commission { Recipe }
 import ./gallery { Exhibit, tour }
-import ./game { Game, is_position, spare_throws }
+import ./game { Game, Throw, is_position, spare_throws }
 import ./mobile { is_placing }
 
 // `marks` has every pencil mark, even one that a catch is hiding for now.
@@ -67,15 +67,21 @@ fn Bookmark.resume_on(self, exhibit: Exhibit) -> Attempt? {
 }
 
 // Writing a game down and picking it up on the same mobile loses no catch and no pencil mark. Nor
-// does it give back a throw, or forget a hint.
+// does it forget a hint, or give back a throw, even one that has yet to land.
 pub proof fn nothing_is_lost(attempt: Attempt, marks: [Int]) {
   require is_placing(attempt.game.mobile, marks)
+  spec throws_under_way = if attempt.pending is none { 0 } else { 1 }
   claim if Bookmark.of(attempt, marks) is some(kept) {
     kept.marks == marks
       and kept.resume_on(attempt.exhibit) is some(resumed)
-      and resumed.game.loads == attempt.game.loads
-      and resumed.game.throws_left == attempt.game.throws_left
+      and resumed.game.throws_left == attempt.game.throws_left - throws_under_way
       and resumed.game.was_hinted == attempt.game.was_hinted
+      and every cup, load in attempt.game.loads {
+        resumed.game.loads[cup] == match attempt.pending {
+          some(Throw { weight, landing: :caught(into) }) if into == cup => weight
+          else => load
+        }
+      }
   }
 
   game.each_game_is_a_position(attempt.game)

@@ -241,6 +241,46 @@ test "a winning throw earns its stars, whatever happens before it lands" {
   expect total(tab) == "3 of 36 stars"
 }
 
+type Tenths = Int where 0 <= it <= 30
+
+// A throw, and how long after letting go the page is reloaded, if it is. The next throw follows as
+// soon as the page takes one, so it may have to wait for the swing.
+data Turn { is_caught: Bool, reload_after_tenths: Tenths? }
+
+test "each throw that's let go costs exactly one, wherever the reloads fall" (turns: [Turn; 9]) {
+  set_time_limit(120s)
+  tab = open_after(1)
+  var left = 9, caught = 0
+  for turn in turns {
+    if turn.is_caught {
+      tab.click("Hint")
+    } else {
+      for _ in 0..5 { tab.press("shift+down") }
+    }
+
+    tab.click("Throw")
+    left -= 1
+    if turn.is_caught { caught += 1 }
+    is_over = caught == 3 or left == 0
+    if turn.reload_after_tenths is some(tenths) {
+      wait(100ms * tenths)
+      tab.reload()
+    } else {
+      expect becomes_true(5s, () => throws_left(tab) == if is_over { "" } else { "{left}" })
+    }
+
+    if is_over { break }
+    expect (tray(tab), throws_left(tab)) == (["1 2 4", "2 4", "4"][caught], "{left}")
+  }
+
+  // Small Family has been won with a hint, or else lost.
+  tab.reload()
+  stars = if caught < 3 { 0 } else if left == 6 { 2 } else { 1 }
+  expect title(tab) == if caught < 3 { "Small Family" } else { "Shy Red" }
+  expect (cups(tab), throws_left(tab)) == ("A B C", "9")
+  expect total(tab) == "{1 + stars} of 36 stars"
+}
+
 // 09:00 UTC on 9 January 2027.
 const ninth_of_january = 1_799_485_200_000
 
