@@ -75,7 +75,9 @@ Decided here, where the brief is silent:
 - The page opens on the kept game, with no welcome, whether it's one of the twenty, a surprise or any
   day's daily. It has the same cups, tray, throws left and pencil marks, and a hint that was taken still
   counts. The mobile is at rest, the lightest weight is held, and nothing is aimed.
-- A throw counts once it has been charged. A reload before then puts the weight back, at no cost.
+- A throw counts from the moment that it's let go, even if it's waiting for the swing. After a reload,
+  the game stands as if it had landed, and isn't kept if that ended it. A winning throw earns its stars
+  at once. Without a reload, the cups, the throws left and the verdict change only as it lands.
 - Choosing another mobile loses the kept game. Start over clears all of it but the pencil marks.
 - Each open tab goes on with its own game, and the browser keeps the one that last had a throw, a
   tip-out, a hint or a change of marks, or was started over with marks. A reload of any tab opens that
@@ -128,8 +130,9 @@ game, with no hint counted. So does a reload before any throw or pencil mark.
 - A throw is of the weight that's held, and is caught, if at all, by an empty cup that isn't
   sheltered.
 - While it waits or flies, no pick, tip-out, hint or second throw changes the game.
-- It then lands, which costs one throw, just once. No other move costs a throw. It costs nothing if the
-  player first starts over, changes mobile, reloads or leaves, even after seeing it miss.
+- It then lands, which costs one throw, just once. No other move costs a throw. The game that it
+  leaves is just the one that was worked out when it was let go. Starting over or changing mobile first
+  ends the attempt, and the throw with it.
 - A game that's over stays as it ended.
 
 **Hints, forecasts and pencil marks** (route.stet, shortest.stet, attempt.stet and plan.stet)
@@ -149,24 +152,27 @@ game, with no hint counted. So does a reload before any throw or pencil mark.
 
 **A kept game** (bookmark.stet, game.stet, attempt.stet and plan.stet)
 
-- A game can be written down exactly when it's half played. What's written has its cups, its throws
-  left, its pencil marks and whether a hint was taken, and reads back unchanged.
+- A game can be written down exactly when it's half played, counting a throw that's under way as
+  landed. What's written has its cups, its throws left, its pencil marks and whether a hint was taken,
+  and reads back unchanged.
 - Given the same mobile, a game that's rebuilt from that has the same cups and throws left, and a hint
-  still counts. No throw is under way, and the lightest weight in the tray is held.
+  still counts. A throw that was under way has cost exactly one, and is in its cup if it was to be
+  caught. None is under way now, and the lightest weight in the tray is held.
 - On its own mobile, a half-played game is always rebuilt if its pencil marks are that mobile's
   weights, with none twice. Penciling one of those weights keeps the marks that way.
 - A kept game is refused if it's over, or if its cups or its marks have a weight twice, or one that
   isn't its mobile's. So is one with more throws left than the mobile starts with, less one for each
   full cup. Nothing checks that play could have reached its position.
 
-That a reload loses no catch and no pencil mark also needs the steps around these, which are only
-tested: storing each move, erasing only a game that's done with, finding the same mobile again, and
-putting the rebuilt game and its marks on the page.
+That a reload loses no catch and no pencil mark, and gives back no throw, also needs the steps around
+these, which are only tested: storing each move, erasing only a game that's done with, finding the same
+mobile again, and putting the rebuilt game and its marks on the page.
 
 **Saved stars** (best.stet, keeper.stet and app.stet)
 
-- Recording a win keeps the better of its stars and the best so far under that title, and leaves
-  every other title's alone. Adding a tab's wins to the saved stars keeps the better for each title.
+- Recording a win, even one whose last throw is under way, keeps the better of its stars and the best
+  so far under that title, and leaves every other title's alone. Adding a tab's wins to the saved stars
+  keeps the better for each title.
 - The game writes to storage only to save the stars, the sound switch and the kept game. Keeping or
   erasing a game never writes over the stars.
 

@@ -99,7 +99,7 @@ pub fn Attempt.pick(edit self, weight: Int) {
   if @is_ready() and @game.tray.has(weight) { @picked = weight }
 }
 
-// Lets go of the held weight. Nothing is charged until it lands.
+// Lets go of the held weight. `game` doesn't show that until it lands, but `settled` does.
 pub fn Attempt.launch(edit self, peak: Vector) -> Flight? {
   claim (result is not none) == (old @is_ready() and not @game.tray.is_empty())
   claim identical(@game, old @game)
@@ -121,9 +121,26 @@ pub fn Attempt.launch(edit self, peak: Vector) -> Flight? {
   flight
 }
 
+// The game as it will stand once any pending throw has landed. That's what is saved, since a throw
+// counts from the moment that it's let go.
+pub fn Attempt.settled(self) -> Game {
+  claim if @pending is some(throw) {
+    result.follows(@game, throw)
+  } else {
+    identical(result, @game)
+  }
+
+  claim identical(result.mobile, @game.mobile) and result.par == @game.par
+
+  var game = copy @game
+  if @pending is some(throw) { _ = game.throw(throw.weight, throw.landing) }
+  game
+}
+
 // Charges the pending throw and clears it, so that it can't be charged again.
 pub fn Attempt.land(edit self) -> Throw? {
   claim result == old @pending and @pending is none
+  claim identical(@game, old @settled())
   claim if result is some(throw) {
     @game.follows(old @game, throw)
   } else {
@@ -131,8 +148,8 @@ pub fn Attempt.land(edit self) -> Throw? {
   }
 
   throw = try @pending
+  @game = @settled()
   @pending = none
-  _ = @game.throw(throw.weight, throw.landing)
   throw
 }
 

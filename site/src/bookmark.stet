@@ -22,22 +22,23 @@ fn is_half_played(game: Game, marks: [Int]) -> Bool {
   game.outcome() == :playing and (game.throws_made() > 0 or marks.any(mark => mark != 0))
 }
 
-// It's none unless the game is half played. A throw that hasn't landed is left out.
+// It's none unless the game is half played. A throw that's under way counts as landed.
 pub fn Bookmark.of(attempt: Attempt, marks: [Int]) -> Bookmark? {
-  spec game = attempt.game
-  spec is_touched = game.throws_left < game.par + spare_throws or any mark in marks { mark != 0 }
-  claim (result is not none) == (game.outcome() is not (:won | :lost) and is_touched)
+  spec ahead = attempt.settled()
+  spec is_touched = ahead.throws_left < ahead.par + spare_throws or any mark in marks { mark != 0 }
+  claim (result is not none) == (ahead.outcome() is not (:won | :lost) and is_touched)
   claim if result is some(kept) {
     kept.title == attempt.exhibit.title and kept.recipe == attempt.exhibit.recipe
   }
 
-  if not is_half_played(attempt.game, marks) { return none }
+  game = attempt.settled()
+  if not is_half_played(game, marks) { return none }
   Bookmark {
     title: attempt.exhibit.title,
     recipe: attempt.exhibit.recipe,
-    loads: attempt.game.loads,
-    throws_left: attempt.game.throws_left,
-    was_hinted: attempt.game.was_hinted,
+    loads: game.loads,
+    throws_left: game.throws_left,
+    was_hinted: game.was_hinted,
     marks,
   }
 }
@@ -70,6 +71,7 @@ fn Bookmark.resume_on(self, exhibit: Exhibit) -> Attempt? {
 // does it forget a hint, or give back a throw, even one that has yet to land.
 pub proof fn nothing_is_lost(attempt: Attempt, marks: [Int]) {
   require is_placing(attempt.game.mobile, marks)
+
   spec throws_under_way = if attempt.pending is none { 0 } else { 1 }
   claim if Bookmark.of(attempt, marks) is some(kept) {
     kept.marks == marks
@@ -84,7 +86,7 @@ pub proof fn nothing_is_lost(attempt: Attempt, marks: [Int]) {
       }
   }
 
-  game.each_game_is_a_position(attempt.game)
+  game.each_game_is_a_position(attempt.settled())
 }
 
 pub proof fn a_bookmark_reads_back(kept: Bookmark) {

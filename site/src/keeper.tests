@@ -1,4 +1,5 @@
 import clock { FakeClock }
+import random
 import test_tabs { BrowserTab, becomes_true, css, open_tab, role, wait }
 import ./helpers {
   at_nothing, cups, follow_hint, into_a, let_go, lob, lob_weight, news, open_after, then_into_b,
@@ -241,18 +242,15 @@ test "a winning throw earns its stars, whatever happens before it lands" {
   expect total(tab) == "3 of 36 stars"
 }
 
-type Tenths = Int where 0 <= it <= 30
-
-// A throw, and how long after letting go the page is reloaded, if it is. The next throw follows as
-// soon as the page takes one, so it may have to wait for the swing.
-data Turn { is_caught: Bool, reload_after_tenths: Tenths? }
-
-test "each throw that's let go costs exactly one, wherever the reloads fall" (turns: [Turn; 9]) {
+// Each throw is caught or missed at random. With no reload, the next follows as soon as it has
+// landed, and so may have to wait for the swing.
+test "each throw that's let go costs exactly one, wherever the reloads fall" {
   set_time_limit(120s)
   tab = open_after(1)
-  var left = 9, caught = 0
-  for turn in turns {
-    if turn.is_caught {
+  var rng = random.new(each(0..12)), left = 9, caught = 0
+  loop {
+    is_caught = rng.chance(0.4)
+    if is_caught {
       tab.click("Hint")
     } else {
       for _ in 0..5 { tab.press("shift+down") }
@@ -260,10 +258,10 @@ test "each throw that's let go costs exactly one, wherever the reloads fall" (tu
 
     tab.click("Throw")
     left -= 1
-    if turn.is_caught { caught += 1 }
+    if is_caught { caught += 1 }
     is_over = caught == 3 or left == 0
-    if turn.reload_after_tenths is some(tenths) {
-      wait(100ms * tenths)
+    if rng.chance(0.6) {
+      wait(100ms * rng.below(25))
       tab.reload()
     } else {
       expect becomes_true(5s, () => throws_left(tab) == if is_over { "" } else { "{left}" })
@@ -345,17 +343,21 @@ test "each tab goes on with its own game, and a new one opens on whichever was p
   expect (title(second), cups(second)) == ("Helping Hand", "A B 2C D")
 }
 
-test "when two tabs throw at once, the game whose weight lands last is kept whole" {
+test "when two tabs throw at once, the later throw's game is kept whole, whichever lands last" {
   (first, second) = (open_after(12), another_tab())
   choose(first, "After You")
   for tab in [first, second] { tab.click("Hint") }
   for tab in [first, second] { tab.click("Throw") }
-  expect becomes_true(5s, () => throws_left(first) == "8" or throws_left(second) == "10")
-  last = if throws_left(first) == "8" { second } else { first }
+
+  // A hidden tab's weight hangs in the air.
+  slower = [first, second][each(0, 1)]
+  slower.hide()
+  wait(4s)
+  slower.show()
   wait(4s)
   third = another_tab()
   expect (throws_left(first), throws_left(second)) == ("8", "10")
-  expect (title(third), cups(third), tray(third)) == (title(last), cups(last), tray(last))
+  expect (title(third), cups(third), tray(third)) == ("Helping Hand", "A B 2C D", "3 4 5")
 }
 
 type Ending = win | start_over | choose_another

@@ -51,9 +51,11 @@ fn first_attempt() -> Attempt {
   keeper.resumed?.attempt else Attempt(progress.first_unsolved())
 }
 
-// The seal's own game is never kept.
+// The seal's own game is never kept, and wins nobody any stars.
 fn keep() {
-  if not welcome.is_showing { keeper.keep(Bookmark.of(@current, @penciled)) }
+  if welcome.is_showing { return }
+  if @current.settled().outcome() == :won { progress.record(@current) }
+  keeper.keep(Bookmark.of(@current, @penciled))
 }
 
 fn forecast_in_view() -> plan.Forecast? {
@@ -131,6 +133,9 @@ fn play_out(peak: Vector) {
   claim if succeeds { Attempt.launch returned none or Attempt.land called }
 
   flight = @current.launch(peak) else return
+
+  // The page may be reloaded or closed at any moment from here on.
+  keep()
   @last_miss = []
   @cup_in_view = none
 
@@ -148,7 +153,6 @@ fn play_out(peak: Vector) {
   @cup_in_view = none
   motion.land()
   Throw { weight, landing } = @current.land() else panic("a new attempt stops the old one's throw")
-  keep()
   @news = words.landed(weight, flight)
   if landing == :missed { return }
   sound.chime(weight)
@@ -157,7 +161,6 @@ fn play_out(peak: Vector) {
 }
 
 fn celebrate() {
-  if not welcome.is_showing { progress.record(@current) }
   sound.tune(@game.loads)
   motion.twirl()
 }
