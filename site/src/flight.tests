@@ -49,6 +49,19 @@ test "a weight that keeps rattling on a rim falls off at its fifth knock" {
   expect fallen > 0
 }
 
+// Whether the middle of a weight is in the mouth or the bowl of a cup.
+pub fn is_inside(at: Vector, mouth: Vector) -> Bool {
+  at.y >= mouth.y and at.distance_to(mouth) <= room.cup_radius
+}
+
+test "a weight that has rattled off First Pair's A doesn't fall through it" {
+  rig = exhibits[0].rig
+  (level, mouth) = (Course.through(rig, [0, 0]), rig.at_rest([0, 0]).cups[0].mouth)
+  expect level.throw(Vector { x: 390.0, y: 286.0 }).landing == :caught(0)
+  flight = level.throw(Vector { x: 390.0, y: each(287.0, 288.0, 291.0) })
+  expect flight.landing == :missed and not flight.path.any(at => is_inside(at, mouth))
+}
+
 test "a weight that hits an arm is knocked clear, and touches nothing else" {
   flight = course([0, 0, 0]).throw(Vector { x: 550.0, y: 60.0 })
   expect flight.landing == :missed and flight.knocks.size == 1

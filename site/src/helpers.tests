@@ -123,15 +123,14 @@ pub fn sighting(tab: BrowserTab) -> Sighting {
 }
 
 // Throws, and looks at each frame until the throw has been charged.
-pub fn watch_lob(tab: BrowserTab, peak: Vector) -> List<Sighting> {
+pub fn watch_lob(tab: BrowserTab, peak: Vector, frame: Duration = 100ms) -> List<Sighting> {
   before = throws_left(tab)
-  drag_to(tab, peak)
-  tab.pointer_up()
+  let_go(tab, peak)
   var frames = List<Sighting>()
   while throws_left(tab) == before {
-    expect frames.size < 100
+    expect frame * frames.size < 10s
     frames.push(sighting(tab))
-    wait(100ms)
+    wait(frame)
   }
 
   frames

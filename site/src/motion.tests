@@ -1,5 +1,5 @@
 import test_tabs { css, wait }
-import ./flight { Course, as_seen }
+import ./flight { Course, as_seen, is_inside }
 import ./gallery { exhibits }
 import ./helpers {
   at_nothing, cups, drag_to, follow_hint, into_a, looks, news, open_after, open_game, sighting,
@@ -68,6 +68,22 @@ test "whatever it hits, a weight is faded in just the frames in which it's out o
     expect news(tab).starts_with("Missed. The {weight} is back in the tray.")
       == (seen.landing == :missed and not seen.was_an_arm)
   }
+}
+
+test "a weight that rattles once too often is seen to come down outside its cup" {
+  set_time_limit(120s)
+  tab = open_after(0)
+  tab.resize(1400, 936)
+  tab.set_frame_rate(30)
+  mouth = exhibits[0].rig.at_rest([0, 0]).cups[0].mouth
+  for y in [287.0, 288.0, 291.0] {
+    frames = watch_lob(tab, Vector { x: 390.0, y }, frame: 33ms)
+    expect looks(frames) == "solid faded" and not frames.any(frame => is_inside(frame.at, mouth))
+    expect (news(tab), throws_left(tab)) == ("Missed. The 3 is back in the tray.", "7")
+    tab.click("Start over")
+  }
+
+  expect looks(watch_lob(tab, Vector { x: 390.0, y: 286.0 })) == "solid" and cups(tab) == "3A B"
 }
 
 test "starting over while a weight is faded leaves the next one solid" {
