@@ -1,5 +1,5 @@
 import random
-import ./gallery { exhibits }
+import ./gallery { exhibits, tour }
 import ./rig { three_cup_rig }
 
 // The thrower is at (480, 655). While the mobile is level, its cups are at (200, 300), (350, 310)
@@ -97,23 +97,16 @@ pub fn as_seen(flight: Flight, pose: Pose, loads: [Int]) -> Seen {
   var rattles = 0
   for step in 1..flight.path.size {
     (before, now) = (flight.path[step - 1], flight.path[step])
-    var is_on_a_rim = false
     for i, cup in pose.cups {
       if loads[i] != 0 { continue }
       if before.y < cup.mouth.y <= now.y and (now.x - cup.mouth.x).abs() < room.cup_radius {
         return Seen { landing: :caught(i) }
       }
-
-      for side in [-room.cup_radius, room.cup_radius] {
-        if now.y <= cup.mouth.y and just_touches(now, cup.mouth + Vector { x: side }) {
-          is_on_a_rim = true
-        }
-      }
     }
 
     if flight.knocks.has(step) {
       rattles += 1
-      if is_on_a_rim and rattles < 5 { continue }
+      if is_on_a_rim(now, empty_mouths(pose, loads)) and rattles < 5 { continue }
       was_an_arm =
         pose.beams.any(beam => just_touches(now, now.nearest_between(beam.left, beam.right)))
       return Seen { landing: :missed, out_at: step, was_an_arm }
@@ -121,6 +114,23 @@ pub fn as_seen(flight: Flight, pose: Pose, loads: [Int]) -> Seen {
   }
 
   Seen { landing: :missed }
+}
+
+fn empty_mouths(pose: Pose, loads: [Int]) -> List<Vector> {
+  var mouths = List<Vector>()
+  for i, cup in pose.cups {
+    if loads[i] == 0 { mouths.push(cup.mouth) }
+  }
+
+  mouths
+}
+
+const rim_ends = [Vector { x: -room.cup_radius }, Vector { x: room.cup_radius }]
+
+fn is_on_a_rim(weight: Vector, mouths: [Vector]) -> Bool {
+  mouths.any(
+    mouth => weight.y <= mouth.y and rim_ends.any(end => just_touches(weight, mouth + end))
+  )
 }
 
 fn just_touches(weight: Vector, point: Vector) -> Bool {
@@ -140,4 +150,36 @@ test "a weight is caught, or knocked out of play, just when it's seen to be" (se
       expect (flight.knockout?.by == :arm) == seen.was_an_arm
     }
   }
+}
+
+// A lob that comes down on one end of a rim, or just beside it.
+fn lob_at_a_rim(origin: Vector, mouth: Vector, edit rng: random.Rng) -> Vector {
+  target = mouth + rim_ends[rng.below(2)] + Vector { x: 30.0 * rng.float() - 15.0 }
+  rise = room.weight_radius + 150.0 * rng.float() * rng.float()
+  climb = (origin.y - target.y + rise).sqrt()
+  Vector { x: origin.toward(target, climb / (climb + rise.sqrt())).x, y: target.y - rise }
+}
+
+// Cups can hang close enough for a weight to rattle on two, so this looks at every empty one.
+test "a weight that touches only rims is caught, or else passes outside every empty cup" (
+  seed: u16,
+) {
+  set_time_limit(120s)
+  var rng = random.new(seed), rattled_off = 0
+  for exhibit in tour {
+    rig = exhibit.rig
+    loads = rng.sample(rig.mobile.answer + [0; 9], rig.mobile.cup_count())
+    (at_rest, mouths) = (Course.through(rig, loads), empty_mouths(rig.at_rest(loads), loads))
+    for mouth in mouths {
+      for _ in 0..15 {
+        flight = at_rest.throw(lob_at_a_rim(at_rest.origin, mouth, edit rng))
+        if flight.landing != :missed { continue }
+        if not flight.knocks.all(step => is_on_a_rim(flight.path[step], mouths)) { continue }
+        expect not flight.path.any(at => mouths.any(other => is_inside(at, other)))
+        if flight.knockout is not none { rattled_off += 1 }
+      }
+    }
+  }
+
+  expect rattled_off > 0
 }
