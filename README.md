@@ -52,9 +52,11 @@ Decided here, where the brief is silent:
 - A weight passes through cords, can rattle in off the rim of an empty cup, and stays once it has
   dropped in. If it hits anything else first, it's a miss. A throw waits for the mobile to stop
   swinging.
+- A weight's fifth knock puts it out of play even if that's on a rim, unless it drops in at that moment.
+  It then leaps away, and comes down outside that cup and the other empty ones.
 - From the knock that puts a weight out of play until it's back, it's drawn faded, and falls through
-  whatever is below. The news says if that knock was on an arm. A weight that only rattles on a rim,
-  or touches nothing before the floor, stays solid.
+  whatever is below. The news says if that knock was on an arm. A weight that only rattles on a rim four
+  times or fewer, or touches nothing before the floor, stays solid.
 - A forecast costs nothing, changes nothing, and shows just what the move then does. A tip-out's lists
   the tipped cup only if that would be sheltered. There's none during a throw, or once the game is over.
 - By touch, holding a full cup for half a second shows its forecast, and letting go then tips nothing.
@@ -205,6 +207,8 @@ mobile again, and putting the rebuilt game and its marks on the page.
 
 - Where a throw lands, and which knock puts it out of play. Both are checked against what its path
   shows, for random lobs on all twelve.
+- That a weight that touches only rims is caught, or passes outside every empty cup, for random lobs at
+  the rims of all twenty.
 - That a lid bounces a weight clear of its cup, and changes no other lob.
 - Which cups are sheltered, that just those are drawn with an umbrella and a lid, and that each part
   is drawn where the tree has it.

@@ -18,6 +18,17 @@ const touching = room.weight_radius
 // A weight that rattles more often than this falls off, so that none can stay perched on a rim.
 const most_rattles = 4
 
+// It then leaps off the rim, at one of these speeds and in one of these directions. A positive x is
+// away from the cup's middle.
+const leap_speeds = [300.0, 380.0, 460.0, 540.0, 620.0, 700.0]
+
+const leap_directions = [
+  Vector { x: 0.45, y: -0.9 },
+  Vector { x: 0.7, y: -0.7 },
+  Vector { x: -0.45, y: -0.9 },
+  Vector { x: -0.7, y: -0.7 },
+]
+
 // However gently a weight meets a lid, it springs up at this speed, and comes down this far from
 // the cup's middle, or more. So it's seen to bounce away, and not to sink through.
 const least_lid_speed = 260.0
@@ -104,10 +115,13 @@ fn Course.cup_entered(self, from: Vector, to: Vector) -> Size? {
   none
 }
 
-fn Course.is_open_rim(self, point: Vector) -> Bool {
-  @empty_cups.any(
-    ((_, mouth)) => point.y == mouth.y and (point.x - mouth.x).abs() < room.cup_radius + 1.0
-  )
+// The mouth of the empty cup whose rim this point is on, if any.
+fn Course.open_rim_at(self, point: Vector) -> Vector? {
+  for (_, mouth) in @empty_cups {
+    if point.y == mouth.y and (point.x - mouth.x).abs() < room.cup_radius + 1.0 { return mouth }
+  }
+
+  none
 }
 
 // What a weight at `position` is touching, if anything, and at what point.
@@ -169,6 +183,31 @@ fn Body.bounce_off_lid(edit self, mouth: Vector) {
 
 fn Body.is_on_floor(self) -> Bool { @position.y >= room.floor - room.weight_radius }
 
+// The gentlest leap from this cup's rim that comes down outside every empty cup, since its
+// neighbors may hang close. If there's none, the first at least clears this one.
+fn Course.leap_off(self, mouth: Vector, position: Vector) -> Vector {
+  outward = 1.0.copysign(position.x - mouth.x)
+  leaps = leap_speeds.flat_map(
+    speed => leap_directions.map(way => Vector { x: way.x * outward, y: way.y } * speed)
+  )
+  leaps.first_where(velocity => @falls_clear(Body { position, velocity })) else leaps[0]
+}
+
+// Whether a weight that's out of play reaches the floor without sinking into an empty cup.
+fn Course.falls_clear(self, start: Body) -> Bool {
+  reach = room.cup_radius + touching / 2.0
+  var body = start
+  while not body.is_on_floor() {
+    body.advance()
+    at = body.position
+    if @empty_cups.any(((_, mouth)) => at.y >= mouth.y and at.distance_to(mouth) < reach) {
+      return false
+    }
+  }
+
+  true
+}
+
 pub type Part = arm | cup | lid(cup: Size)
 
 // The knock that put a weight out of play.
@@ -202,8 +241,10 @@ pub fn Course.throw(self, peak: Vector) -> Flight {
       if @contact(body.position) is some((part, point)) {
         body.bounce_off(point)
         flight.knocks.push(flight.path.size)
-        if not @is_open_rim(point) or flight.knocks.size > most_rattles {
+        rim = @open_rim_at(point)
+        if rim is none or flight.knocks.size > most_rattles {
           flight.knockout = Knockout { step: flight.path.size, by: part }
+          if rim is some(mouth) { body.velocity = @leap_off(mouth, body.position) }
         }
       }
 

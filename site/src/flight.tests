@@ -171,7 +171,7 @@ test "a weight that touches only rims is caught, or else passes outside every em
     loads = rng.sample(rig.mobile.answer + [0; 9], rig.mobile.cup_count())
     (at_rest, mouths) = (Course.through(rig, loads), empty_mouths(rig.at_rest(loads), loads))
     for mouth in mouths {
-      for _ in 0..15 {
+      for _ in 0..60 {
         flight = at_rest.throw(lob_at_a_rim(at_rest.origin, mouth, edit rng))
         if flight.landing != :missed { continue }
         if not flight.knocks.all(step => is_on_a_rim(flight.path[step], mouths)) { continue }

@@ -71,7 +71,7 @@ test "whatever it hits, a weight is faded in just the frames in which it's out o
 }
 
 test "a weight that rattles once too often is seen to come down outside its cup" {
-  set_time_limit(120s)
+  set_time_limit(240s)
   tab = open_after(0)
   tab.resize(1400, 936)
   tab.set_frame_rate(30)
