@@ -382,6 +382,71 @@ test "a tab that ends or leaves its game doesn't erase one that another has play
   expect (title(second), marks(second)) == ("Monsoon", "6A")
 }
 
+// The two ways to leave a game.
+fn leave(tab: BrowserTab, starts_over: Bool) {
+  if starts_over { tab.click("Start over") } else { choose(tab, "Monsoon") }
+}
+
+// A browser's Duplicate gives the new tab a copy of what the old one has stored for itself.
+fn duplicate(original: BrowserTab) -> BrowserTab {
+  tab = test_tabs.open_blank_tab()
+  for key in original.stored_keys(:session) {
+    tab.store(:session, key, original.stored(:session, key))
+  }
+
+  tab.visit("/")
+  tab
+}
+
+test "a tab that has only opened on another's game doesn't erase it" {
+  set_time_limit(120s)
+  first = open_after(12)
+  lob(first, into_c)
+  for starts_over in [false, true] {
+    for second in [another_tab(), duplicate(first)] {
+      expect cups(second) == "A B 2C D"
+      leave(second, starts_over)
+      expect second.count(css(".cup .weight")) == 0
+      second.close()
+    }
+
+    first.reload()
+    expect (cups(first), throws_left(first)) == ("A B 2C D", "10")
+  }
+}
+
+test "starting over with pencil marks doesn't replace another tab's game" {
+  first = open_after(12)
+  follow_hint(first)
+  pencil(first, 4, "A")
+  second = another_tab()
+  second.click("Start over")
+  expect (cups(second), marks(second)) == ("A B C D", "4A")
+  first.reload()
+  expect (cups(first), marks(first), throws_left(first)) == ("A B 2C D", "4A", "10")
+}
+
+test "a tab clears its own game, even after a reload" {
+  tab = open_after(12)
+  lob(tab, into_c)
+  tab.reload()
+  leave(tab, each(false, true))
+  tab.reload()
+  expect (title(tab), cups(tab), throws_left(tab)) == ("Helping Hand", "A B C D", "11")
+}
+
+test "of two games that stand alike, the earlier one's tab doesn't erase the later" {
+  set_time_limit(120s)
+  (first, second) = (open_after(12), another_tab())
+  (earlier, later, starts_over, kept) =
+    each((into_c, into_c, false, "A B 2C D"), (under_helping_hand, at_nothing, true, "A B C D"))
+  lob(first, earlier)
+  lob(second, later)
+  leave(first, starts_over)
+  second.reload()
+  expect (cups(second), throws_left(second)) == (kept, "10")
+}
+
 test "a welcome in one tab, and pressing its Play, leave another tab's game alone" {
   (watching, playing) = (another_tab(), open_after(0))
   pencil(playing, 6, "B")
