@@ -447,6 +447,70 @@ test "of two games that stand alike, the earlier one's tab doesn't erase the lat
   expect (cups(second), throws_left(second)) == (kept, "10")
 }
 
+// There are few of these, so that two tabs' games often stand alike.
+data Standing { title: Text = "Small Family", is_marked: Bool = false, misses: Int = 0 }
+
+// `goes_on_from` is the step at which the game that this tab last opened on or stored was kept.
+data Player { tab: BrowserTab, game: Standing = Standing {}, goes_on_from: Int? = none }
+data Kept { game: Standing, by: BrowserTab, at_step: Int }
+
+type Step = pencil | miss | start_over | choose_another | reload | close_and_open
+
+fn standing(tab: BrowserTab) -> Standing {
+  allowed = if title(tab) == "First Pair" { 8 } else { 9 }
+  left = throws_left(tab).to_int() else panic("the game isn't over")
+  Standing { title: title(tab), is_marked: marks(tab) != "", misses: allowed - left }
+}
+
+test "whatever two tabs do, only the one that last moved in the kept game can clear it" {
+  set_time_limit(120s)
+  var players = [Player { tab: open_after(1) }, Player { tab: another_tab() }]
+  var rng = random.new(each(0..10)), kept: Kept? = none
+  for at_step in 0..30 {
+    edit player = players[rng.below(2)]
+    step = Step.all[rng.below(Step.all.size)]
+    match step {
+      :pencil => {
+        player.tab.press_in("Cup A", "enter")
+        player.game.is_marked = not player.game.is_marked
+      }
+      :miss => {
+        for _ in 0..5 { player.tab.press("shift+down") }
+        player.tab.click("Throw")
+        wait(2s)
+        player.game.misses += 1
+      }
+      :start_over => {
+        player.tab.click("Start over")
+        player.game.misses = 0
+      }
+      :choose_another => {
+        other = if player.game.title == "First Pair" { "Small Family" } else { "First Pair" }
+        choose(player.tab, other)
+        player.game = Standing { title: other }
+      }
+      :reload => player.tab.reload()
+      :close_and_open => {
+        player.tab.close()
+        player.tab = another_tab()
+      }
+    }
+
+    is_half_played = player.game.is_marked or player.game.misses > 0
+    latest = if is_half_played { Kept { game: player.game, by: player.tab, at_step } } else { none }
+    match step {
+      :pencil | :miss => if is_half_played or kept?.at_step == player.goes_on_from { kept = latest }
+      :start_over | :choose_another => if kept is none or kept?.by == player.tab { kept = latest }
+      :reload | :close_and_open => player.game = kept?.game else Standing {}
+    }
+
+    if step is :reload | :close_and_open or kept == latest { player.goes_on_from = kept?.at_step }
+    expect standing(player.tab) == player.game
+  }
+
+  expect standing(another_tab()) == (kept?.game else Standing {})
+}
+
 test "a welcome in one tab, and pressing its Play, leave another tab's game alone" {
   (watching, playing) = (another_tab(), open_after(0))
   pencil(playing, 6, "B")
