@@ -82,8 +82,14 @@ Decided here, where the brief is silent:
   at once. Without a reload, the cups, the throws left and the verdict change only as it lands.
 - Choosing another mobile loses the kept game. Start over clears all of it but the pencil marks.
 - Each open tab goes on with its own game, and the browser keeps the one that last had a throw, a
-  tip-out, a hint or a change of marks, or was started over with marks. A reload of any tab opens that
-  one. A tab that ends or leaves its game doesn't erase one that another tab has played since.
+  tip-out, a hint or a change of marks. A reload of any tab opens that one. A tab that ends its game
+  doesn't erase one that another tab has played since.
+- Choosing another mobile or Start over clears the kept game only in the tab that made its last move,
+  even if another tab's game stands just the same. A reloaded tab is the same tab, and a duplicate
+  isn't. In any other tab they leave the kept game whole, so marks that outlast Start over there aren't
+  kept until the next move.
+- That holds even if the game's tab has been closed or put to sleep: the game stays kept until the next
+  move in any tab. One that was kept before tabs were told apart can be cleared by any that opens on it.
 - A kept game is ignored if it can't be read, if it's over, or if its weights, marks or throws don't fit
   its mobile. If the browser won't store a game, play goes on with no notice, and a reload doesn't go
   back to an earlier position of it.
@@ -175,8 +181,8 @@ mobile again, and putting the rebuilt game and its marks on the page.
 - Recording a win, even one whose last throw is under way, keeps the better of its stars and the best
   so far under that title, and leaves every other title's alone. Adding a tab's wins to the saved stars
   keeps the better for each title.
-- The game writes to storage only to save the stars, the sound switch and the kept game. Keeping or
-  erasing a game never writes over the stars.
+- The game writes to storage only to save the stars, the sound switch, the kept game and the stamp by
+  which a tab knows it for its own. Keeping or erasing a game never writes over the stars.
 
 ### Where the proofs stop
 
@@ -188,8 +194,9 @@ mobile again, and putting the rebuilt game and its marks on the page.
   is only tested. So is that a damaged entry costs only its own stars, and that a tab saves its wins
   again when another has overwritten them. Stars can still be lost if the saved text isn't JSON at
   all, or if a tab is closed at the moment that it's overwritten.
-- What several tabs or a full browser do to a kept game is only tested. A browser that's killed can
-  lose its last minute of saves.
+- What several tabs or a full browser do to a kept game is only tested, for two tabs against a model.
+  A browser that's killed can lose its last minute of saves. A tab that has crashed, or that the browser
+  has unloaded, comes back as a new one.
 - That no spoiled text stops the page from opening is only tested.
 - Surprises of different sizes can share a title, and so a saved best. Nothing shows a surprise's best.
 - That a hint calls a right weight too soon only at a dead end is only tested.

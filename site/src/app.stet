@@ -24,7 +24,12 @@ claim never uses route.hint_for except [attempt.Attempt.take_hint]
 claim never uses shortest.find_way except [attempt.Attempt.take_hint]
 
 // Nothing else writes to the browser's storage, where it could lower someone's stars.
-claim never uses Storage.set except [progress.save_wins, sound.toggle, keeper.keep]
+claim never uses Storage.set except [
+  progress.save_wins,
+  sound.toggle,
+  keeper.keep,
+  keeper.set_aside,
+]
 
 view Page() {
   var shows_help = false

@@ -6,7 +6,8 @@ import ./gallery { Exhibit, tour }
 import ./game { Game, Throw, is_position, spare_throws }
 import ./mobile { is_placing }
 
-// `marks` has every pencil mark, even one that a catch is hiding for now.
+// `marks` has every pencil mark, even one that a catch is hiding for now. `stamp` is new each
+// time that a game is stored, which tells apart two that stand alike. Older saves have none.
 pub data Bookmark {
   title: Text,
   recipe: Recipe?,
@@ -14,6 +15,7 @@ pub data Bookmark {
   throws_left: Int,
   was_hinted: Bool,
   marks: List<Int>,
+  stamp: Text? = none,
 }
 
 pub Bookmark is Json { is_saved = true }
@@ -42,6 +44,8 @@ pub fn Bookmark.of(attempt: Attempt, marks: [Int]) -> Bookmark? {
     marks,
   }
 }
+
+pub fn Bookmark.stamped(self, stamp: Text?) -> Bookmark { Bookmark { ..self, stamp } }
 
 // It's none unless this is a half-played game that fits its mobile.
 pub fn Bookmark.resume(self) -> Attempt? {

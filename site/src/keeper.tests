@@ -435,6 +435,15 @@ test "a tab clears its own game, even after a reload" {
   expect (title(tab), cups(tab), throws_left(tab)) == ("Helping Hand", "A B C D", "11")
 }
 
+test "a last throw ends the kept game, even in a tab that has only opened on it" {
+  first = open_after(0)
+  follow_hint(first)
+  second = another_tab()
+  let_go(second, then_into_b)
+  second.reload()
+  expect title(second) == "Small Family"
+}
+
 test "of two games that stand alike, the earlier one's tab doesn't erase the later" {
   set_time_limit(120s)
   (first, second) = (open_after(12), another_tab())
@@ -520,7 +529,7 @@ test "a welcome in one tab, and pressing its Play, leave another tab's game alon
   expect (title(playing), marks(playing)) == ("First Pair", "6B")
 }
 
-// What `begin_helping_hand` leaves in the browser.
+// What `begin_helping_hand` leaves in the browser, but for its stamp, which older saves lack.
 const kept_text =
   `{"title":"Helping Hand","loads":[0,0,2,0],"throws_left":9,"was_hinted":false,"marks":[4,0,0,0]}`
 
@@ -536,10 +545,20 @@ fn expect_a_fresh_start(tab: BrowserTab, kept: Str?) {
   expect tab.stored(:local, "progress") == stars
 }
 
+test "a game that was kept with no stamp is picked up, and can be cleared" {
+  tab = open_after(12)
+  tab.store(:local, "game", kept_text)
+  tab.reload()
+  expect (cups(tab), marks(tab), throws_left(tab)) == ("A B 2C D", "4A", "9")
+  choose(tab, "Monsoon")
+  tab.reload()
+  expect (cups(tab), marks(tab), throws_left(tab)) == ("A B C D", "", "11")
+}
+
 test "a kept game that's spoiled or missing is ignored, and costs no star" {
   set_time_limit(120s)
   tab = begin_helping_hand()
-  expect tab.stored(:local, "game") == kept_text
+  expect tab.stored(:local, "game")?.cut_text(`,"stamp":`).0 == kept_text.strip_suffix("}")
   for spoiled in [
     kept_text.replace("]}", ""),
     kept_text.replace("Helping Hand", "Helping Foot"),

@@ -28,11 +28,12 @@ pub var news: Text = if keeper.resumed is none { words.how_to_aim } else { words
 // The path of the last throw if it missed, which helps with aiming the next.
 pub var last_miss = List<Vector>()
 
-var penciled = keeper.resumed?.marks else List.filled(@game.loads.size, 0)
+var penciled = keeper.resumed?.kept.marks else List.filled(@game.loads.size, 0)
 var cup_in_view: Size? = none
 
 // No change to the game or its marks is left unsaved.
-tested claim keeper.own == if welcome.is_showing { none } else { Bookmark.of(@current, @penciled) }
+tested claim keeper.own?.stamped(none)
+  == if welcome.is_showing { none } else { Bookmark.of(@current, @penciled) }
 
 pub live held = @current.held()
 pub live course = Course.through(@exhibit.rig, @game.loads)
@@ -87,7 +88,7 @@ fn begin(next: Exhibit) {
   @cup_in_view = none
   @last_miss = []
   @news = words.how_to_aim
-  keep()
+  if not welcome.is_showing { keeper.begin(Bookmark.of(@current, @penciled)) }
 }
 
 pub fn say(sentence: Str) { @news = sentence }
