@@ -1,0 +1,132 @@
+#!/usr/bin/env python3
+"""Lays out the built site in Chromium with a large default font, and looks for its buttons and sums.
+
+A page test can't change the browser's font size, so this starts a Chromium for each size, and shows
+the site in a frame that's as large as each window.
+"""
+import http.server, json, os, pathlib, queue, shutil, signal, subprocess, sys, tempfile, threading
+
+FONT_SIZES = [24]
+WINDOWS = [(1024, 600), (900, 600), (870, 700), (1024, 768), (960, 1000)]
+
+
+def kept(title, loads, throws_left, marks):
+    return {"title": title, "loads": loads, "throws_left": throws_left, "was_hinted": False, "marks": marks}
+
+
+GAMES = [kept("Helping Hand", [0, 0, 0, 0], 10, [0, 0, 0, 0])]
+
+DRIVER = """
+const frame = document.querySelector("iframe")
+const all = selector => [...frame.contentDocument.querySelectorAll(selector)]
+const box = selector => all(selector)[0].getBoundingClientRect()
+
+// Whether nothing of the element is outside the window, or cut off by the sidebar.
+function isWhole(element) {
+  const { left, top, right, bottom } = element.getBoundingClientRect()
+  const { clientWidth, clientHeight } = frame.contentDocument.documentElement
+  return [box(".sidebar"), new DOMRect(0, 0, clientWidth, clientHeight)].every(
+    view => left > view.left - 1 && right < view.right + 1 && top > view.top - 1 && bottom < view.bottom + 1
+  )
+}
+
+const canBeRead = row => [row, ...row.querySelectorAll(".cup-chip, b")].every(isWhole)
+
+function* faults() {
+  const rows = all(".ledger li"), buttons = all(".tools button")
+  all(".tools")[0].scrollIntoView()
+  if (buttons.length != 2 || !buttons.every(isWhole) || !canBeRead(rows[0])) {
+    yield "both buttons and a row of sums can't be seen together"
+  }
+
+  for (const [i, row] of rows.entries()) {
+    row.scrollIntoView()
+    if (!canBeRead(row)) yield `row ${i + 1} can't be read whole`
+  }
+
+  // A phone that's held sideways has the tray beside the picture.
+  const [edge, ground, floor] = [".floor-edge", ".ground", ".floor"].map(box)
+  const isFilled = ground.top <= edge.bottom && ground.bottom > floor.top - 1
+  if (floor.left == 0 && floor.top > edge.bottom + 1 && !isFilled) yield "the wall shows above the tray"
+}
+
+async function look() {
+  const found = []
+  if (getComputedStyle(document.body).fontSize != `${FONT_SIZE}px`) return ["the font wasn't set"]
+  for (const game of GAMES) {
+    localStorage.game = JSON.stringify(game)
+    await new Promise(loaded => Object.assign(frame, { onload: loaded, src: "/index.html" }))
+    while (all(".tools").length == 0) await new Promise(go => setTimeout(go, 20))
+    if (all("h2")[0].textContent != game.title) return [`${game.title} didn't open`]
+    for (const [width, height] of WINDOWS) {
+      Object.assign(frame, { width, height })
+      frame.getBoundingClientRect()
+      for (const fault of faults()) found.push(`${game.title} at ${width} x ${height}: ${fault}`)
+    }
+  }
+
+  return found
+}
+
+look().catch(error => [String(error)]).then(found => fetch("/faults", { method: "POST", body: JSON.stringify(found) }))
+"""
+
+reports = queue.Queue()
+
+
+class Handler(http.server.SimpleHTTPRequestHandler):
+    def __init__(self, *arguments):
+        super().__init__(*arguments, directory=pathlib.Path(os.environ["SITE"]))
+
+    def do_GET(self):
+        if not self.path.startswith("/?"):
+            return super().do_GET()
+        settings = json.dumps([int(self.path[2:]), WINDOWS, GAMES])
+        script = f"const [FONT_SIZE, WINDOWS, GAMES] = {settings}\n{DRIVER}"
+        self.answer(f"<!doctype html><iframe></iframe><script>{script}</script>")
+
+    def do_POST(self):
+        reports.put(json.loads(self.rfile.read(int(self.headers["Content-Length"]))))
+        self.answer("")
+
+    def answer(self, page):
+        self.send_response(200)
+        self.send_header("Content-Type", "text/html; charset=utf-8")
+        self.end_headers()
+        self.wfile.write(page.encode())
+
+    def log_message(self, *_):
+        pass
+
+
+def faults_at(font_size):
+    with tempfile.TemporaryDirectory(ignore_cleanup_errors=True) as profile:
+        browser = subprocess.Popen(
+            [
+                chromium,
+                "--headless",
+                "--no-sandbox",
+                "--remote-debugging-port=0",
+                f"--blink-settings=defaultFontSize={font_size}",
+                f"--user-data-dir={profile}",
+                f"http://127.0.0.1:{server.server_port}/?{font_size}",
+            ],
+            stdout=subprocess.DEVNULL,
+            stderr=subprocess.DEVNULL,
+            start_new_session=True,
+        )
+        try:
+            return reports.get(timeout=120)
+        finally:
+            os.killpg(browser.pid, signal.SIGKILL)
+            browser.wait()
+
+
+chromium = os.environ.get("CHROME_PATH") or shutil.which("chromium") or sys.exit("needs Chromium")
+server = http.server.ThreadingHTTPServer(("127.0.0.1", 0), Handler)
+threading.Thread(target=server.serve_forever, daemon=True).start()
+
+failures = [f"with a {size} px font, {fault}" for size in FONT_SIZES for fault in faults_at(size)]
+for failure in failures:
+    print(failure)
+sys.exit(1 if failures else 0)
