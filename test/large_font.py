@@ -6,20 +6,32 @@ the site in a frame that's as large as each window.
 """
 import http.server, json, os, pathlib, queue, shutil, signal, subprocess, sys, tempfile, threading
 
-FONT_SIZES = [24]
-WINDOWS = [(1024, 600), (900, 600), (870, 700), (1024, 768), (960, 1000)]
+FONT_SIZES = range(16, 25)
+WIDTHS = [320, 360, 390, 560, 600, 667, 860, 861, *range(870, 1330, 30), 1024, 1280, 1920]
+HEIGHTS = [320, 375, 480, 600, 700, 768, 1000]
+WINDOWS = [(width, height) for width in WIDTHS for height in HEIGHTS]
 
 
-def kept(title, loads, throws_left, marks):
-    return {"title": title, "loads": loads, "throws_left": throws_left, "was_hinted": False, "marks": marks}
+def kept(title, loads, marks):
+    return {"title": title, "loads": loads, "throws_left": 7, "was_hinted": False, "marks": marks}
 
 
-GAMES = [kept("Helping Hand", [0, 0, 0, 0], 10, [0, 0, 0, 0])]
+# The longest caption, the longest news and the widest sums. Pencil marks make a row taller.
+GAMES = [
+    kept("Helping Hand", [0, 0, 0, 0], [0, 0, 0, 0]),
+    kept("Helping Hand", [4, 0, 2, 3], [0, 5, 0, 0]),
+    kept("After You", [3, 0, 0], [0, 2, 4]),
+    kept("Constellation", [0, 0, 0, 0, 0, 0, 0], [1, 2, 9, 4, 8, 3, 5]),
+]
 
 DRIVER = """
 const frame = document.querySelector("iframe")
 const all = selector => [...frame.contentDocument.querySelectorAll(selector)]
 const box = selector => all(selector)[0].getBoundingClientRect()
+
+async function until(selector) {
+  while (all(selector).length == 0) await new Promise(go => setTimeout(go, 20))
+}
 
 // Whether nothing of the element is outside the window, or cut off by the sidebar.
 function isWhole(element) {
@@ -56,8 +68,13 @@ async function look() {
   for (const game of GAMES) {
     localStorage.game = JSON.stringify(game)
     await new Promise(loaded => Object.assign(frame, { onload: loaded, src: "/index.html" }))
-    while (all(".tools").length == 0) await new Promise(go => setTimeout(go, 20))
+    await until(".tools")
     if (all("h2")[0].textContent != game.title) return [`${game.title} didn't open`]
+
+    // A hint and the Throw button make the floor's strip taller, at the wall's expense.
+    all(".tools button")[0].click()
+    all(".room")[0].dispatchEvent(new frame.contentWindow.KeyboardEvent("keydown", { key: "ArrowUp" }))
+    await until("#throw")
     for (const [width, height] of WINDOWS) {
       Object.assign(frame, { width, height })
       frame.getBoundingClientRect()
