@@ -11,7 +11,7 @@ It's written in Stet, whose pages are experimental. It has only been tried in Ch
 
     stet run --watch    # serves it at http://127.0.0.1:8080 (needs Node 22.15 or later)
     stet test           # runs the tests, some of which need Chromium
-    stet test --scripts # also runs test/broken_audio.py, which needs Python 3.10 and Chromium
+    stet test --scripts # also runs the scripts in test/, which need Python 3.10 and Chromium
     stet prove          # proves the claims
     stet release        # writes the site to site/dist
 
@@ -101,6 +101,8 @@ Decided here, where the brief is silent:
   mobile, all in view. That's any window from 560 to 960 pixels wide and at most 480 high.
 - In any other window, the floor runs unbroken from the seal down to the tray. Sums that are beside the
   mobile stay on the wall, and scroll if there's no room for them above the floor.
+- With any browser font from 16 to 24 px, Hint, Start over and a whole row of sums can be in view
+  together. In a window that's too narrow for that font, they're below the tray, and the page scrolls.
 - Choosing the mobile that you're playing goes back to its game. If that's over, it starts again with
   your pencil marks kept.
 
@@ -239,7 +241,8 @@ mobile again, and putting the rebuilt game and its marks on the page.
   held finger are tried in Chromium, at several phones' sizes for the layout, but not on a real phone.
 
 The sounds are played in the tests, but nothing checks what they sound like. A script wins a game in
-a browser whose audio fails.
+a browser whose audio fails. Another looks for the buttons and the sums at each font size from 16 to
+24 px, in windows from 320 pixels square upward.
 
 ## The code
 

@@ -12,6 +12,7 @@
   display: flex;
   align-items: center;
   gap: 0.25rem;
+  min-width: 0;
   padding: 0 1.25rem;
   background: var(--ceiling);
   color: var(--chalk);
@@ -20,7 +21,17 @@
 .ceiling button { background: none; color: inherit }
 .ceiling button:hover { background: rgb(255 255 255 / 0.14) }
 
-h1 { margin: 0 auto 0 0; font-size: 1.25rem; font-weight: 500; white-space: nowrap }
+/* The name gives way on a phone with a large font, where it would make the whole room too wide. */
+h1 {
+  flex: 1;
+  min-width: 0;
+  margin: 0;
+  overflow-x: clip;
+  font-size: 1.25rem;
+  font-weight: 500;
+  text-overflow: ellipsis;
+  white-space: nowrap;
+}
 
 main {
   --wall-height: max(26rem, 100dvh - var(--ceiling-height) - var(--floor-height));
@@ -68,7 +79,9 @@ main {
   color: var(--chalk);
 }
 
-@media (max-width: 860px) {
+/* The sums go below the mobile. With a large font that's so in wider windows too, since beside it they
+   need 23em, and a picture that's 29.25em wide to have enough wall above its floor. */
+@media (max-width: 860px), (max-width: 52.25em) {
   .ceiling { padding: 0 0.5rem 0 1rem }
   h1 { font-size: 1rem }
 

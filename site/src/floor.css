@@ -47,7 +47,8 @@ p { margin: 0 }
   cursor: default;
 }
 
-@media (max-width: 860px) {
+/* The sums are below the mobile, as in app.css. */
+@media (max-width: 860px), (max-width: 52.25em) {
   .news { min-height: 2.6em; font-size: 0.9rem }
   .counts { flex-direction: column; align-items: end }
   .throws strong { font-size: 1.4rem }

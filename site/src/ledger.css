@@ -1,4 +1,4 @@
-.ledger { margin: 0; padding: 0; list-style: none; font-variant-numeric: tabular-nums }
+.ledger { container-type: inline-size; margin: 0; padding: 0; list-style: none; font-variant-numeric: tabular-nums }
 
 li, .sums {
   display: grid;
@@ -26,6 +26,12 @@ li {
 }
 
 .chips { display: flex; gap: 2px }
+
+/* Seven cups don't fit in one line here. */
+@container (width < 15rem) {
+  .chips { flex-wrap: wrap }
+  .chips:first-child { justify-content: end }
+}
 
 .cup-chip {
   width: 1.6rem;

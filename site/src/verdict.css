@@ -16,7 +16,8 @@ h3 { margin: 0; font: italic 500 clamp(1.5rem, 3vw, 2rem) var(--font-heading); w
 
 @keyframes pop { from { scale: 0 } }
 
-@media (max-width: 860px) {
+/* The sums are below the mobile, as in app.css. */
+@media (max-width: 860px), (max-width: 52.25em) {
   .choices { grid-area: 3 / 1 / 4 / -1; justify-content: center }
 }
 
