@@ -301,6 +301,22 @@ test "a daily is kept after its day, and its stars go under its own date"
   expect title(later) == "Daily, 2027-01-10"
 }
 
+test "a daily's caption is as true three days later as on its own day"
+    with Clock = FakeClock { ms: ninth_of_january } {
+  set_time_limit(120s)
+  tab = open_after(1)
+  choose(tab, "Today's mobile")
+  lob(tab, at_nothing)
+  caption = tab.texts(css(".placard p"))
+  tab.close()
+  wait(72h)
+
+  later = another_tab()
+  expect (title(later), throws_left(later)) == ("Daily, 2027-01-09", "10")
+  expect later.texts(css(".placard p")) == ["One for each day, and the same for everyone."]
+  expect later.texts(css(".placard p")) == caption
+}
+
 test "choosing today's mobile after a reload goes back to its game" {
   tab = open_after(1)
   choose(tab, "Today's mobile")
