@@ -1,5 +1,5 @@
 import ./fairness { is_fair }
-import ./gallery { exhibits }
+import ./gallery { exhibits, tour }
 import ./rig { blueprint }
 import ./route { after_throwing_route }
 
@@ -32,6 +32,24 @@ test "a day always has the same mobile, and the next day has another" {
   tomorrow = today.plus_days(1) else panic("so is that")
   expect finish(daily(today)) == finish(daily(today))
   expect finish(daily(today)).rig != finish(daily(tomorrow)).rig
+}
+
+const words_that_go_stale = [
+  "today", "tonight", "tomorrow", "yesterday", "this morning", "this week",
+]
+
+// Any of these can be kept, and opened on some later day.
+test "no mobile's title or caption counts on the day on which it's read" (
+  days: u16,
+  scale: Scale,
+  number: SurpriseNumber,
+) {
+  date = time.Date.of(2027, 1, 1)?.plus_days(days) else panic("that's a date")
+  placards = [daily(date), surprise(scale, number)].map(it => "{it.title} {it.caption}")
+    + tour.map(it => "{it.title} {it.caption}")
+  for placard in placards {
+    expect not words_that_go_stale.any(word => placard.lower_ascii().contains(word))
+  }
 }
 
 fn daily_blueprint(date: Str) -> Text {
