@@ -36,7 +36,7 @@ pub fn daily(date: time.Date) -> Commission {
   Commission {
     order: :daily(date),
     title: daily_title(date),
-    caption: "Made for today, and the same for everyone.",
+    caption: "One for each day, and the same for everyone.",
     cups: 5,
     seed: -date.day_number() * seeds_apart,
   }
