@@ -80,7 +80,7 @@ Decided here, where the brief is silent:
 - A throw counts from the moment that it's let go, even if it's waiting for the swing. After a reload,
   the game stands as if it had landed, and isn't kept if that ended it. A winning throw earns its stars
   at once. Without a reload, the cups, the throws left and the verdict change only as it lands.
-- Choosing another mobile loses the kept game. Start over clears all of it but the pencil marks.
+- Choosing another mobile loses your game. Start over clears all of it but the pencil marks.
 - Each open tab goes on with its own game, and the browser keeps the one that last had a throw, a
   tip-out, a hint or a change of marks. A reload of any tab opens that one. A tab that ends its game
   doesn't erase one that another tab has played since.
@@ -88,8 +88,9 @@ Decided here, where the brief is silent:
   even if another tab's game stands just the same. A reloaded tab is the same tab, and a duplicate
   isn't. In any other tab they leave the kept game whole, so marks that outlast Start over there aren't
   kept until the next move.
-- That holds even if the game's tab has been closed or put to sleep: the game stays kept until the next
-  move in any tab. One that was kept before tabs were told apart can be cleared by any that opens on it.
+- A tab that has been closed or put to sleep counts as still open, so its game stays kept until a move
+  in some tab replaces or ends it. A game from before tabs were told apart has no tab, and any that
+  opens on it can clear it.
 - A kept game is ignored if it can't be read, if it's over, or if its weights, marks or throws don't fit
   its mobile. If the browser won't store a game, play goes on with no notice, and a reload doesn't go
   back to an earlier position of it.
@@ -192,13 +193,13 @@ mobile again, and putting the rebuilt game and its marks on the page.
   handlers also rely on Stet's experimental model of a page.
 - The page's game is one `Attempt`, in a var that only play.stet can change. That each control makes
   the right move on it, and that play.stet never puts an older one back, is only tested.
-- That a win is recorded, and that progress.stet applies the proved rules to the newest saved value,
-  is only tested. So is that a damaged entry costs only its own stars, and that a tab saves its wins
-  again when another has overwritten them. Stars can still be lost if the saved text isn't JSON at
-  all, or if a tab is closed at the moment that it's overwritten.
+- That a win is recorded as its last throw is let go, and that progress.stet applies the proved rules
+  to the newest saved value, is only tested. So is that a damaged entry costs only its own stars, and
+  that a tab saves its wins again when another has overwritten them. Stars can still be lost if the
+  saved text isn't JSON at all, or if a tab is closed at the moment that it's overwritten.
 - What several tabs or a full browser do to a kept game is only tested, for two tabs against a model.
   A browser that's killed can lose its last minute of saves. A tab that has crashed, or that the browser
-  has unloaded, comes back as a new one.
+  has unloaded, may come back as a new one.
 - That no spoiled text stops the page from opening is only tested.
 - Surprises of different sizes can share a title, and so a saved best. Nothing shows a surprise's best.
 - That a hint calls a right weight too soon only at a dead end is only tested.
