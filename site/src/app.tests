@@ -189,3 +189,28 @@ test "the floor runs unbroken from the seal down to the tray, and the sums stay 
     expect floor.y.is_near(stage.y + stage.height, 0.1)
   }
 }
+
+// Where a part of the page is, from another.
+fn place(tab: BrowserTab, part: Str, from: Str) -> Str {
+  (box, other) = (tab.bounding_box(css(part)), tab.bounding_box(css(from)))
+  if box.y > other.y + other.height - 0.1 { return "below" }
+  if box.x > other.x + other.width - 0.1 { "beside" } else { "over" }
+}
+
+test "each layout begins and ends at its own pixel" {
+  tab = open_after(12)
+  for (width, height) in [(560, 480), (960, 480)] {
+    tab.resize(width, height)
+    expect place(tab, ".tray", ".stage") == "beside"
+  }
+
+  for (width, height) in [(861, 800), (961, 480), (960, 481)] {
+    tab.resize(width, height)
+    expect (place(tab, ".tray", ".stage"), place(tab, ".ledger", ".stage")) == ("below", "beside")
+  }
+
+  for (width, height) in [(860, 800), (559, 480), (560, 481)] {
+    tab.resize(width, height)
+    expect (place(tab, ".tray", ".stage"), place(tab, ".ledger", ".tray")) == ("below", "below")
+  }
+}

@@ -42,6 +42,22 @@ test "pressing an empty cup pencils the held weight on it, or rubs it out" {
   expect tab.texts(css(".mark text")) == ["3"] and throws_left(tab) == "8"
 }
 
+fn description(tab: BrowserTab, cup: Str) -> Text? {
+  tab.attribute("Cup {cup}", "aria-description")
+}
+
+test "a screen reader is told of each cup's shelter, pencil mark and weight" {
+  tab = open_after(2)
+  expect description(tab, "A") == "Empty and sheltered."
+  tab.click("Weight 5")
+  tab.press_in("Cup A", "enter")
+  expect description(tab, "A") == "Empty and sheltered, with 5 penciled on it."
+  lob_weight(tab, 6, 569, 469)
+  expect description(tab, "A") == "Empty and open, with 5 penciled on it."
+  expect description(tab, "B") == "Holds the 6. Press to tip it out."
+  expect description(tab, "C") == "Empty and open."
+}
+
 test "pointing at an empty cup shows how the mobile would hang" {
   tab = open_game()
   tab.hover("Cup B")

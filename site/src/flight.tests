@@ -62,6 +62,15 @@ test "a weight that has rattled off First Pair's A doesn't fall through it" {
   expect flight.landing == :missed and not flight.path.any(at => is_inside(at, mouth))
 }
 
+test "at its fifth knock on First Pair's A, a weight leaps to the right and comes down clear" {
+  (y, comes_down_at) = each((287.0, 520.0), (288.0, 523.0), (291.0, 536.0))
+  flight = Course.through(exhibits[0].rig, [0, 0]).throw(Vector { x: 390.0, y })
+  expect flight.knocks.size == 5 and flight.knockout?.step == flight.knocks[4]
+  (leap, end) = (flight.path[flight.knocks[4]..], flight.path[flight.path.size - 1])
+  expect leap[1].x > leap[0].x and leap[1].y < leap[0].y
+  expect end.x.round() == comes_down_at and end.y >= room.floor - room.weight_radius
+}
+
 test "a weight that hits an arm is knocked clear, and touches nothing else" {
   flight = course([0, 0, 0]).throw(Vector { x: 550.0, y: 60.0 })
   expect flight.landing == :missed and flight.knocks.size == 1

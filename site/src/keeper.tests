@@ -242,6 +242,17 @@ test "a winning throw earns its stars, whatever happens before it lands" {
   expect total(tab) == "3 of 36 stars"
 }
 
+test "a newcomer who reloads as each weight is let go still wins, and the hint still counts" {
+  tab = open_after(0)
+  tab.click("Hint")
+  for peak in [into_a, then_into_b] {
+    let_go(tab, peak)
+    tab.reload()
+  }
+
+  expect title(tab) == "Small Family" and total(tab) == "2 of 36 stars"
+}
+
 // Each throw is caught or missed at random. With no reload, the next follows as soon as it has
 // landed, and so may have to wait for the swing.
 test "each throw that's let go costs exactly one, wherever the reloads fall" {
@@ -458,6 +469,32 @@ test "a last throw ends the kept game, even in a tab that has only opened on it"
   let_go(second, then_into_b)
   second.reload()
   expect title(second) == "Small Family"
+}
+
+test "rubbing out the only mark ends the kept game, even in a tab that has only opened on it" {
+  first = open_after(12)
+  choose(first, "Monsoon")
+  pencil(first, 6, "A")
+  second = another_tab()
+  expect (title(second), marks(second)) == ("Monsoon", "6A")
+  pencil(second, 6, "A")
+  expect marks(second) == ""
+  first.reload()
+  expect (title(first), cups(first), throws_left(first)) == ("Helping Hand", "A B C D", "11")
+}
+
+test "a closed tab's game outlasts Start over in a new tab, until a move replaces it" {
+  closed = open_after(12)
+  lob(closed, into_c)
+  closed.close()
+  tab = another_tab()
+  tab.click("Start over")
+  tab.reload()
+  expect (cups(tab), throws_left(tab)) == ("A B 2C D", "10")
+  tab.click("Start over")
+  lob(tab, under_helping_hand)
+  tab.reload()
+  expect (cups(tab), throws_left(tab)) == ("A B C D", "10")
 }
 
 test "of two games that stand alike, the earlier one's tab doesn't erase the later" {

@@ -28,6 +28,18 @@ test "a hint points out a weight in the wrong cup" {
   expect not tab.is_visible("Throw")
 }
 
+test "with both weights in the wrong cups, the hints point out one and then the other" {
+  tab = open_after(0)
+  lob_weight(tab, 6, 395, 205)
+  lob_weight(tab, 3, 510, 260)
+  tab.click("Hint")
+  expect news(tab)
+    == "The 6 doesn't belong in cup A. Tip it out. It isn't level yet. Tap a cup to tip it out."
+  tab.click("Cup A")
+  tab.click("Hint")
+  expect news(tab) == "The 3 doesn't belong in cup B. Tip it out."
+}
+
 test "a hint's aim is dropped when the mobile moves" {
   tab = open_game()
   follow_hint(tab)
