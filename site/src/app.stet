@@ -18,7 +18,7 @@ import ./stage { Stage }
 // Every handler, action and task has just one way to throw, to begin again and to get a hint.
 claim never uses attempt.Attempt.launch except [play.throw]
 claim never uses attempt.Attempt.land except [play.throw]
-claim never uses attempt.Attempt.new except [play.begin, play.first_attempt]
+claim never uses attempt.Attempt.new except [play.replace_attempt, play.first_attempt]
 claim never uses attempt.Attempt.resume except [keeper.resume]
 claim never uses route.hint_for except [attempt.Attempt.take_hint]
 claim never uses shortest.find_way except [attempt.Attempt.take_hint]
@@ -27,8 +27,9 @@ claim never uses shortest.find_way except [attempt.Attempt.take_hint]
 claim never uses Storage.set except [
   progress.save_wins,
   sound.toggle,
-  keeper.keep,
-  keeper.set_aside,
+  keeper.keep_move,
+  keeper.store_own_stamp,
+  keeper.erase_stamp,
 ]
 
 view Page() {

@@ -32,7 +32,7 @@ var penciled = keeper.resumed?.kept.marks else List.filled(@game.loads.size, 0)
 var cup_in_view: Size? = none
 
 // No change to the game or its marks is left unsaved.
-tested claim keeper.own?.stamped(none)
+tested claim keeper.own_bookmark
   == if welcome.is_showing { none } else { Bookmark.of(@current, @penciled) }
 
 pub live held = @current.held()
@@ -52,11 +52,9 @@ fn first_attempt() -> Attempt {
   keeper.resumed?.attempt else Attempt(progress.first_unsolved())
 }
 
-// The seal's own game is never kept, and wins nobody any stars.
-fn keep() {
-  if welcome.is_showing { return }
-  if @current.settled().outcome() == :won { progress.record(@current) }
-  keeper.keep(Bookmark.of(@current, @penciled))
+// What there is to keep. The seal's own game is never kept.
+fn bookmark() -> Bookmark? {
+  if welcome.is_showing { none } else { Bookmark.of(@current, @penciled) }
 }
 
 fn forecast_in_view() -> plan.Forecast? {
@@ -69,18 +67,18 @@ fn forecast_in_view() -> plan.Forecast? {
 // Choosing the mobile that's already here goes back to its game, unless that's over.
 pub fn choose(next: Exhibit) {
   welcome.dismiss()
-  if next != @exhibit { start(next) } else if @game.outcome() != :playing { start_over() }
+  if next != @exhibit { change_mobile(next) } else if @game.outcome() != :playing { start_over() }
 }
 
-pub fn start(next: Exhibit) {
+pub fn change_mobile(next: Exhibit) {
   @penciled = List.filled(next.rig.mobile.cup_count(), 0)
-  begin(next)
+  replace_attempt(next)
 }
 
 // The pencil marks are kept, since the sums haven't changed.
-pub fn start_over() { begin(@exhibit) }
+pub fn start_over() { replace_attempt(@exhibit) }
 
-fn begin(next: Exhibit) {
+fn replace_attempt(next: Exhibit) {
   throw.stop()
   motion.reset()
   aim.cancel()
@@ -88,7 +86,7 @@ fn begin(next: Exhibit) {
   @cup_in_view = none
   @last_miss = []
   @news = words.how_to_aim
-  if not welcome.is_showing { keeper.begin(Bookmark.of(@current, @penciled)) }
+  keeper.keep_new_game(bookmark())
 }
 
 pub fn say(sentence: Str) { @news = sentence }
@@ -108,12 +106,12 @@ pub fn press_cup(cup: Size) {
     @penciled = plan.toggle_mark(@penciled, cup, weight)
   }
 
-  keep()
+  keeper.keep_move(bookmark())
 }
 
 pub fn ask_for_hint() {
   hint = @current.take_hint() else return
-  keep()
+  keeper.keep_move(bookmark())
   @news = words.hint(hint, @game.loads)
   @cup_in_view = none
   if hint is :toss(toss) {
@@ -136,7 +134,8 @@ fn play_out(peak: Vector) {
   flight = @current.launch(peak) else return
 
   // The page may be reloaded or closed at any moment from here on.
-  keep()
+  record_any_win()
+  keeper.keep_move(bookmark())
   @last_miss = []
   @cup_in_view = none
 
@@ -159,6 +158,11 @@ fn play_out(peak: Vector) {
   sound.chime(weight)
   swing()
   if @game.outcome() == :won { celebrate() }
+}
+
+// The seal's own game wins nobody any stars.
+fn record_any_win() {
+  if not welcome.is_showing and @current.settled().outcome() == :won { progress.record(@current) }
 }
 
 fn celebrate() {

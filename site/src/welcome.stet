@@ -16,7 +16,7 @@ task perform {
   run while @is_showing
 
   loop {
-    play.start(showpiece)
+    play.change_mobile(showpiece)
     if motion.prefers_stillness() { return }
     route = find_route(showpiece.rig, play.game.loads) else panic("the showpiece is fair")
     for toss in route {
