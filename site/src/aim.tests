@@ -1,13 +1,13 @@
 import test_tabs { BrowserTab, css, wait }
 import ./helpers {
-  at_nothing, cups, drag_to, into_a, lob, news, open_after, open_game, point_to, throws_left,
-  top_arm_dip, tray, wall,
+  at_nothing, cups, drag_to, into_a, let_go, lob, news, open_after, open_with_sound, point_to,
+  throws_left, top_arm_dip, tray, wall,
 }
 
 with test_tabs
 
 test "a catch moves the weight from the tray to the cup, and that end goes down" {
-  tab = open_game()
+  tab = open_with_sound()
   expect (tray(tab), cups(tab), throws_left(tab)) == ("3 6", "A B", "8")
   expect top_arm_dip(tab) == 0.0
   lob(tab, into_a)
@@ -19,14 +19,14 @@ test "a catch moves the weight from the tray to the cup, and that end goes down"
 }
 
 test "the weight that's picked is the one that's thrown" {
-  tab = open_game()
+  tab = open_with_sound()
   tab.click("Weight 6")
   lob(tab, into_a)
   expect (tray(tab), cups(tab)) == ("3", "6A B")
 }
 
 test "a missed weight returns to the tray, costs one throw and leaves its trail" {
-  tab = open_game()
+  tab = open_with_sound()
   lob(tab, at_nothing)
   expect (tray(tab), cups(tab), throws_left(tab)) == ("3 6", "A B", "7")
   expect news(tab) == "Missed. The 3 is back in the tray."
@@ -36,7 +36,7 @@ test "a missed weight returns to the tray, costs one throw and leaves its trail"
 }
 
 test "a click, or a drag that's brought back to the floor, throws nothing" {
-  tab = open_game()
+  tab = open_with_sound()
   point_to(tab, into_a)
   tab.pointer_down()
   tab.pointer_up()
@@ -50,7 +50,7 @@ test "a click, or a drag that's brought back to the floor, throws nothing" {
 }
 
 test "the guide warns of a lob that's blocked on its way up" {
-  tab = open_game()
+  tab = open_with_sound()
   drag_to(tab, into_a)
   expect tab.count(css(".blocked")) == 0
   point_to(tab, Vector { x: 250.0, y: 200.0 })
@@ -66,9 +66,8 @@ test "the guide marks a bounce off a sheltered cup, where the weight will touch 
 }
 
 test "while a weight is in the air, it can't be swapped and no other can be thrown" {
-  tab = open_game()
-  drag_to(tab, into_a)
-  tab.pointer_up()
+  tab = open_with_sound()
+  let_go(tab, into_a)
   wait(300ms)
   expect tray(tab) == "6"
   tab.click("Weight 6")
@@ -77,7 +76,7 @@ test "while a weight is in the air, it can't be swapped and no other can be thro
 }
 
 test "a finger aims above itself, and a touch that's interrupted throws nothing" {
-  tab = open_game()
+  tab = open_with_sound()
   scale = tab.bounding_box(wall()).width / 900.0
   for is_interrupted in [true, false] {
     tab.finger_down(wall(), 450.0 * scale, 740.0 * scale)

@@ -1,5 +1,5 @@
 import test_tabs { BrowserTab, css, open_tab }
-import ./helpers { at_nothing, follow_hint, lob, news, open_after }
+import ./helpers { at_nothing, choose_mobile, follow_hint, lob, news, open_after, title }
 import ./vector { Vector }
 
 with test_tabs
@@ -7,7 +7,7 @@ with test_tabs
 test "Play opens the first mobile, with its cups and distances" {
   tab = open_tab("/")
   tab.click("Play")
-  expect tab.texts(css("h2")) == ["First Pair"]
+  expect title(tab) == "First Pair"
   expect tab.texts(css(".letter")) == ["A", "B"]
   expect tab.texts(css(".distance")) == ["2", "1"]
 
@@ -127,10 +127,7 @@ test "on any phone that's held sideways, each scene is all in view, with nothing
   tab.set_frame_rate(10)
   tab.store(:local, "sound", "false")
   tab.visit("/")
-  if scene != :welcome {
-    tab.click("Mobiles")
-    tab.click(scene.title)
-  }
+  if scene != :welcome { choose_mobile(tab, scene.title) }
 
   match scene {
     :welcome => expect tab.is_visible("Play")

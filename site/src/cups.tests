@@ -1,19 +1,19 @@
 import test_tabs { BrowserTab, css, wait }
 import ./helpers {
-  at_nothing, cups, drag_to, follow_hint, into_a, lend_a_hand, lob, lob_weight, news, open_after,
-  open_game, point_to, then_into_b, throws_left, top_arm_dip, tray,
+  at_nothing, cups, follow_hint, held, into_a, lend_a_hand, let_go, lob, lob_weight, news,
+  open_after, open_with_sound, pencil, point_to, then_into_b, throws_left, top_arm_dip, tray,
 }
 import ./vector { Vector }
 
 with test_tabs
 
 test "pressing a full cup tips it out for free, and a second press only pencils" {
-  tab = open_game()
+  tab = open_with_sound()
   tab.click("Weight 6")
   lob(tab, into_a)
   tab.click("Cup A")
   expect news(tab) == "You tipped the 6 out of cup A, and back into the tray."
-  expect tab.texts(css(".slot[aria-pressed=true]")) == ["6"]
+  expect held(tab) == "6"
   tab.click("Cup A")
   wait(2s)
   expect (tray(tab), cups(tab), throws_left(tab)) == ("3 6", "A B", "7")
@@ -21,10 +21,9 @@ test "pressing a full cup tips it out for free, and a second press only pencils"
 }
 
 test "a cup can't be tipped out from under a weight that's in the air" {
-  tab = open_game()
+  tab = open_with_sound()
   lob(tab, into_a)
-  drag_to(tab, then_into_b)
-  tab.pointer_up()
+  let_go(tab, then_into_b)
   wait(200ms)
   tab.click("Cup A")
   wait(3s)
@@ -32,10 +31,9 @@ test "a cup can't be tipped out from under a weight that's in the air" {
 }
 
 test "pressing an empty cup pencils the held weight on it, or rubs it out" {
-  tab = open_game()
+  tab = open_with_sound()
   tab.click("Cup A")
-  tab.click("Weight 6")
-  tab.press_in("Cup B", "enter")
+  pencil(tab, 6, "B")
   expect tab.texts(css(".mark text")) == ["3", "6"]
   expect tab.attribute("Cup B", "aria-description") == "Empty and open, with 6 penciled on it."
   tab.click("Cup B")
@@ -49,8 +47,7 @@ fn description(tab: BrowserTab, cup: Str) -> Text? {
 test "a screen reader is told of each cup's shelter, pencil mark and weight" {
   tab = open_after(2)
   expect description(tab, "A") == "Empty and sheltered."
-  tab.click("Weight 5")
-  tab.press_in("Cup A", "enter")
+  pencil(tab, 5, "A")
   expect description(tab, "A") == "Empty and sheltered, with 5 penciled on it."
   lob_weight(tab, 6, 569, 469)
   expect description(tab, "A") == "Empty and open, with 5 penciled on it."
@@ -59,7 +56,7 @@ test "a screen reader is told of each cup's shelter, pencil mark and weight" {
 }
 
 test "pointing at an empty cup shows how the mobile would hang" {
-  tab = open_game()
+  tab = open_with_sound()
   tab.hover("Cup B")
   expect news(tab) == "The 3 in cup B would open or shelter no other cup."
   expect tab.count(css(".ghost-mobile")) == 1
@@ -68,7 +65,7 @@ test "pointing at an empty cup shows how the mobile would hang" {
 }
 
 test "a drag that ends over an empty cup is told of its miss, and can then ask for a forecast" {
-  tab = open_game()
+  tab = open_with_sound()
   lob(tab, Vector { x: 330.0, y: 290.0 })
   expect news(tab) == "Missed. The 3 is back in the tray."
   tab.hover(css("h1"))
@@ -138,8 +135,7 @@ test "there's no forecast during a throw, or once the game is over" {
     for _ in 0..6 { lob(tab, at_nothing) }
   }
 
-  drag_to(tab, if is_won { then_into_b } else { at_nothing })
-  tab.pointer_up()
+  let_go(tab, if is_won { then_into_b } else { at_nothing })
   wait(200ms)
   tab.hover("Cup A")
   expect tab.count(css(".ghost-mobile")) == 0 and not news(tab).contains("Tipping")
@@ -154,8 +150,7 @@ test "there's no forecast during a throw, or once the game is over" {
 test "a catch's news is shown, though the pointer rests on a cup or a cup swings under it" {
   tab = open_after(0)
   tab.set_reduced_motion(each(false, true))
-  drag_to(tab, into_a)
-  tab.pointer_up()
+  let_go(tab, into_a)
   wait(200ms)
   if each(true, false) { tab.hover("Cup A") } else { point_to(tab, Vector { x: 348.0, y: 380.0 }) }
   wait(4s)

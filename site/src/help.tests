@@ -1,11 +1,11 @@
 import test_tabs { css, wait }
-import ./helpers { cups, drag_to, open_game, throws_left }
+import ./helpers { cups, drag_to, open_with_sound, throws_left }
 import ./vector { Vector }
 
 with test_tabs
 
 test "doing as the demonstration says makes a catch, and it then goes away" {
-  tab = open_game()
+  tab = open_with_sound()
   expect tab.attribute(css(".demonstration"), "transform") == "translate(375.4 241.3)"
   drag_to(tab, Vector { x: 375.4, y: 241.3 })
   expect tab.count(css(".demonstration")) == 1
@@ -15,7 +15,7 @@ test "doing as the demonstration says makes a catch, and it then goes away" {
 }
 
 test "the game's keys do nothing while the help is open" {
-  tab = open_game()
+  tab = open_with_sound()
   tab.click("Hint")
   tab.click("How to play")
   expect tab.has_text(css("dialog"), "You have 6 throws to spare.")
@@ -26,14 +26,14 @@ test "the game's keys do nothing while the help is open" {
 }
 
 test "the help says that hitting an arm is a miss, and that a sheltered cup catches nothing" {
-  tab = open_game()
+  tab = open_with_sound()
   tab.click("How to play")
   expect tab.has_text(css("dialog"), "Hitting an arm is a miss")
   expect tab.has_text(css("dialog"), "wears an umbrella is sheltered, and catches nothing")
 }
 
 test "the help explains counterweights, par and a tip-out's forecast" {
-  tab = open_game()
+  tab = open_with_sound()
   tab.click("How to play")
   for words in [
     "Throw in a weight just to swing the mobile",

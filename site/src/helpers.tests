@@ -1,5 +1,5 @@
 // Steps and questions that the page tests share.
-import test_tabs { BrowserTab, css, wait }
+import test_tabs { BrowserTab, becomes_true, css, wait }
 import ./gallery { tour }
 import ./vector { Vector }
 
@@ -7,6 +7,50 @@ import ./vector { Vector }
 pub const into_a = Vector { x: 375.0, y: 241.0 }
 pub const then_into_b = Vector { x: 523.0, y: 250.0 }
 pub const at_nothing = Vector { x: 600.0, y: 520.0 }
+
+// Lobs for a fresh Helping Hand.
+pub const into_c = Vector { x: 555.0, y: 370.0 }
+pub const under_helping_hand = Vector { x: 640.0, y: 540.0 }
+
+// Opens the page on whatever the browser has stored, and presses nothing.
+pub fn another_tab() -> BrowserTab {
+  tab = test_tabs.open_tab("/")
+  tab.set_frame_rate(10)
+  tab
+}
+
+// Opens a game as someone who has won a star on each of the first `solved` mobiles, and has turned
+// the sound off. Start a test with this, unless it needs `open_with_sound`.
+pub fn open_after(solved: Int) -> BrowserTab {
+  tab = open_with_sound()
+  stars = tour[..solved].map(exhibit => "\"{exhibit.title}\":1").join(",")
+  tab.store(:local, "progress", "\{\"stars\":\{{stars}}}")
+  tab.store(:local, "sound", "false")
+  tab.reload()
+  if solved == 0 { tab.click("Play") }
+  tab
+}
+
+// Opens First Pair as on a first visit, with nothing stored, and so with the sound on. It's for a
+// test that should play the sounds too, or that needs empty storage. The first note moves the test
+// to a real browser, which is much slower than the simulated one.
+pub fn open_with_sound() -> BrowserTab {
+  tab = another_tab()
+  tab.click("Play")
+  tab
+}
+
+// Presses this button in Mobiles, and waits for its mobile to be hung.
+pub fn choose_mobile(tab: BrowserTab, button: Str) {
+  tab.click("Mobiles")
+  tab.click(button)
+  expect becomes_true(10s, () => tab.count(css("dialog")) == 0)
+}
+
+pub fn pencil(tab: BrowserTab, weight: Int, cup: Str) {
+  tab.click("Weight {weight}")
+  tab.press_in("Cup {cup}", "enter")
+}
 
 pub fn wall() -> Text { css(".aiming-area") }
 
@@ -33,25 +77,25 @@ pub fn lob(tab: BrowserTab, peak: Vector) {
   wait(4s)
 }
 
-pub fn open_game() -> BrowserTab {
-  tab = test_tabs.open_tab("/")
-  tab.set_frame_rate(10)
-  tab.click("Play")
-  tab
-}
+// The placard's title. If a dialog is open, its headings follow.
+pub fn title(tab: BrowserTab) -> Text { tab.texts(css(".placard h2, dialog h2")).join(", ") }
 
 pub fn news(tab: BrowserTab) -> Text { tab.texts(css(".news")).join("") }
 pub fn throws_left(tab: BrowserTab) -> Text { tab.texts(css(".throws strong")).join("") }
 pub fn tray(tab: BrowserTab) -> Text { tab.texts(css(".slot:enabled")).join(" ") }
+pub fn held(tab: BrowserTab) -> Text { tab.texts(css(".slot[aria-pressed=true]")).join(" ") }
 
 // Each cup's weight and letter, as in "3A B".
 pub fn cups(tab: BrowserTab) -> Text {
-  tab.texts(css(".cup .weight text, .cup .letter"))
-    .join("")
-    .replace("A", "A ")
-    .replace("B", "B ")
-    .replace("C", "C ")
-    .trim()
+  pieces = tab.texts(css(".cup .weight text, .cup .letter"))
+  pieces.map(piece => if piece.to_int() is none { "{piece} " } else { piece }).join("").trim()
+}
+
+// Each pencil mark and its cup's letter, as in "4A 2C".
+pub fn marks(tab: BrowserTab) -> Text {
+  letters = tab.texts(css(".cup:has(.mark) .letter"))
+  numbers = tab.texts(css(".mark text"))
+  List.filled_by(numbers.size, i => numbers[i] + letters[i]).join(" ")
 }
 
 // How far the top arm's right end is below its left.
@@ -67,19 +111,6 @@ fn height(tab: BrowserTab, target: Str, name: Str) -> F64 {
 pub fn win_first_mobile(tab: BrowserTab) {
   lob(tab, into_a)
   lob(tab, then_into_b)
-}
-
-// Opens the page as someone who has won a star on each of the first `solved` mobiles.
-pub fn open_after(solved: Int) -> BrowserTab {
-  tab = open_game()
-  stars = tour[..solved].map(exhibit => "\"{exhibit.title}\":1").join(",")
-  tab.store(:local, "progress", "\{\"stars\":\{{stars}}}")
-
-  // Sound needs a real browser, which is much slower than the simulated one.
-  tab.store(:local, "sound", "false")
-  tab.reload()
-  if solved == 0 { tab.click("Play") }
-  tab
 }
 
 pub fn lob_weight(tab: BrowserTab, weight: Int, x: Int, y: Int) {

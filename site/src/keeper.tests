@@ -1,25 +1,15 @@
 import clock { FakeClock }
 import random
-import test_tabs { BrowserTab, becomes_true, css, open_tab, role, wait }
+import test_tabs { BrowserTab, becomes_true, css, role, wait }
 import ./helpers {
-  at_nothing, cups, follow_hint, into_a, let_go, lob, lob_weight, news, open_after, then_into_b,
-  throws_left, tray,
+  another_tab, at_nothing, choose_mobile, cups, follow_hint, held, into_a, into_c, let_go, lob,
+  lob_weight, marks, news, open_after, pencil, then_into_b, throws_left, title, tray,
+  under_helping_hand,
 }
-import ./vector { Vector }
 
 with test_tabs
 
 const carrying_on = "Carrying on where you left off."
-
-fn title(tab: BrowserTab) -> Text { tab.texts(css(".placard h2")).join("") }
-fn held(tab: BrowserTab) -> Text { tab.texts(css(".slot[aria-pressed=true]")).join(" ") }
-
-// Each pencil mark and its cup's letter, as in "4A 2C".
-fn marks(tab: BrowserTab) -> Text {
-  letters = tab.texts(css(".cup:has(.mark) .letter"))
-  numbers = tab.texts(css(".mark text"))
-  List.filled_by(numbers.size, i => numbers[i] + letters[i]).join(" ")
-}
 
 // Where the ends of every arm are drawn.
 fn arms(tab: BrowserTab) -> List<Text?> {
@@ -30,17 +20,6 @@ fn arms(tab: BrowserTab) -> List<Text?> {
   }
 
   ends
-}
-
-fn pencil(tab: BrowserTab, weight: Int, cup: Str) {
-  tab.click("Weight {weight}")
-  tab.press_in("Cup {cup}", "enter")
-}
-
-fn choose(tab: BrowserTab, button: Str) {
-  tab.click("Mobiles")
-  tab.click(button)
-  expect becomes_true(10s, () => tab.count(css("dialog")) == 0)
 }
 
 // A miss, the 2 in C, and the 4 penciled on A.
@@ -91,8 +70,7 @@ test "a game is played to its end through reloads, and is then no longer kept" {
 
 test "the seal's game is never kept, and a newcomer's own skips the welcome" {
   set_time_limit(120s)
-  tab = open_tab("/")
-  tab.set_frame_rate(10)
+  tab = another_tab()
   expect becomes_true(20s, () => tab.count(css(".cup .weight")) == 2)
   expect tab.stored_keys(:local).is_empty()
   tab.reload()
@@ -115,7 +93,7 @@ test "a newcomer who has lost is welcomed again" {
 
 test "a pencil mark keeps a game through Start over, but not once another mobile is chosen" {
   tab = open_after(1)
-  choose(tab, "Monsoon")
+  choose_mobile(tab, "Monsoon")
   pencil(tab, 6, "A")
   tab.reload()
   expect (title(tab), marks(tab), throws_left(tab)) == ("Monsoon", "6A", "12")
@@ -124,16 +102,16 @@ test "a pencil mark keeps a game through Start over, but not once another mobile
   tab.click("Start over")
   tab.reload()
   expect (title(tab), marks(tab), throws_left(tab)) == ("Monsoon", "6A", "12")
-  choose(tab, "After You")
+  choose_mobile(tab, "After You")
   tab.reload()
   expect title(tab) == "Small Family"
-  choose(tab, "Monsoon")
+  choose_mobile(tab, "Monsoon")
   expect marks(tab) == ""
 }
 
 test "a game whose only mark has been rubbed out isn't kept" {
   tab = open_after(1)
-  choose(tab, "Monsoon")
+  choose_mobile(tab, "Monsoon")
   for _ in 0..2 { pencil(tab, 6, "A") }
   tab.reload()
   expect title(tab) == "Small Family"
@@ -180,9 +158,6 @@ test "each miss costs its throw, though the page is reloaded as the weight hops 
     expect tab.is_visible("Play")
   }
 }
-
-const into_c = Vector { x: 555.0, y: 370.0 }
-const under_helping_hand = Vector { x: 640.0, y: 540.0 }
 
 test "a weight that's on its way into a cup is there after a reload" {
   tab = open_after(12)
@@ -235,7 +210,7 @@ test "a winning throw earns its stars, whatever happens before it lands" {
       wait(4s)
       expect (title(tab), cups(tab), throws_left(tab)) == ("First Pair", "A B", "8")
     }
-    :choose_another => choose(tab, "Monsoon")
+    :choose_another => choose_mobile(tab, "Monsoon")
     :nothing => expect becomes_true(3s, () => tab.is_visible("Perfectly level"))
   }
 
@@ -297,18 +272,17 @@ test "a daily is kept after its day, and its stars go under its own date"
     with Clock = FakeClock { ms: ninth_of_january } {
   set_time_limit(120s)
   tab = open_after(1)
-  choose(tab, "Today's mobile")
+  choose_mobile(tab, "Today's mobile")
   lob(tab, at_nothing)
   shape = arms(tab)
   tab.close()
   wait(24h)
 
-  later = open_tab("/")
-  later.set_frame_rate(10)
+  later = another_tab()
   expect (title(later), throws_left(later)) == ("Daily, 2027-01-09", "10") and arms(later) == shape
   for _ in 0..5 { follow_hint(later) }
   expect later.stored(:local, "progress") == `{"stars":{"First Pair":1,"Daily, 2027-01-09":1}}`
-  choose(later, "Today's mobile")
+  choose_mobile(later, "Today's mobile")
   expect title(later) == "Daily, 2027-01-10"
 }
 
@@ -316,7 +290,7 @@ test "a daily's caption is as true three days later as on its own day"
     with Clock = FakeClock { ms: ninth_of_january } {
   set_time_limit(120s)
   tab = open_after(1)
-  choose(tab, "Today's mobile")
+  choose_mobile(tab, "Today's mobile")
   lob(tab, at_nothing)
   caption = tab.texts(css(".placard p"))
   tab.close()
@@ -330,17 +304,17 @@ test "a daily's caption is as true three days later as on its own day"
 
 test "choosing today's mobile after a reload goes back to its game" {
   tab = open_after(1)
-  choose(tab, "Today's mobile")
+  choose_mobile(tab, "Today's mobile")
   lob(tab, at_nothing)
   tab.reload()
-  choose(tab, "Today's mobile")
+  choose_mobile(tab, "Today's mobile")
   expect throws_left(tab) == "10"
 }
 
 test "a surprise comes back with its title and its shape" {
   set_time_limit(120s)
   tab = open_after(1)
-  choose(tab, "Large surprise")
+  choose_mobile(tab, "Large surprise")
   lob(tab, at_nothing)
   (name, shape, weights) = (title(tab), arms(tab), tray(tab))
   expect name.starts_with("Untitled No.") and tab.count(css(".cup")) == 6
@@ -348,16 +322,10 @@ test "a surprise comes back with its title and its shape" {
   expect (title(tab), tray(tab), throws_left(tab)) == (name, weights, "11") and arms(tab) == shape
 }
 
-fn another_tab() -> BrowserTab {
-  tab = open_tab("/")
-  tab.set_frame_rate(10)
-  tab
-}
-
 test "each tab goes on with its own game, and a new one opens on whichever was played last" {
   set_time_limit(120s)
   (first, second) = (open_after(12), another_tab())
-  choose(first, "After You")
+  choose_mobile(first, "After You")
   lob_weight(first, 4, 525, 321)
   lob_weight(second, 2, 555, 370)
   expect (title(first), cups(first), throws_left(first)) == ("After You", "A B 4C", "8")
@@ -372,7 +340,7 @@ test "each tab goes on with its own game, and a new one opens on whichever was p
 
 test "when two tabs throw at once, the later throw's game is kept whole, whichever lands last" {
   (first, second) = (open_after(12), another_tab())
-  choose(first, "After You")
+  choose_mobile(first, "After You")
   for tab in [first, second] { tab.click("Hint") }
   for tab in [first, second] { tab.click("Throw") }
 
@@ -394,7 +362,7 @@ test "a tab that ends or leaves its game doesn't erase one that another has play
   follow_hint(first)
   first.click("Hint")
   second = another_tab()
-  choose(second, "Monsoon")
+  choose_mobile(second, "Monsoon")
   pencil(second, 6, "A")
   match Ending.all[each(0..Ending.all.size)] {
     :win => {
@@ -402,7 +370,7 @@ test "a tab that ends or leaves its game doesn't erase one that another has play
       expect becomes_true(4s, () => first.is_visible("Perfectly level"))
     }
     :start_over => first.click("Start over")
-    :choose_another => choose(first, "Shy Red")
+    :choose_another => choose_mobile(first, "Shy Red")
   }
 
   second.reload()
@@ -411,7 +379,7 @@ test "a tab that ends or leaves its game doesn't erase one that another has play
 
 // The two ways to leave a game.
 fn leave(tab: BrowserTab, starts_over: Bool) {
-  if starts_over { tab.click("Start over") } else { choose(tab, "Monsoon") }
+  if starts_over { tab.click("Start over") } else { choose_mobile(tab, "Monsoon") }
 }
 
 // A browser's Duplicate gives the new tab a copy of what the old one has stored for itself.
@@ -473,7 +441,7 @@ test "a last throw ends the kept game, even in a tab that has only opened on it"
 
 test "rubbing out the only mark ends the kept game, even in a tab that has only opened on it" {
   first = open_after(12)
-  choose(first, "Monsoon")
+  choose_mobile(first, "Monsoon")
   pencil(first, 6, "A")
   second = another_tab()
   expect (title(second), marks(second)) == ("Monsoon", "6A")
@@ -548,7 +516,7 @@ test "whatever two tabs do, only the one that last moved in the kept game can cl
       }
       :choose_another => {
         other = if player.game.title == "First Pair" { "Small Family" } else { "First Pair" }
-        choose(player.tab, other)
+        choose_mobile(player.tab, other)
         player.game = Standing { title: other }
       }
       :reload => player.tab.reload()
@@ -603,7 +571,7 @@ test "a game that was kept with no stamp is picked up, and can be cleared" {
   tab.store(:local, "game", kept_text)
   tab.reload()
   expect (cups(tab), marks(tab), throws_left(tab)) == ("A B 2C D", "4A", "9")
-  choose(tab, "Monsoon")
+  choose_mobile(tab, "Monsoon")
   tab.reload()
   expect (cups(tab), marks(tab), throws_left(tab)) == ("A B C D", "", "11")
 }

@@ -1,12 +1,13 @@
 import test_tabs { css, wait }
 import ./helpers {
-  at_nothing, cups, drag_to, follow_hint, into_a, news, open_after, open_game, throws_left,
+  at_nothing, cups, drag_to, follow_hint, held, into_a, news, open_after, open_with_sound,
+  throws_left,
 }
 
 with test_tabs
 
 test "a weight can be picked, aimed and thrown by the keys alone" {
-  tab = open_game()
+  tab = open_with_sound()
   tab.press("6")
 
   // The aim starts at (453, 405), and this takes it to (378, 255).
@@ -23,7 +24,7 @@ test "a weight can be picked, aimed and thrown by the keys alone" {
 }
 
 test "after a miss the aim stays, to be adjusted" {
-  tab = open_game()
+  tab = open_with_sound()
   tab.press("down")
   tab.press("t")
   tab.press("t")
@@ -32,15 +33,15 @@ test "after a miss the aim stays, to be adjusted" {
 }
 
 test "a number that isn't in the tray is ignored, and so is a throw with no aim" {
-  tab = open_game()
+  tab = open_with_sound()
   tab.press("9")
   tab.press("t")
   wait(4s)
-  expect tab.texts(css(".slot[aria-pressed=true]")) == ["3"] and throws_left(tab) == "8"
+  expect held(tab) == "3" and throws_left(tab) == "8"
 }
 
 test "Escape calls off a drag" {
-  tab = open_game()
+  tab = open_with_sound()
   drag_to(tab, into_a)
   tab.press("escape")
   tab.pointer_up()
@@ -49,13 +50,13 @@ test "Escape calls off a drag" {
 }
 
 test "H gives a hint" {
-  tab = open_game()
+  tab = open_with_sound()
   tab.press("h")
   expect news(tab) == "The 3 goes in cup A next. It's aimed for you."
 }
 
 test "a hint that's asked for in the middle of a drag is aimed, as it says" {
-  tab = open_game()
+  tab = open_with_sound()
   drag_to(tab, at_nothing)
   tab.press("h")
   expect news(tab) == "The 3 goes in cup A next. It's aimed for you."
@@ -118,7 +119,7 @@ test "a miss doesn't pull the focus back to Throw from where the player has put 
   wait(4s)
   tab.press("enter")
   wait(4s)
-  expect throws_left(tab) == "7" and tab.texts(css(".slot[aria-pressed=true]")) == ["6"]
+  expect throws_left(tab) == "7" and held(tab) == "6"
 }
 
 test "wherever the focus is put during a throw, it's still there when the weight has landed" {

@@ -1,10 +1,10 @@
 import test_tabs { css }
-import ./helpers { into_a, lob, open_game, then_into_b }
+import ./helpers { into_a, lob, open_with_sound, then_into_b }
 
 with test_tabs
 
 test "the ledger follows each catch, and marks an arm only once it holds level" {
-  tab = open_game()
+  tab = open_with_sound()
   expect tab.texts(css(".real")) == ["0 × 2 = 0 = 0 × 1 = 0"]
   expect tab.count(css(".balanced")) == 0
   lob(tab, into_a)
@@ -16,7 +16,7 @@ test "the ledger follows each catch, and marks an arm only once it holds level" 
 }
 
 test "pencil marks are added up once they complete an arm, apart from the real sums" {
-  tab = open_game()
+  tab = open_with_sound()
   tab.click("Cup B")
   expect tab.count(css(".penciled")) == 0
   tab.click("Weight 6")
@@ -26,7 +26,7 @@ test "pencil marks are added up once they complete an arm, apart from the real s
 }
 
 test "a penciled sum counts the weights that are really there too" {
-  tab = open_game()
+  tab = open_with_sound()
   lob(tab, into_a)
   tab.click("Cup B")
   expect tab.texts(css(".penciled")) == ["In pencil: 3 × 2 = 6 = 6 × 1 = 6"]

@@ -1,6 +1,7 @@
 import test_tabs { BrowserTab, becomes_true, css, wait }
 import ./helpers {
-  cups, finish_helping_hand, follow_hint, lend_a_hand, open_after, open_game, throws_left, tray,
+  choose_mobile, cups, finish_helping_hand, follow_hint, lend_a_hand, open_after, open_with_sound,
+  pencil, throws_left, title, tray,
 }
 
 with test_tabs
@@ -13,7 +14,7 @@ test "the lobby shows the stars that have been won, and opens any mobile" {
   expect tab.attribute("Shy Red", "aria-description") == "3 cups, 2 of 3 stars"
   expect tab.count(css(".exhibit .earned")) == 4
   tab.click("Constellation")
-  expect tab.texts(css("h2")) == ["Constellation"]
+  expect title(tab) == "Constellation"
   expect (tray(tab), throws_left(tab)) == ("1 2 3 4 5 8 9", "13")
 }
 
@@ -24,18 +25,16 @@ test "changing to a smaller mobile in the middle of a throw leaves nothing behin
   tab.click("Hint")
   tab.click("Throw")
   wait(200ms)
-  tab.click("Mobiles")
-  tab.click("First Pair")
+  choose_mobile(tab, "First Pair")
   wait(4s)
   expect (tray(tab), cups(tab), throws_left(tab)) == ("3 6", "A B", "8")
   expect tab.count(css(".mark")) == 0
 }
 
 test "today's mobile can be won, and its stars are kept" {
-  tab = open_game()
-  tab.click("Mobiles")
-  tab.click("Today's mobile")
-  expect becomes_true(10s, () => tab.count(css(".cup")) == 5)
+  tab = open_with_sound()
+  choose_mobile(tab, "Today's mobile")
+  expect tab.count(css(".cup")) == 5
   for _ in 0..5 { follow_hint(tab) }
   tab.click("More mobiles")
   expect tab.count(css(".orders .earned")) == 2
@@ -53,35 +52,33 @@ test "the page builds the pinned mobile for the player's own date, in any langua
   tab.set_time_zone(zone)
   tab.set_language(language)
   tab.visit("/")
-  tab.click("Mobiles")
-  tab.click("Today's mobile")
-  expect becomes_true(10s, () => tab.texts(css("h2")) == ["Daily, {date}"])
+  choose_mobile(tab, "Today's mobile")
+  expect title(tab) == "Daily, {date}"
   expect (tray(tab), tab.texts(css(".distance")).join(" ")) == (weights, distances)
   expect tab.attribute(css(".stage > .weight"), "transform") == "translate({seal} 655.0)"
 }
 
 test "a surprise has the size that was asked for, and can be won" {
-  tab = open_game()
-  tab.click("Mobiles")
-  tab.click("Small surprise")
-  expect becomes_true(10s, () => tab.count(css(".cup")) == 4)
+  tab = open_with_sound()
+  choose_mobile(tab, "Small surprise")
+  expect tab.count(css(".cup")) == 4
   expect not tab.is_visible("The collection")
   for _ in 0..4 { follow_hint(tab) }
   expect tab.is_visible("Perfectly level") and tab.count(css(".earned")) == 2
 }
 
 test "closing the lobby calls off an order" {
-  tab = open_game()
+  tab = open_with_sound()
   tab.click("Mobiles")
   tab.click("Large surprise")
   expect tab.is_visible("Bending the wire…")
   tab.click("Close")
   wait(10s)
-  expect tab.texts(css("h2")) == ["First Pair"]
+  expect title(tab) == "First Pair"
 }
 
 test "saved progress that can't be read is treated as none" {
-  tab = open_game()
+  tab = open_with_sound()
   tab.store(:local, "progress", `{"stars":{"First Pair":99}}`)
   tab.reload()
   tab.click("Mobiles")
@@ -90,11 +87,9 @@ test "saved progress that can't be read is treated as none" {
 
 test "choosing the mobile that's being played goes back to its game" {
   tab = open_after(1)
-  tab.click("Weight 4")
-  tab.press_in("Cup C", "enter")
+  pencil(tab, 4, "C")
   follow_hint(tab)
-  tab.click("Mobiles")
-  tab.click("Small Family")
+  choose_mobile(tab, "Small Family")
   expect (cups(tab), throws_left(tab)) == ("1A B C", "8")
   expect tab.texts(css(".mark text")) == ["4"]
 }
@@ -120,9 +115,7 @@ test "a visit to a dialog that picks no other mobile leaves the game and its mar
   set_time_limit(120s)
   tab = open_after(1)
   own_button = each("Two by Two", "Today's mobile")
-  tab.click("Mobiles")
-  tab.click(own_button)
-  expect becomes_true(10s, () => tab.count(css("dialog")) == 0)
+  choose_mobile(tab, own_button)
   follow_hint(tab)
   tab.press_in("Cup D", "enter")
   tab.click("Hint")
@@ -138,8 +131,7 @@ test "choosing the mobile that's just been won starts it again, and keeps the ma
   tab = open_after(0)
   tab.press_in("Cup A", "enter")
   for _ in 0..2 { follow_hint(tab) }
-  tab.click("Mobiles")
-  tab.click("First Pair")
+  choose_mobile(tab, "First Pair")
   expect (cups(tab), throws_left(tab)) == ("A B", "8") and tab.texts(css(".mark text")) == ["3"]
 }
 
@@ -158,7 +150,7 @@ test "a lobby that's left open past midnight offers the new day's mobile" {
   wait(61m)
   tab.click("Today's mobile")
   expect becomes_true(10s, () => tab.count(css("dialog")) == 0)
-  expect tab.texts(css("h2")) == ["Daily, 2027-03-02"]
+  expect title(tab) == "Daily, 2027-03-02"
 }
 
 test "the day's mobile and its stars go by the date now, whenever the lobby was opened" {
@@ -173,11 +165,11 @@ test "the day's mobile and its stars go by the date now, whenever the lobby was 
   (date, stars) = if before + after < 60 { ("2027-03-01", 3) } else { ("2027-03-02", 0) }
   expect tab.count(css(".orders .earned")) == stars
   tab.click("Today's mobile")
-  expect becomes_true(10s, () => tab.texts(css("h2")) == ["Daily, {date}"])
+  expect becomes_true(10s, () => title(tab) == "Daily, {date}")
 }
 
 test "the counterweights are listed between the twelve and Made to order, and all are open" {
-  tab = open_game()
+  tab = open_with_sound()
   tab.click("Mobiles")
   expect tab.texts(css("dialog h2")) == ["The collection", "Counterweights", "Made to order"]
   expect tab.texts(css("header + .cards ~ .cards .title")) == [
@@ -192,20 +184,20 @@ test "the counterweights are listed between the twelve and Made to order, and al
 test "someone who has solved the twelve goes on to the counterweights, which have their own total" {
   set_time_limit(120s)
   tab = open_after(12)
-  expect tab.texts(css("h2")) == ["Helping Hand"]
+  expect title(tab) == "Helping Hand"
   lend_a_hand(tab)
   finish_helping_hand(tab)
   expect tab.count(css(".earned")) == 3
   tab.click("Next mobile")
-  expect tab.texts(css("h2")) == ["Stand-In"]
+  expect title(tab) == "Stand-In"
   tab.reload()
-  expect tab.texts(css("h2")) == ["Stand-In"]
+  expect title(tab) == "Stand-In"
   tab.click("Mobiles")
   expect tab.texts(css(".total")) == ["12 of 36 stars", "3 of 24 stars"]
   expect tab.attribute("Helping Hand", "aria-description") == "4 cups, 3 of 3 stars"
 }
 
 test "a returning player opens on the first unsolved of all twenty, or else on First Pair" {
-  (solved, title) = each((11, "Constellation"), (19, "Two Helpers"), (20, "First Pair"))
-  expect open_after(solved).texts(css("h2")) == [title]
+  (solved, opens_on) = each((11, "Constellation"), (19, "Two Helpers"), (20, "First Pair"))
+  expect title(open_after(solved)) == opens_on
 }

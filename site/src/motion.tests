@@ -2,7 +2,7 @@ import test_tabs { css, wait }
 import ./flight { Course, as_seen, is_inside }
 import ./gallery { exhibits }
 import ./helpers {
-  at_nothing, cups, drag_to, follow_hint, into_a, looks, news, open_after, open_game, sighting,
+  at_nothing, cups, follow_hint, into_a, let_go, looks, news, open_after, open_with_sound, sighting,
   throws_left, watch_lob,
 }
 
@@ -11,7 +11,7 @@ with test_tabs
 const at_the_arm = Vector { x: 360.0, y: 70.0 }
 
 test "a weight that hits an arm fades and is told apart, and other lobs stay solid" {
-  tab = open_game()
+  tab = open_with_sound()
   expect looks(watch_lob(tab, at_the_arm)) == "solid faded" and not sighting(tab).is_faded
   expect news(tab) == "Missed. The 3 hit an arm, and is back in the tray."
   expect (cups(tab), throws_left(tab)) == ("A B", "7")
@@ -87,9 +87,8 @@ test "a weight that rattles once too often is seen to come down outside its cup"
 }
 
 test "starting over while a weight is faded leaves the next one solid" {
-  tab = open_game()
-  drag_to(tab, at_the_arm)
-  tab.pointer_up()
+  tab = open_with_sound()
+  let_go(tab, at_the_arm)
   wait(1s)
   expect sighting(tab).is_faded
   tab.click("Start over")

@@ -2,8 +2,8 @@ import test_tabs { BrowserTab, css, wait }
 import ./vector { Vector }
 import ./gallery { exhibits }
 import ./helpers {
-  cups, drag_to, follow_hint, into_a, lob, lob_weight, news, open_after, open_game, then_into_b,
-  throws_left, tray,
+  cups, follow_hint, into_a, let_go, lob, lob_weight, news, open_after, open_with_sound,
+  then_into_b, throws_left, tray,
 }
 
 with test_tabs
@@ -20,7 +20,7 @@ test "following the hints wins every mobile in the collection, for two stars" {
 }
 
 test "a hint points out a weight in the wrong cup" {
-  tab = open_game()
+  tab = open_with_sound()
   tab.click("Weight 6")
   lob(tab, into_a)
   tab.click("Hint")
@@ -41,7 +41,7 @@ test "with both weights in the wrong cups, the hints point out one and then the 
 }
 
 test "a hint's aim is dropped when the mobile moves" {
-  tab = open_game()
+  tab = open_with_sound()
   follow_hint(tab)
   tab.click("Hint")
   expect tab.is_visible("Throw")
@@ -50,7 +50,7 @@ test "a hint's aim is dropped when the mobile moves" {
 }
 
 test "a throw waits for the mobile to stop swinging" {
-  tab = open_game()
+  tab = open_with_sound()
   tab.click("Hint")
   tab.click("Throw")
   expect test_tabs.becomes_true(3s, () => cups(tab) == "3A B")
@@ -115,9 +115,8 @@ test "a throw is charged once, to its own weight, whatever is pressed while it w
 }
 
 test "a hint that's asked for during a throw isn't given, and costs no star" {
-  tab = open_game()
-  drag_to(tab, into_a)
-  tab.pointer_up()
+  tab = open_with_sound()
+  let_go(tab, into_a)
   wait(200ms)
   tab.click("Hint")
   wait(4s)

@@ -1,7 +1,7 @@
 import random
-import test_tabs { BrowserTab, css, open_tab }
+import test_tabs { BrowserTab, css }
 import ./gallery { exhibits }
-import ./helpers { follow_hint, open_after }
+import ./helpers { another_tab, choose_mobile, follow_hint, open_after }
 
 with test_tabs
 
@@ -22,10 +22,8 @@ test "a win raises only its own mobile's stars, and lowers none that another tab
 
 test "two tabs that win at the same time both keep their stars" {
   first = open_after(1)
-  second = open_tab("/")
-  second.set_frame_rate(10)
-  second.click("Mobiles")
-  second.click("Shy Red")
+  second = another_tab()
+  choose_mobile(second, "Shy Red")
   for _ in 0..3 {
     second.click("Hint")
     second.click("Throw")

@@ -1,14 +1,14 @@
 import test_tabs { BrowserTab, css, wait }
 import ./helpers {
-  at_nothing, cups, drag_to, finish_helping_hand, into_a, lob, lob_weight, news, open_after,
-  open_game, then_into_b, throws_left, top_arm_dip, tray, win_first_mobile,
+  at_nothing, cups, finish_helping_hand, into_a, let_go, lob, lob_weight, news, open_after,
+  open_with_sound, then_into_b, throws_left, title, top_arm_dip, tray, win_first_mobile,
 }
 import ./vector { Vector }
 
 with test_tabs
 
 test "a clean win earns three stars, hangs level and leads to the next mobile" {
-  tab = open_game()
+  tab = open_with_sound()
   win_first_mobile(tab)
   expect tab.is_visible("Perfectly level") and tab.count(css(".earned")) == 3
   expect news(tab) == "You won in 2 throws, wasted none, and took no hint."
@@ -16,12 +16,12 @@ test "a clean win earns three stars, hangs level and leads to the next mobile" {
   tab.click("Cup A")
   expect cups(tab) == "3A 6B"
   tab.click("Next mobile")
-  expect tab.texts(css("h2")) == ["Small Family"]
+  expect title(tab) == "Small Family"
   expect (tray(tab), cups(tab), throws_left(tab)) == ("1 2 4", "A B C", "9")
 }
 
 test "a worse win doesn't replace a better one, and a reload goes on to the next mobile" {
-  tab = open_game()
+  tab = open_with_sound()
   win_first_mobile(tab)
   tab.click("Play again")
   lob(tab, at_nothing)
@@ -30,11 +30,11 @@ test "a worse win doesn't replace a better one, and a reload goes on to the next
   expect tab.count(css(".earned")) == 2
   expect tab.stored(:local, "progress") == `{"stars":{"First Pair":3}}`
   tab.reload()
-  expect tab.texts(css("h2")) == ["Small Family"]
+  expect title(tab) == "Small Family"
 }
 
 test "a full mobile that isn't level isn't won, and says what to do" {
-  tab = open_game()
+  tab = open_with_sound()
   tab.click("Weight 6")
   win_first_mobile(tab)
   expect cups(tab) == "6A 3B" and not tab.is_visible("Perfectly level")
@@ -71,7 +71,7 @@ test "a full mobile that isn't level can be put right with two throws" {
 }
 
 test "running out of throws ends the game, after a warning" {
-  tab = open_game()
+  tab = open_with_sound()
   for _ in 0..6 { lob(tab, at_nothing) }
   expect news(tab) == "Missed. The 3 is back in the tray."
   lob(tab, at_nothing)
@@ -85,11 +85,10 @@ test "running out of throws ends the game, after a warning" {
 }
 
 test "starting over in the middle of a throw drops it, and keeps the pencil marks" {
-  tab = open_game()
+  tab = open_with_sound()
   tab.click("Cup A")
   lob(tab, into_a)
-  drag_to(tab, then_into_b)
-  tab.pointer_up()
+  let_go(tab, then_into_b)
   wait(300ms)
   tab.click("Start over")
   wait(4s)
@@ -140,7 +139,7 @@ test "After You can't be won out of order, and can once a cup has been tipped ou
 }
 
 test "each attempt is judged by itself, after starting over, even with a reload" {
-  tab = open_game()
+  tab = open_with_sound()
   tab.click("Hint")
   lob(tab, at_nothing)
   lob(tab, into_a)
@@ -157,7 +156,7 @@ test "each attempt is judged by itself, after starting over, even with a reload"
 }
 
 test "a solved mobile turns once, and comes back to where it was" {
-  tab = open_game()
+  tab = open_with_sound()
   at_rest = tab.attribute(css(".rod"), "x1")
   win_first_mobile(tab)
   expect tab.attribute(css(".rod"), "x1") != at_rest
@@ -166,7 +165,7 @@ test "a solved mobile turns once, and comes back to where it was" {
 }
 
 test "for someone who prefers less motion, the mobile neither swings nor turns" {
-  tab = open_game()
+  tab = open_with_sound()
   tab.set_reduced_motion(true)
   at_rest = tab.attribute(css(".rod"), "x1")
   win_first_mobile(tab)
