@@ -12,6 +12,9 @@ pub const at_nothing = Vector { x: 600.0, y: 520.0 }
 pub const into_c = Vector { x: 555.0, y: 370.0 }
 pub const under_helping_hand = Vector { x: 640.0, y: 540.0 }
 
+// 09:00 UTC on 9 January 2027.
+pub const ninth_of_january = 1_799_485_200_000
+
 // Opens the page on whatever the browser has stored, and presses nothing.
 pub fn another_tab() -> BrowserTab {
   tab = test_tabs.open_tab("/")
@@ -116,6 +119,15 @@ pub fn win_first_mobile(tab: BrowserTab) {
 pub fn lob_weight(tab: BrowserTab, weight: Int, x: Int, y: Int) {
   tab.click("Weight {weight}")
   lob(tab, Vector { x: F64(x), y: F64(y) })
+}
+
+// Opens Helping Hand, and leaves it with a miss, the 2 in C, and the 4 penciled on A.
+pub fn begin_helping_hand() -> BrowserTab {
+  tab = open_after(12)
+  lob_weight(tab, 2, 640, 540)
+  lob_weight(tab, 2, 555, 370)
+  pencil(tab, 4, "A")
+  tab
 }
 
 // On Helping Hand, this leaves the 4 in A, the 3 in D, and the 2 in C as a counterweight.

@@ -1,7 +1,8 @@
+import clock { FakeClock }
 import test_tabs { BrowserTab, becomes_true, css, wait }
 import ./helpers {
-  choose_mobile, cups, finish_helping_hand, follow_hint, lend_a_hand, open_after, open_with_sound,
-  pencil, throws_left, title, tray,
+  another_tab, at_nothing, choose_mobile, cups, finish_helping_hand, follow_hint, lend_a_hand, lob,
+  ninth_of_january, open_after, open_with_sound, pencil, throws_left, title, tray,
 }
 
 with test_tabs
@@ -166,6 +167,22 @@ test "the day's mobile and its stars go by the date now, whenever the lobby was 
   expect tab.count(css(".orders .earned")) == stars
   tab.click("Today's mobile")
   expect becomes_true(10s, () => title(tab) == "Daily, {date}")
+}
+
+test "a daily's caption is as true three days later as on its own day"
+    with Clock = FakeClock { ms: ninth_of_january } {
+  set_time_limit(120s)
+  tab = open_after(1)
+  choose_mobile(tab, "Today's mobile")
+  lob(tab, at_nothing)
+  caption = tab.texts(css(".placard p"))
+  tab.close()
+  wait(72h)
+
+  later = another_tab()
+  expect (title(later), throws_left(later)) == ("Daily, 2027-01-09", "10")
+  expect later.texts(css(".placard p")) == ["One for each day, and the same for everyone."]
+  expect later.texts(css(".placard p")) == caption
 }
 
 test "the counterweights are listed between the twelve and Made to order, and all are open" {
