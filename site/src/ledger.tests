@@ -1,5 +1,5 @@
 import test_tabs { css }
-import ./helpers { into_a, lob, open_with_sound, then_into_b }
+import ./helpers { cups, follow_hint, into_a, lob, open_after, open_with_sound, then_into_b }
 
 with test_tabs
 
@@ -13,6 +13,15 @@ test "the ledger follows each catch, and marks an arm only once it holds level" 
   lob(tab, then_into_b)
   expect tab.texts(css(".real")) == ["3 × 2 = 6 = 6 × 1 = 6"]
   expect tab.count(css("li.balanced")) == 1 and tab.count(css(".arm.balanced")) == 1
+}
+
+test "the ledger reads right on a mobile of several arms" {
+  tab = open_after(1)
+  for _ in 0..2 { follow_hint(tab) }
+  expect cups(tab) == "1A 2B C"
+  expect tab.texts(css(".real")) == ["3 × 4 = 12 > 0 × 3 = 0", "1 × 2 = 2 = 2 × 1 = 2"]
+  expect tab.texts(css(".ledger .chips")) == ["A B", "C", "A", "B"]
+  expect tab.texts(css(".arm.balanced .distance")) == ["2", "1"]
 }
 
 test "pencil marks are added up once they complete an arm, apart from the real sums" {

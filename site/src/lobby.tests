@@ -78,14 +78,6 @@ test "closing the lobby calls off an order" {
   expect title(tab) == "First Pair"
 }
 
-test "saved progress that can't be read is treated as none" {
-  tab = open_with_sound()
-  tab.store(:local, "progress", `{"stars":{"First Pair":99}}`)
-  tab.reload()
-  tab.click("Mobiles")
-  expect tab.texts(css(".total")) == ["0 of 36 stars", "0 of 24 stars"]
-}
-
 test "choosing the mobile that's being played goes back to its game" {
   tab = open_after(1)
   pencil(tab, 4, "C")

@@ -124,15 +124,6 @@ test "a hint that's asked for during a throw isn't given, and costs no star" {
   expect news(tab) == "You won in 2 throws, wasted none, and took no hint."
 }
 
-test "the ledger reads right on a mobile of several arms" {
-  tab = open_after(1)
-  for _ in 0..2 { follow_hint(tab) }
-  expect cups(tab) == "1A 2B C"
-  expect tab.texts(css(".real")) == ["3 × 4 = 12 > 0 × 3 = 0", "1 × 2 = 2 = 2 × 1 = 2"]
-  expect tab.texts(css(".ledger .chips")) == ["A B", "C", "A", "B"]
-  expect tab.texts(css(".arm.balanced .distance")) == ["2", "1"]
-}
-
 test "clicking and typing at random breaks nothing" {
   set_time_limit(120s)
   tab = open_after(3)

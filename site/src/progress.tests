@@ -1,7 +1,7 @@
 import random
 import test_tabs { BrowserTab, css }
 import ./gallery { exhibits }
-import ./helpers { another_tab, choose_mobile, follow_hint, open_after }
+import ./helpers { another_tab, choose_mobile, follow_hint, open_after, open_with_sound }
 
 with test_tabs
 
@@ -34,6 +34,14 @@ test "two tabs that win at the same time both keep their stars" {
     tab.click("Mobiles")
     expect tab.texts(css(".total")) == ["5 of 36 stars", "0 of 24 stars"]
   }
+}
+
+test "saved progress that can't be read is treated as none" {
+  tab = open_with_sound()
+  tab.store(:local, "progress", `{"stars":{"First Pair":99}}`)
+  tab.reload()
+  tab.click("Mobiles")
+  expect tab.texts(css(".total")) == ["0 of 36 stars", "0 of 24 stars"]
 }
 
 test "one damaged entry in the saved progress doesn't cost the other stars" {

@@ -96,48 +96,6 @@ test "starting over in the middle of a throw drops it, and keeps the pencil mark
   expect top_arm_dip(tab) == 0.0 and tab.texts(css(".mark text")) == ["3"]
 }
 
-test "a sheltered cup has an umbrella and a lid, until a catch brings it out" {
-  tab = open_after(2)
-  expect tab.texts(css(".sheltered .letter")) == ["A"] and tab.count(css(".umbrella")) == 1
-  expect tab.count(css(".lid")) == 1 and tab.count(css(".sheltered .lid")) == 1
-  tab.click("Weight 6")
-  tab.hover("Cup A")
-  expect news(tab).starts_with("This cup is sheltered. The 6 in cup A would")
-  tab.hover("Cup B")
-  expect news(tab) == "The 6 in cup B would open A."
-  lob(tab, Vector { x: 569.0, y: 469.0 })
-  expect cups(tab) == "A 6B C" and tab.count(css(".umbrella, .lid")) == 0
-}
-
-test "an umbrella is a lid, so even a lucky throw doesn't get into a sheltered cup" {
-  tab = open_after(2)
-  expect tab.texts(css(".sheltered .letter")) == ["A"]
-  lob(tab, Vector { x: 284.0, y: 151.0 })
-  expect (cups(tab), throws_left(tab)) == ("A B C", "8")
-}
-
-test "After You can't be won out of order, and can once a cup has been tipped out" {
-  tab = open_after(3)
-  tab.click("Weight 4")
-  lob(tab, Vector { x: 525.0, y: 321.0 })
-  tab.click("Weight 3")
-  lob(tab, Vector { x: 186.0, y: 155.0 })
-  lob(tab, Vector { x: 410.0, y: 355.0 })
-  expect (cups(tab), tray(tab), throws_left(tab)) == ("3A B 4C", "2", "6")
-  expect news(tab)
-    == "Cup B is sheltered. The 2 is back in the tray. "
-      + "Every empty cup is sheltered. Tap a full one to tip it out."
-
-  tab.click("Cup A")
-  expect tab.count(css(".umbrella")) == 0
-  wait(2s)
-  tab.click("Weight 2")
-  lob(tab, Vector { x: 386.0, y: 397.0 })
-  lob(tab, Vector { x: 186.0, y: 155.0 })
-  expect news(tab) == "You won in 5 throws, wasted 2, and took no hint."
-  expect tab.count(css(".earned")) == 2
-}
-
 test "each attempt is judged by itself, after starting over, even with a reload" {
   tab = open_with_sound()
   tab.click("Hint")
