@@ -3,7 +3,9 @@
 
 A page test can't make the browser's own calls fail, so this serves the site with a script that does.
 """
-import http.server, json, os, pathlib, queue, shutil, signal, subprocess, sys, tempfile, threading
+import json, sys
+
+import chromium
 
 # The call that throws, and how many times it works first. Between them, they break each kind of call
 # and each part of a game. Its notes are a toss, two for a catch, the same again, and then the tune.
@@ -57,54 +59,14 @@ play().catch(String).then(async outcome => {
 })
 """
 
-site = pathlib.Path(os.environ["SITE"])
-outcomes = queue.Queue()
+page = (chromium.SITE / "index.html").read_text(encoding="utf-8")
+pages = {
+    "/": page.replace("<title>", '<script src="/driver.js"></script><title>'),
+    "/driver.js": f"const FAULTS = {json.dumps(FAULTS)}\n{DRIVER}",
+}
 
-
-class Handler(http.server.SimpleHTTPRequestHandler):
-    def __init__(self, *arguments):
-        super().__init__(*arguments, directory=site)
-
-    def do_GET(self):
-        if self.path == "/driver.js":
-            self.answer("text/javascript", f"const FAULTS = {json.dumps(FAULTS)}\n{DRIVER}")
-        elif self.path.startswith("/?"):
-            page = (site / "index.html").read_text(encoding="utf-8")
-            self.answer("text/html", page.replace("<title>", '<script src="/driver.js"></script><title>'))
-        else:
-            super().do_GET()
-
-    def do_POST(self):
-        outcomes.put(self.rfile.read(int(self.headers["Content-Length"])).decode())
-        self.answer("text/plain", "")
-
-    def answer(self, kind, text):
-        self.send_response(200)
-        self.send_header("Content-Type", f"{kind}; charset=utf-8")
-        self.end_headers()
-        self.wfile.write(text.encode())
-
-    def log_message(self, *_):
-        pass
-
-
-chromium = os.environ.get("CHROME_PATH") or shutil.which("chromium") or sys.exit("needs Chromium")
-server = http.server.ThreadingHTTPServer(("127.0.0.1", 0), Handler)
-threading.Thread(target=server.serve_forever, daemon=True).start()
-
-with tempfile.TemporaryDirectory(ignore_cleanup_errors=True) as profile:
-    address = f"http://127.0.0.1:{server.server_port}/?0"
-    browser = subprocess.Popen(
-        [chromium, "--headless", "--no-sandbox", "--remote-debugging-port=0", f"--user-data-dir={profile}", address],
-        stdout=subprocess.DEVNULL,
-        stderr=subprocess.DEVNULL,
-        start_new_session=True,
-    )
-    try:
-        results = [(fault, outcomes.get(timeout=90)) for fault in FAULTS]
-    finally:
-        os.killpg(browser.pid, signal.SIGKILL)
-        browser.wait()
+with chromium.visit(pages) as outcomes:
+    results = [(fault, outcomes.get(timeout=90)) for fault in FAULTS]
 
 failures = [(fault, outcome) for fault, outcome in results if outcome != '{"stars":{"First Pair":2}}']
 for (name, successes), outcome in failures:

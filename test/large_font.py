@@ -4,7 +4,9 @@
 A page test can't change the browser's font size, so this starts a Chromium for each size, and shows
 the site in a frame that's as large as each window.
 """
-import http.server, json, os, pathlib, queue, shutil, signal, subprocess, sys, tempfile, threading
+import json, sys
+
+import chromium
 
 FONT_SIZES = range(16, 25)
 WIDTHS = [320, 360, 390, 560, 600, 667, 860, 861, *range(870, 1330, 30), 1024, 1280, 1920]
@@ -88,60 +90,13 @@ async function look() {
 look().catch(error => [String(error)]).then(found => fetch("/faults", { method: "POST", body: JSON.stringify(found) }))
 """
 
-reports = queue.Queue()
-
-
-class Handler(http.server.SimpleHTTPRequestHandler):
-    def __init__(self, *arguments):
-        super().__init__(*arguments, directory=pathlib.Path(os.environ["SITE"]))
-
-    def do_GET(self):
-        if not self.path.startswith("/?"):
-            return super().do_GET()
-        settings = json.dumps([int(self.path[2:]), WINDOWS, GAMES])
-        script = f"const [FONT_SIZE, WINDOWS, GAMES] = {settings}\n{DRIVER}"
-        self.answer(f"<!doctype html><iframe></iframe><script>{script}</script>")
-
-    def do_POST(self):
-        reports.put(json.loads(self.rfile.read(int(self.headers["Content-Length"]))))
-        self.answer("")
-
-    def answer(self, page):
-        self.send_response(200)
-        self.send_header("Content-Type", "text/html; charset=utf-8")
-        self.end_headers()
-        self.wfile.write(page.encode())
-
-    def log_message(self, *_):
-        pass
-
 
 def faults_at(font_size):
-    with tempfile.TemporaryDirectory(ignore_cleanup_errors=True) as profile:
-        browser = subprocess.Popen(
-            [
-                chromium,
-                "--headless",
-                "--no-sandbox",
-                "--remote-debugging-port=0",
-                f"--blink-settings=defaultFontSize={font_size}",
-                f"--user-data-dir={profile}",
-                f"http://127.0.0.1:{server.server_port}/?{font_size}",
-            ],
-            stdout=subprocess.DEVNULL,
-            stderr=subprocess.DEVNULL,
-            start_new_session=True,
-        )
-        try:
-            return reports.get(timeout=120)
-        finally:
-            os.killpg(browser.pid, signal.SIGKILL)
-            browser.wait()
+    script = f"const [FONT_SIZE, WINDOWS, GAMES] = {json.dumps([font_size, WINDOWS, GAMES])}\n{DRIVER}"
+    pages = {"/": f"<!doctype html><iframe></iframe><script>{script}</script>"}
+    with chromium.visit(pages, [f"--blink-settings=defaultFontSize={font_size}"]) as reports:
+        return json.loads(reports.get(timeout=120))
 
-
-chromium = os.environ.get("CHROME_PATH") or shutil.which("chromium") or sys.exit("needs Chromium")
-server = http.server.ThreadingHTTPServer(("127.0.0.1", 0), Handler)
-threading.Thread(target=server.serve_forever, daemon=True).start()
 
 failures = [f"with a {size} px font, {fault}" for size in FONT_SIZES for fault in faults_at(size)]
 for failure in failures:
