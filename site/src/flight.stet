@@ -15,25 +15,6 @@ const springiness = 0.45
 // How near the middle of a weight comes to an arm or a cup before they touch.
 const touching = room.weight_radius
 
-// A weight that rattles more often than this falls off, so that none can stay perched on a rim.
-const most_rattles = 4
-
-// It then leaps off the rim, at one of these speeds and in one of these directions. A positive x is
-// away from the cup's middle.
-const leap_speeds = [300.0, 380.0, 460.0, 540.0, 620.0, 700.0]
-
-const leap_directions = [
-  Vector { x: 0.45, y: -0.9 },
-  Vector { x: 0.7, y: -0.7 },
-  Vector { x: -0.45, y: -0.9 },
-  Vector { x: -0.7, y: -0.7 },
-]
-
-// However gently a weight meets a lid, it springs up at this speed, and comes down this far from
-// the cup's middle, or more. So it's seen to bounce away, and not to sink through.
-const least_lid_speed = 260.0
-const least_lid_distance = room.cup_radius + 2.0 * touching
-
 // The player aims by choosing the top of the arc, which has to be within these limits.
 const highest_peak = room.weight_radius + 5.0
 const lowest_peak = room.throwing_line - 90.0
@@ -46,7 +27,7 @@ pub fn nearest_allowed(peak: Vector) -> Vector {
 type Obstacle =
   | arm(left: Vector, right: Vector)
   | top(left: Vector, right: Vector)
-  | bowl(mouth: Vector)
+  | bowl(mouth: Vector, is_empty: Bool)
   | knob(center: Vector)
 
 // A quick test that rules out most obstacles, since finding shelter takes thousands of flights.
@@ -57,7 +38,7 @@ fn Obstacle.is_near(self, position: Vector) -> Bool {
       left.x - touching < position.x < right.x + touching
         and min(left.y, right.y) - touching < position.y < max(left.y, right.y) + touching
     }
-    :bowl(center) | :knob(center) =>
+    :bowl(center, _) | :knob(center) =>
       (position.x - center.x).abs() < reach and (position.y - center.y).abs() < reach
   }
 }
@@ -66,8 +47,21 @@ fn Obstacle.nearest_point(self, to: Vector) -> Vector {
   match self {
     :arm(left, right) | :top(left, right) => to.nearest_between(left, right)
     :knob(center) => center.toward(to, room.weight_radius / center.distance_to(to))
-    :bowl(mouth) if to.y > mouth.y => mouth.toward(to, room.cup_radius / mouth.distance_to(to))
-    :bowl(mouth) => Vector { x: mouth.x + room.cup_radius.copysign(to.x - mouth.x), y: mouth.y }
+    :bowl(mouth, _) if to.y > mouth.y => mouth.toward(to, room.cup_radius / mouth.distance_to(to))
+    :bowl(mouth, _) => Vector { x: mouth.x + room.cup_radius.copysign(to.x - mouth.x), y: mouth.y }
+  }
+}
+
+// Where a weight touches something. If that's an empty cup's rim, `open_rim` is the cup's mouth.
+data Contact { part: Part, point: Vector, open_rim: Vector? = none }
+
+fn Obstacle.contact(self, position: Vector) -> Contact? {
+  point = @nearest_point(position)
+  if point.distance_to(position) >= touching { return none }
+  match self {
+    :arm(_, _) => Contact { part: :arm, point }
+    :bowl(mouth, true) if position.y <= mouth.y => Contact { part: :cup, point, open_rim: mouth }
+    :bowl(_, _) | :top(_, _) | :knob(_) => Contact { part: :cup, point }
   }
 }
 
@@ -89,7 +83,7 @@ pub fn Course.new(origin: Vector, pose: Pose, loads: [Int]) -> Course {
   var empty_cups = List<(Size, Vector)>()
   half_mouth = Vector { x: room.cup_radius }
   for i, cup in pose.cups {
-    obstacles.push(:bowl(cup.mouth))
+    obstacles.push(:bowl(cup.mouth, loads[i] == 0))
     if loads[i] == 0 {
       empty_cups.push((i, cup.mouth))
     } else {
@@ -115,23 +109,10 @@ fn Course.cup_entered(self, from: Vector, to: Vector) -> Size? {
   none
 }
 
-// The mouth of the empty cup whose rim this point is on, if any.
-fn Course.open_rim_at(self, point: Vector) -> Vector? {
-  for (_, mouth) in @empty_cups {
-    if point.y == mouth.y and (point.x - mouth.x).abs() < room.cup_radius + 1.0 { return mouth }
-  }
-
-  none
-}
-
-// What a weight at `position` is touching, if anything, and at what point.
-fn Course.contact(self, position: Vector) -> (Part, Vector)? {
+// What a weight at `position` is touching, if anything.
+fn Course.contact(self, position: Vector) -> Contact? {
   for obstacle in @obstacles {
-    if not obstacle.is_near(position) { continue }
-    point = obstacle.nearest_point(position)
-    if point.distance_to(position) < touching {
-      return (if obstacle is :arm(_, _) { :arm } else { :cup }, point)
-    }
+    if obstacle.is_near(position) and obstacle.contact(position) is some(found) { return found }
   }
 
   none
@@ -166,46 +147,15 @@ fn Body.bounce_off(edit self, point: Vector) {
   @velocity -= outward * (min(@velocity.dot(outward), 0.0) * (1.0 + springiness))
 }
 
-// The point of a lid that's nearest to `position`. A lid lies right across its cup's mouth.
-fn nearest_on_lid(mouth: Vector, position: Vector) -> Vector {
-  Vector { x: position.x.clamp(mouth.x - room.cup_radius, mouth.x + room.cup_radius), y: mouth.y }
-}
-
-fn Body.bounce_off_lid(edit self, mouth: Vector) {
-  @bounce_off(nearest_on_lid(mouth, @position))
-  @velocity.y = min(@velocity.y, -least_lid_speed)
-  seconds = -2.0 * @velocity.y / gravity
-  offset = @position.x + @velocity.x * seconds - mouth.x
-  if offset.abs() < least_lid_distance {
-    @velocity.x += (least_lid_distance.copysign(offset) - offset) / seconds
-  }
-}
-
 fn Body.is_on_floor(self) -> Bool { @position.y >= room.floor - room.weight_radius }
 
-// The gentlest leap from this cup's rim that comes down outside every empty cup, since its
-// neighbors may hang close. If there's none, the first at least clears this one.
-fn Course.leap_off(self, mouth: Vector, position: Vector) -> Vector {
-  outward = 1.0.copysign(position.x - mouth.x)
-  leaps = leap_speeds.flat_map(
-    speed => leap_directions.map(way => Vector { x: way.x * outward, y: way.y } * speed)
-  )
-  leaps.first_where(velocity => @falls_clear(Body { position, velocity })) else leaps[0]
-}
-
-// Whether a weight that's out of play reaches the floor without sinking into an empty cup.
-fn Course.falls_clear(self, start: Body) -> Bool {
-  reach = room.cup_radius + touching / 2.0
-  var body = start
+// Lets a weight that's out of play fall through everything, and adds each step to `path`.
+fn Body.fall_to_floor(self, edit path: List<Vector>) {
+  var body = self
   while not body.is_on_floor() {
     body.advance()
-    at = body.position
-    if @empty_cups.any(((_, mouth)) => at.y >= mouth.y and at.distance_to(mouth) < reach) {
-      return false
-    }
+    path.push(body.position)
   }
-
-  true
 }
 
 pub type Part = arm | cup | lid(cup: Size)
@@ -217,7 +167,7 @@ pub data Knockout { step: Size, by: Part }
 pub data Flight {
   path: List<Vector>,
   knocks: List<Size>,
-  landing: Landing = :missed,
+  landing: Landing,
   knockout: Knockout? = none,
 }
 
@@ -228,37 +178,81 @@ pub fn Flight.settles_in(self, cup: Size) -> Bool {
 
 // A weight can rattle in off the rim of an empty cup, and once it's inside, it stays. Anything else
 // that it hits knocks it clear of the mobile, since lucky rebounds would otherwise make nonsense of
-// a cup's shelter. This leaves the lids off, since it's how shelter is judged.
+// a cup's shelter. So does a fifth knock, even on a rim. This leaves the lids off, since it's how
+// shelter is judged.
 pub fn Course.throw(self, peak: Vector) -> Flight {
   claim if result.landing is :caught(cup) { @has_empty(cup) and result.knockout is none }
 
   var body = Body(@origin, nearest_allowed(peak))
-  var flight = Flight { path: [body.position], knocks: [] }
-  while flight.landing == :missed and not body.is_on_floor() {
+  var path: List<Vector> = [body.position], knocks = List<Size>(), knockout: Knockout? = none
+  while knockout is none and not body.is_on_floor() {
     from = body.position
     body.advance()
-    if flight.knockout is none {
-      if @contact(body.position) is some((part, point)) {
-        body.bounce_off(point)
-        flight.knocks.push(flight.path.size)
-        rim = @open_rim_at(point)
-        if rim is none or flight.knocks.size > most_rattles {
-          flight.knockout = Knockout { step: flight.path.size, by: part }
-          if rim is some(mouth) { body.velocity = @leap_off(mouth, body.position) }
-        }
-      }
-
-      // If it struck anything in this same step, that was on its way in.
-      if @cup_entered(from, body.position) is some(cup) {
-        flight.landing = :caught(cup)
-        flight.knockout = none
-      }
+    if @contact(body.position) is some(contact) {
+      knocks.push(path.size)
+      stays_in_play = @rebound(edit body, contact, knocks.size)
+      if not stays_in_play { knockout = Knockout { step: path.size, by: contact.part } }
     }
 
-    flight.path.push(body.position)
+    path.push(body.position)
+
+    // If it struck anything in this same step, that was on its way in.
+    if @cup_entered(from, body.position) is some(cup) {
+      return Flight { path, knocks, landing: :caught(cup) }
+    }
   }
 
-  flight
+  body.fall_to_floor(edit path)
+  Flight { path, knocks, landing: :missed, knockout }
+}
+
+// A weight that rattles more often than this leaps off, so that none can stay perched on a rim.
+const most_rattles = 4
+
+// Bounces a weight that has now had so many knocks, and returns whether it's still in play.
+fn Course.rebound(self, edit body: Body, contact: Contact, knocks: Int) -> Bool {
+  body.bounce_off(contact.point)
+  mouth = contact.open_rim else return false
+  if knocks <= most_rattles { return true }
+  body.velocity = @leap_off(mouth, body.position)
+  false
+}
+
+// A leap has one of these speeds and one of these directions. A positive x is away from the cup's
+// middle.
+const leap_speeds = [300.0, 380.0, 460.0, 540.0, 620.0, 700.0]
+
+const leap_directions = [
+  Vector { x: 0.45, y: -0.9 },
+  Vector { x: 0.7, y: -0.7 },
+  Vector { x: -0.45, y: -0.9 },
+  Vector { x: -0.7, y: -0.7 },
+]
+
+// The gentlest leap from this cup's rim that comes down outside every empty cup, since its
+// neighbors may hang close. If there's none, the first at least clears this one.
+fn Course.leap_off(self, mouth: Vector, position: Vector) -> Vector {
+  outward = 1.0.copysign(position.x - mouth.x)
+  leaps = leap_speeds.flat_map(
+    speed => leap_directions.map(way => Vector { x: way.x * outward, y: way.y } * speed)
+  )
+  leaps.first_where(velocity => @falls_clear(Body { position, velocity })) else leaps[0]
+}
+
+// How near the middle of a leaping weight may come to the outside of an empty bowl. Two cups can
+// hang too close for a whole weight to pass between them, so it may graze one. With its middle this
+// far out, it's still seen to fall outside.
+const grazing = touching / 2.0
+
+// Whether a weight that's out of play reaches the floor without sinking into an empty cup.
+fn Course.falls_clear(self, body: Body) -> Bool {
+  var path = List<Vector>()
+  body.fall_to_floor(edit path)
+  not @empty_cups.any(((_, mouth)) => path.any(at => sinks_into(mouth, at)))
+}
+
+fn sinks_into(mouth: Vector, position: Vector) -> Bool {
+  position.y >= mouth.y and position.distance_to(mouth) < room.cup_radius + grazing
 }
 
 // A throw as it's played. A lid turns away just the weights that its cup would have caught, so one
@@ -281,11 +275,27 @@ fn Course.turned_away(self, caught: Flight, cup: Size) -> Flight {
   body.bounce_off_lid(mouth)
 
   var path = caught.path[..step] + [body.position]
-  while not body.is_on_floor() {
-    body.advance()
-    path.push(body.position)
-  }
-
+  body.fall_to_floor(edit path)
   knocks = caught.knocks.filter(knock => knock < step) + [step]
   Flight { path, knocks, landing: :missed, knockout: Knockout { step, by: :lid(cup) } }
+}
+
+// The point of a lid that's nearest to `position`. A lid lies right across its cup's mouth.
+fn nearest_on_lid(mouth: Vector, position: Vector) -> Vector {
+  Vector { x: position.x.clamp(mouth.x - room.cup_radius, mouth.x + room.cup_radius), y: mouth.y }
+}
+
+// However gently a weight meets a lid, it springs up at this speed, and comes down this far from
+// the cup's middle, or more. So it's seen to bounce away, and not to sink through.
+const least_lid_speed = 260.0
+const least_lid_distance = room.cup_radius + 2.0 * touching
+
+fn Body.bounce_off_lid(edit self, mouth: Vector) {
+  @bounce_off(nearest_on_lid(mouth, @position))
+  @velocity.y = min(@velocity.y, -least_lid_speed)
+  seconds = -2.0 * @velocity.y / gravity
+  offset = @position.x + @velocity.x * seconds - mouth.x
+  if offset.abs() < least_lid_distance {
+    @velocity.x += (least_lid_distance.copysign(offset) - offset) / seconds
+  }
 }
