@@ -20,7 +20,7 @@ claim never uses attempt.Attempt.launch except [play.throw]
 claim never uses attempt.Attempt.land except [play.throw]
 claim never uses attempt.Attempt.new except [play.replace_attempt, play.first_attempt]
 claim never uses attempt.Attempt.resume except [keeper.resume]
-claim never uses route.hint_for except [attempt.Attempt.take_hint]
+claim never uses route.straight_hint except [attempt.Attempt.take_hint]
 claim never uses shortest.find_way except [attempt.Attempt.take_hint]
 
 // Nothing else writes to the browser's storage, where it could lower someone's stars.

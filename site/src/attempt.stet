@@ -3,7 +3,8 @@
 import ./flight { Flight }
 import ./gallery { Exhibit }
 import ./game { Game, Throw, is_position }
-import ./route { Hint }
+import ./hint { Hint, Move }
+import ./route
 import ./shelter
 import ./shortest
 import ./vector { Vector }
@@ -171,10 +172,10 @@ pub fn Attempt.tip_out(edit self, cup: Size) -> Int? {
 pub fn Attempt.take_hint(edit self) -> Hint? {
   claim (result is not none) == old @is_ready()
   claim if result is not none { @game.was_hinted } else { identical(self, old self) }
-  claim if result is some(:toss(toss)) { @held() == toss.weight }
+  claim if result?.move is some(:toss(toss)) { @held() == toss.weight }
 
   // A throw that's made just as the hint aims it is caught.
-  claim if result is some(:toss(toss)) {
+  claim if result?.move is some(:toss(toss)) {
     @is_ready()
       and shelter.flight_of(@exhibit.rig, @game.loads, toss.peak).landing == :caught(toss.cup)
   }
@@ -182,22 +183,22 @@ pub fn Attempt.take_hint(edit self) -> Hint? {
   // Where a counterweight is needed, it's the first move of a way to win in the fewest throws, and
   // it never calls a weight wrong.
   claim if result is some(given) and @exhibit.needs_counterweight() {
-    given is not (:wrong_cup(_) | :too_soon(_)) and any way: List<Hint> {
+    given.mistake is none and any way: List<Move> {
       way.first() is some(move)
-        and identical(move, given)
+        and identical(move, given.move)
         and shortest.is_shortest(way, @exhibit.rig, @game.loads)
     }
   }
 
   // Any other mobile has the hints that go by the answer alone.
   claim if result is not none and not @exhibit.needs_counterweight() {
-    identical(result, route.hint_for(@exhibit.rig, @game.loads))
+    identical(result, route.straight_hint(@exhibit.rig, @game.loads))
   }
 
   if not @is_ready() { return none }
   hint = next_step(@exhibit, @game.loads) else panic("a fair mobile always has a next step")
   @game.note_hint()
-  if hint is :toss(toss) {
+  if hint.move is :toss(toss) {
     prove @game.tray.has(toss.weight) by { game.each_weight_is_in_one_place(@game) }
     @picked = toss.weight
   }
@@ -207,6 +208,7 @@ pub fn Attempt.take_hint(edit self) -> Hint? {
 
 // Tipping out is free, so no position needs more throws than par.
 fn next_step(exhibit: Exhibit, loads: [Int]) -> Hint? {
-  if not exhibit.needs_counterweight() { return route.hint_for(exhibit.rig, loads) }
-  shortest.find_way(exhibit.rig, loads, exhibit.par)?.first()
+  if not exhibit.needs_counterweight() { return route.straight_hint(exhibit.rig, loads) }
+  way = try shortest.find_way(exhibit.rig, loads, exhibit.par)
+  Hint { move: try way.first() }
 }

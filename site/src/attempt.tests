@@ -1,6 +1,6 @@
 import ./gallery { counterweights, exhibits }
 import ./helpers { at_nothing, into_a, then_into_b }
-import ./route { Toss }
+import ./hint { Toss }
 
 test "a throw is charged when it lands, and only then" {
   var attempt = Attempt(exhibits[0])
@@ -26,13 +26,13 @@ test "doing as the hints say wins each counterweight mobile in its par" {
   exhibit = counterweights[each(0..counterweights.size)]
   var attempt = Attempt(exhibit)
   while attempt.take_hint() is some(hint) {
-    match hint {
+    expect hint.mistake is none
+    match hint.move {
       :toss(toss) => {
         expect attempt.launch(toss.peak) is not none
         expect attempt.land() == Throw { weight: toss.weight, landing: :caught(toss.cup) }
       }
       :tip_out(cup) => expect attempt.tip_out(cup) is not none
-      :wrong_cup(_) | :too_soon(_) => panic("a counterweight is never called wrong")
     }
   }
 
@@ -45,5 +45,5 @@ test "there's still a hint when too few throws are left to follow it" {
     expect attempt.launch(at_nothing)?.landing == :missed and attempt.land() is not none
   }
 
-  expect attempt.take_hint() is some(:toss(Toss { weight: 2, cup: 2, is_for_now: true, .. }))
+  expect attempt.take_hint()?.move is some(:toss(Toss { weight: 2, cup: 2, is_for_now: true, .. }))
 }

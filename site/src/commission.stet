@@ -3,8 +3,9 @@ import json { Json }
 import time
 import ./fairness { fair_draft }
 import ./gallery { Exhibit }
+import ./mobile { with_load }
 import ./rig { Rig }
-import ./route { find_route, with_load }
+import ./route { find_route }
 import ./shelter { sheltered_cups }
 import ./workshop { CupCount }
 

@@ -2,7 +2,7 @@ import random
 import ./clearance { swings_freely }
 import ./fairness { is_fair }
 import ./rig { blueprint }
-import ./route { after_hint, after_throwing_route, find_route, hint_for }
+import ./route { after_hint, after_throwing_route, find_route, straight_hint }
 import ./shelter { sheltered_cups }
 
 test "every exhibit is fair, and its route wins three stars when it's really thrown" {
@@ -151,7 +151,7 @@ test "from any mess, doing as the hints say reaches the answer" {
   var loads = answer.map(weight => if rng.chance(0.6) { weight } else { 0 })
   if rng.chance(0.3) { rng.shuffle(edit loads) }
   for _ in 0..2 * answer.size {
-    hint = hint_for(rig, loads) else break
+    hint = straight_hint(rig, loads) else break
     loads = after_hint(rig, loads, hint)
   }
 
@@ -166,7 +166,7 @@ test "the hints reach the answer from every position that has no weight in a wro
   var next = Map<List<Int>, List<Int>>()
   for cups in 0..2.pow(answer.size) - 1 {
     loads = List.filled_by(answer.size, cup => answer[cup] * (cups / 2.pow(cup) % 2))
-    hint = hint_for(rig, loads) else panic("there's no hint for {loads}")
+    hint = straight_hint(rig, loads) else panic("there's no hint for {loads}")
     next[loads] = after_hint(rig, loads, hint)
   }
 

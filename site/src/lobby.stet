@@ -5,11 +5,11 @@ import widgets/dialog
 import ./commission { Commission, Scale }
 import ./figures { Line, bowl_outline, moved_to }
 import ./gallery { Exhibit, counterweights, exhibits }
+import ./mobile { with_load }
 import ./play
 import ./progress
 import ./rig { Rig }
 import ./room
-import ./route { with_load }
 import ./verdict { StarRow }
 
 pub var is_open = false

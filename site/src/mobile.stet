@@ -149,6 +149,11 @@ pub fn Mobile.weights(self) -> List<Int> {
   @answer.sorted()
 }
 
+// These loads, but with `weight` in one cup. A weight of 0 empties it.
+pub fn with_load(loads: [Int], cup: Size, weight: Int) -> List<Int> {
+  List.filled_by(loads.size, i => if i == cup { weight } else { loads[i] })
+}
+
 // Whether `numbers` has one of the mobile's weights or a 0 for each cup, and no weight twice.
 pub spec fn is_placing(mobile: Mobile, numbers: [Int]) -> Bool {
   numbers.size == mobile.answer.size and every i, number in numbers {

@@ -1,7 +1,6 @@
 // Two aids to thinking, neither of which changes the game: pencil marks, and a forecast of a move.
-import ./mobile { Arm, Mobile, Pull, is_placing }
+import ./mobile { Arm, Mobile, Pull, is_placing, with_load }
 import ./rig { Rig }
-import ./route { with_load }
 import ./shelter { is_sheltered }
 
 // Pencils `weight` on a cup, and rubs it off any other. Doing the same again rubs it out.

@@ -114,7 +114,7 @@ pub fn ask_for_hint() {
   keeper.keep_move(bookmark())
   @news = words.hint(hint, @game.loads)
   @cup_in_view = none
-  if hint is :toss(toss) {
+  if hint.move is :toss(toss) {
     // A drag would keep the aim for itself.
     aim.cancel()
     aim.set(toss.peak)

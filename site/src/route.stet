@@ -1,10 +1,9 @@
-// Finds an order in which the weights can be thrown, and from that, a hint.
+// Finds a straight order, which throws each weight once and into its own cup, and from that, a
+// hint.
+import ./hint { Hint, Toss }
+import ./mobile { with_load }
 import ./rig { Rig }
 import ./shelter { clear_lob, flight_of }
-import ./vector { Vector }
-
-// A toss that's only for now is a counterweight, which is to be tipped out again.
-pub data Toss { weight: Int, cup: Size, peak: Vector, is_for_now: Bool = false }
 
 // Whether a toss takes a weight to its own cup, and that cup is empty and really catches it.
 pub spec fn is_right(toss: Toss, rig: Rig, loads: [Int]) -> Bool {
@@ -37,36 +36,37 @@ fn search(rig: Rig, loads: [Int], edit dead_ends: Set<List<Int>>) -> List<Toss>?
   none
 }
 
-pub fn with_load(loads: [Int], cup: Size, weight: Int) -> List<Int> {
-  List.filled_by(loads.size, i => if i == cup { weight } else { loads[i] })
-}
-
-pub type Hint = toss(Toss) | wrong_cup(cup: Size) | too_soon(cup: Size) | tip_out(cup: Size)
-
 pub spec fn is_misplaced(rig: Rig, loads: [Int], cup: Int) -> Bool {
   loads.get(cup) is some(load) and load != 0 and rig.mobile.answer.get(cup) != load
 }
 
-// The next step toward the answer. It's none if the answer is in place, or can't be thrown at all.
-pub fn hint_for(rig: Rig, loads: [Int]) -> Hint? {
-  // A hint never sends a weight to the wrong cup, and never says that a right cup is wrong.
-  claim if result is some(:toss(toss)) { is_right(toss, rig, loads) and not loads.has(toss.weight) }
-  claim if result is some(:wrong_cup(cup)) { is_misplaced(rig, loads, cup) }
-  claim if result is some(:too_soon(cup)) { cup < loads.size and loads[cup] != 0 }
+// The next step toward the answer, for a mobile that needs no counterweight. It would call a
+// counterweight a mistake, so shortest.stet has the hints for those. It's none if the answer is in
+// place, or there's no straight order at all.
+pub fn straight_hint(rig: Rig, loads: [Int]) -> Hint? {
+  // A hint never sends a weight to the wrong cup.
+  claim if result is some(hint) and hint.move is :toss(toss) {
+    is_right(toss, rig, loads) and not loads.has(toss.weight)
+  }
 
-  // It always says why a cup has to be emptied.
-  claim result is not some(:tip_out(_))
+  // It always says why a cup has to be emptied, and never says that a right cup is wrong.
+  claim if result is some(hint) and hint.move is :tip_out(cup) {
+    (hint.mistake == :wrong_cup and is_misplaced(rig, loads, cup))
+      or (hint.mistake == :too_soon and cup < loads.size and loads[cup] != 0)
+  }
 
   // A weight in the wrong cup is pointed out before anything else.
-  claim (result is some(:wrong_cup(_)))
+  claim (result?.mistake == :wrong_cup)
     == any cup in 0..loads.size { is_misplaced(rig, loads, cup) }
 
   for cup, load in loads {
-    if load != 0 and load != rig.mobile.answer[cup] { return :wrong_cup(cup) }
+    if load != 0 and load != rig.mobile.answer[cup] {
+      return Hint { move: :tip_out(cup), mistake: :wrong_cup }
+    }
   }
 
-  if find_route(rig, loads) is some(route) { return :toss(try route.first()) }
-  :too_soon(try cup_to_empty(rig, loads))
+  if find_route(rig, loads) is some(route) { return Hint { move: :toss(try route.first()) } }
+  Hint { move: :tip_out(try cup_to_empty(rig, loads)), mistake: :too_soon }
 }
 
 // One of the fewest cups that have to be emptied for there to be a route again.

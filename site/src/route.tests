@@ -1,4 +1,5 @@
 import ./game { Game, Landing }
+import ./hint { Mistake }
 import ./shelter { flight_of, tight_rig }
 
 fn landing_of(rig: Rig, loads: [Int], toss: Toss) -> Landing {
@@ -18,20 +19,17 @@ pub fn after_throwing_route(rig: Rig) -> Game {
 
 // Does as a hint says, and checks that what it says is so.
 pub fn after_hint(rig: Rig, loads: [Int], hint: Hint) -> List<Int> {
-  match hint {
+  match hint.move {
     :toss(toss) => {
       expect not loads.has(toss.weight) and landing_of(rig, loads, toss) == :caught(toss.cup)
       with_load(loads, toss.cup, toss.weight)
     }
-    :wrong_cup(cup) => {
-      expect loads[cup] != 0 and loads[cup] != rig.mobile.answer[cup]
+    :tip_out(cup) => {
+      is_own_cup = loads[cup] == rig.mobile.answer[cup]
+      expect loads[cup] != 0
+      expect hint.mistake == if is_own_cup { Mistake.too_soon } else { Mistake.wrong_cup }
       with_load(loads, cup, 0)
     }
-    :too_soon(cup) => {
-      expect loads[cup] == rig.mobile.answer[cup]
-      with_load(loads, cup, 0)
-    }
-    :tip_out(_) => panic("these hints say why a cup has to be emptied")
   }
 }
 
@@ -54,14 +52,15 @@ test "the right weights in the wrong order can leave no route" {
 }
 
 test "a hint gives the next throw" {
-  expect hint_for(one_way_rig(), [1, 0, 0]) is some(:toss(Toss { weight: 2, cup: 1, .. }))
-  expect hint_for(one_way_rig(), [1, 2, 6]) is none
+  expect straight_hint(one_way_rig(), [1, 0, 0])?.move
+    is some(:toss(Toss { weight: 2, cup: 1, .. }))
+  expect straight_hint(one_way_rig(), [1, 2, 6]) is none
 }
 
 test "a hint first points out a weight that's in the wrong cup" {
-  expect hint_for(one_way_rig(), [1, 6, 0]) == Hint.wrong_cup(1)
+  expect straight_hint(one_way_rig(), [1, 6, 0]) == Hint { move: :tip_out(1), mistake: :wrong_cup }
 }
 
 test "at a dead end, a hint says which cup to empty" {
-  expect hint_for(one_way_rig(), [1, 0, 6]) == Hint.too_soon(2)
+  expect straight_hint(one_way_rig(), [1, 0, 6]) == Hint { move: :tip_out(2), mistake: :too_soon }
 }

@@ -1,7 +1,8 @@
 // Finds the way to win in the fewest throws, where a weight may go into any open cup and be tipped
 // out again. That's how hints are given on a mobile that needs a counterweight.
+import ./hint { Move, Toss }
+import ./mobile { with_load }
 import ./rig { Rig }
-import ./route { Hint, Toss, with_load }
 import ./shelter { clear_lob, flight_of }
 import ./vector { Vector }
 
@@ -12,7 +13,7 @@ spec fn is_caught(rig: Rig, loads: [Int], peak: Vector, cup: Size) -> Bool {
 }
 
 // Whether a move can be made. A toss takes a weight from the tray to an open cup, which catches it.
-spec fn is_playable(move: Hint, rig: Rig, loads: [Int]) -> Bool {
+spec fn is_playable(move: Move, rig: Rig, loads: [Int]) -> Bool {
   match move {
     :toss(toss) => {
       rig.mobile.answer.has(toss.weight)
@@ -22,44 +23,42 @@ spec fn is_playable(move: Hint, rig: Rig, loads: [Int]) -> Bool {
         and is_caught(rig, loads, toss.peak, toss.cup)
     }
     :tip_out(cup) => cup < loads.size and loads[cup] != 0
-    :wrong_cup(_) | :too_soon(_) => false
   }
 }
 
-spec fn after(move: Hint, loads: [Int]) -> [Int] {
+spec fn after(move: Move, loads: [Int]) -> [Int] {
   match move {
     :toss(toss) => loads.with_item_at(toss.cup, toss.weight)
     :tip_out(cup) => loads.with_item_at(cup, 0)
-    :wrong_cup(_) | :too_soon(_) => loads
   }
 }
 
 // Whether these moves can all be made, and leave the answer in the cups.
-spec fn wins(way: [Hint], rig: Rig, loads: [Int]) -> Bool {
+spec fn wins(way: [Move], rig: Rig, loads: [Int]) -> Bool {
   move = way.first() else return loads == rig.mobile.answer
   is_playable(move, rig, loads) and wins(way[1..], rig, after(move, loads))
 }
 
-spec fn throws_in(way: [Hint]) -> Int { way.count(move => move is :toss(_)) }
+spec fn throws_in(way: [Move]) -> Int { way.count(move => move is :toss(_)) }
 
 // Whether these moves win, and no others do in fewer throws.
-pub spec fn is_shortest(way: [Hint], rig: Rig, loads: [Int]) -> Bool {
+pub spec fn is_shortest(way: [Move], rig: Rig, loads: [Int]) -> Bool {
   wins(way, rig, loads) and not can_win(rig, loads, throws_in(way) - 1)
 }
 
 spec fn can_win(rig: Rig, loads: [Int], throws: Int) -> Bool {
-  any way: List<Hint> { wins(way, rig, loads) and throws_in(way) <= throws }
+  any way: List<Move> { wins(way, rig, loads) and throws_in(way) <= throws }
 }
 
 // Whether `found` is a way to win within so many throws, or is none because there's no such way.
-spec fn settles(found: List<Hint>?, rig: Rig, loads: [Int], throws: Int) -> Bool {
+spec fn settles(found: List<Move>?, rig: Rig, loads: [Int], throws: Int) -> Bool {
   way = found else return not can_win(rig, loads, throws)
   wins(way, rig, loads) and throws_in(way) <= throws
 }
 
 // The moves that win from `loads` in the fewest throws. It's none if that's more than
 // `most_throws`.
-pub fn find_way(rig: Rig, loads: [Int], most_throws: Int) -> List<Hint>? {
+pub fn find_way(rig: Rig, loads: [Int], most_throws: Int) -> List<Move>? {
   require loads.size == rig.mobile.answer.size
   claim (result is not none) == can_win(rig, loads, most_throws)
   claim if result is some(way) { is_shortest(way, rig, loads) }
@@ -72,7 +71,7 @@ pub fn find_way(rig: Rig, loads: [Int], most_throws: Int) -> List<Hint>? {
 // What has been worked out so far. `ways` is by a position and the most throws that may be made.
 type Search {
   rig: Rig,
-  ways: Map<(List<Int>, Int), List<Hint>?> = Map(),
+  ways: Map<(List<Int>, Int), List<Move>?> = Map(),
   lobs: Map<(List<Int>, Size), Vector?> = Map(),
 }
   claim every key, found in @ways { settles(found, @rig, key.0, key.1) }
@@ -82,7 +81,7 @@ type Search {
   }
   claim every method { identical(@rig, old @rig) }
 
-fn Search.shortest(edit self, loads: [Int], most_throws: Int) -> List<Hint>? {
+fn Search.shortest(edit self, loads: [Int], most_throws: Int) -> List<Move>? {
   require loads.size == @rig.mobile.answer.size
   claim settles(result, @rig, loads, most_throws)
   claim if result is some(way) { not can_win(@rig, loads, throws_in(way) - 1) }
@@ -97,7 +96,7 @@ fn Search.shortest(edit self, loads: [Int], most_throws: Int) -> List<Hint>? {
   none
 }
 
-fn Search.way_within(edit self, loads: [Int], throws: Int) -> List<Hint>? {
+fn Search.way_within(edit self, loads: [Int], throws: Int) -> List<Move>? {
   require loads.size == @rig.mobile.answer.size
   claim settles(result, @rig, loads, throws)
 
@@ -114,7 +113,7 @@ fn Search.way_within(edit self, loads: [Int], throws: Int) -> List<Hint>? {
 // The moves are tried in the order that hints prefer: a throw before a tip-out, then the earliest
 // cup, then the lightest weight. So with no throw to spare, each move of the way that's found is
 // the one that a hint would give there.
-fn Search.try_each_move(edit self, loads: [Int], throws: Int) -> List<Hint>? {
+fn Search.try_each_move(edit self, loads: [Int], throws: Int) -> List<Move>? {
   require loads.size == @rig.mobile.answer.size and loads != @rig.mobile.answer
   claim settles(result, @rig, loads, throws)
 
@@ -131,14 +130,14 @@ fn Search.try_each_move(edit self, loads: [Int], throws: Int) -> List<Hint>? {
 
     if load == 0 { continue }
     rest = @way_within(with_load(loads, cup, 0), throws) else continue
-    return [Hint.tip_out(cup)] + rest
+    return [Move.tip_out(cup)] + rest
   }
 
   proof a_win_needs_a_first_move(@rig, loads, throws)
   none
 }
 
-fn Search.try_each_weight(edit self, loads: [Int], cup: Size, throws: Int) -> List<Hint>? {
+fn Search.try_each_weight(edit self, loads: [Int], cup: Size, throws: Int) -> List<Move>? {
   require loads.size == @rig.mobile.answer.size and loads.get(cup) == 0
   claim if result is none {
     no_catch_wins(@rig, loads, cup, throws)
@@ -159,7 +158,7 @@ fn Search.try_each_weight(edit self, loads: [Int], cup: Size, throws: Int) -> Li
     rest = @way_within(with_load(loads, cup, weight), throws - 1) else continue
     peak = try @lob(loads, cup)
     toss = Toss { weight, cup, peak, is_for_now: rest.has(:tip_out(cup)) }
-    return [Hint.toss(toss)] + rest
+    return [Move.toss(toss)] + rest
   }
 
   none

@@ -3,27 +3,27 @@ import ./gallery { counterweights }
 import ./shelter { flight_of, is_sheltered }
 import ./words { positions }
 
-// A weight of 0 is a tip-out.
-data Move { cup: Size, weight: Int }
+// A move, as the model has it. A weight of 0 is a tip-out.
+data Step { cup: Size, weight: Int }
 
-fn Move.cost(self) -> Int {
+fn Step.cost(self) -> Int {
   if @weight == 0 { 0 } else { 1 }
 }
 
-fn Move.after(self, loads: [Int]) -> List<Int> {
+fn Step.after(self, loads: [Int]) -> List<Int> {
   var next = loads.list()
   next[@cup] = @weight
   next
 }
 
-fn legal_moves(rig: Rig, loads: [Int]) -> List<Move> {
-  var moves = List<Move>()
+fn legal_moves(rig: Rig, loads: [Int]) -> List<Step> {
+  var moves = List<Step>()
   for cup, load in loads {
     if load != 0 {
-      moves.push(Move { cup, weight: 0 })
+      moves.push(Step { cup, weight: 0 })
     } else if not is_sheltered(rig, loads, cup) {
       for weight in rig.mobile.answer {
-        if not loads.has(weight) { moves.push(Move { cup, weight }) }
+        if not loads.has(weight) { moves.push(Step { cup, weight }) }
       }
     }
   }
@@ -32,7 +32,7 @@ fn legal_moves(rig: Rig, loads: [Int]) -> List<Move> {
 }
 
 // A slow model, with every move from every position, and the fewest throws that win from each.
-data Chart { moves: Map<List<Int>, List<Move>>, fewest: Map<List<Int>, Int> }
+data Chart { moves: Map<List<Int>, List<Step>>, fewest: Map<List<Int>, Int> }
 
 fn Chart.new(rig: Rig) -> Chart {
   moves = Map.of(positions(rig.mobile.answer), loads => (loads, legal_moves(rig, loads)))
@@ -52,8 +52,8 @@ fn Chart.new(rig: Rig) -> Chart {
 }
 
 // The best move from each position in turn, until the mobile is won.
-fn Chart.way(self, start: [Int]) -> List<Move> {
-  var loads = start.list(), way = List<Move>()
+fn Chart.way(self, start: [Int]) -> List<Step> {
+  var loads = start.list(), way = List<Step>()
   while @fewest[loads] > 0 {
     best = @moves[loads].min_by(
       it => (it.cost() + @fewest[it.after(loads)], it.weight == 0, it.cup, it.weight)
@@ -65,21 +65,20 @@ fn Chart.way(self, start: [Int]) -> List<Move> {
   way
 }
 
-fn move_for(hint: Hint) -> Move {
-  match hint {
-    :toss(toss) => Move { cup: toss.cup, weight: toss.weight }
-    :tip_out(cup) => Move { cup, weight: 0 }
-    :wrong_cup(_) | :too_soon(_) => panic("these hints never call a weight wrong")
+fn step_for(move: Move) -> Step {
+  match move {
+    :toss(toss) => Step { cup: toss.cup, weight: toss.weight }
+    :tip_out(cup) => Step { cup, weight: 0 }
   }
 }
 
-fn expect_the_best_way(rig: Rig, chart: Chart, loads: [Int], found: List<Hint>?) {
+fn expect_the_best_way(rig: Rig, chart: Chart, loads: [Int], found: List<Move>?) {
   way = found else panic("there's no way from {loads}")
   best = chart.way(loads)
-  expect way.map(move_for) == best
+  expect way.map(step_for) == best
   if way.first() is some(:toss(toss)) {
     expect flight_of(rig, loads, toss.peak).landing == :caught(toss.cup)
-    expect toss.is_for_now == best.has(Move { cup: toss.cup, weight: 0 })
+    expect toss.is_for_now == best.has(Step { cup: toss.cup, weight: 0 })
   }
 }
 

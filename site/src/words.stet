@@ -1,8 +1,8 @@
 // How the page puts things.
 import ./flight { Flight }
 import ./game { Game }
+import ./hint { Hint }
 import ./plan { Forecast }
-import ./route { Hint }
 
 pub const how_to_aim = "Drag to where the lob should peak, and let go."
 pub const carrying_on = "Carrying on where you left off."
@@ -24,15 +24,17 @@ pub fn tipped(weight: Int, cup: Int) -> Text {
 }
 
 pub fn hint(step: Hint, loads: [Int]) -> Text {
-  match step {
+  match step.move {
     :toss(toss) => {
       when = if toss.is_for_now { "for now" } else { "next" }
       "The {toss.weight} goes in cup {letter(toss.cup)} {when}. It's aimed for you."
     }
-    :tip_out(cup) => "Tip the {loads[cup]} out of cup {letter(cup)} next."
-    :wrong_cup(cup) => "The {loads[cup]} doesn't belong in cup {letter(cup)}. Tip it out."
-    :too_soon(cup) =>
-      "The {loads[cup]} is right for cup {letter(cup)}, but it's too soon. Tip it out."
+    :tip_out(cup) => match step.mistake {
+      none => "Tip the {loads[cup]} out of cup {letter(cup)} next."
+      some(:wrong_cup) => "The {loads[cup]} doesn't belong in cup {letter(cup)}. Tip it out."
+      some(:too_soon) =>
+        "The {loads[cup]} is right for cup {letter(cup)}, but it's too soon. Tip it out."
+    }
   }
 }
 

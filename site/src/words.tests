@@ -1,6 +1,6 @@
 import ./game { spare_throws }
 import ./gallery { exhibits }
-import ./route { with_load }
+import ./mobile { with_load }
 
 // Every way to have some of these weights in the cups.
 pub fn positions(answer: [Int]) -> List<List<Int>> {

@@ -6,14 +6,14 @@ spec fn differences(loads: [Int], answer: [Int]) -> Int {
 }
 
 proof fn each_unfinished_cup_takes_a_throw(rig: Rig, loads: [Int]) {
-  claim every way: List<Hint> {
+  claim every way: List<Move> {
     if wins(way, rig, loads) { throws_in(way) >= differences(loads, rig.mobile.answer) }
   } by {
     a_throw_finishes_one_cup_at_most(way, rig, loads)
   }
 }
 
-proof fn a_throw_finishes_one_cup_at_most(way: [Hint], rig: Rig, loads: [Int]) {
+proof fn a_throw_finishes_one_cup_at_most(way: [Move], rig: Rig, loads: [Int]) {
   decreases way.size
   claim if wins(way, rig, loads) { throws_in(way) >= differences(loads, rig.mobile.answer) }
 
@@ -38,7 +38,7 @@ proof fn a_win_needs_a_first_move(rig: Rig, loads: [Int], throws: Int) {
   require every cup in 0..loads.size { no_tip_out_wins(rig, loads, cup, throws) }
   claim not can_win(rig, loads, throws)
 
-  prove every way: List<Hint> { not wins(way, rig, loads) or throws_in(way) > throws } by {
+  prove every way: List<Move> { not wins(way, rig, loads) or throws_in(way) > throws } by {
     if way.first() is some(move) and wins(way, rig, loads) {
       rest = way[1..]
       prove can_win(rig, after(move, loads), throws_in(rest))
