@@ -196,7 +196,7 @@ pub fn Attempt.take_hint(edit self) -> Hint? {
   }
 
   if not @is_ready() { return none }
-  hint = next_step(@exhibit, @game.loads) else panic("a fair mobile always has a next step")
+  hint = next_step(@exhibit, @game.loads) else panic("every mobile can be won in its par")
   @game.note_hint()
   if hint.move is :toss(toss) {
     prove @game.tray.has(toss.weight) by { game.each_weight_is_in_one_place(@game) }

@@ -1,9 +1,9 @@
-import ./gallery { counterweights, exhibits }
+import ./gallery { counterweight_exhibits, straight_exhibits }
 import ./helpers { at_nothing, into_a, then_into_b }
 import ./hint { Toss }
 
 test "a throw is charged when it lands, and only then" {
-  var attempt = Attempt(exhibits[0])
+  var attempt = Attempt(straight_exhibits[0])
   attempt.pick(6)
   expect attempt.launch(into_a)?.landing == :caught(0) and attempt.game.throws_left == 8
   expect attempt.land() == Throw { weight: 6, landing: :caught(0) }
@@ -12,7 +12,7 @@ test "a throw is charged when it lands, and only then" {
 }
 
 test "with every weight in a cup, there's nothing to throw" {
-  var attempt = Attempt(exhibits[0])
+  var attempt = Attempt(straight_exhibits[0])
   attempt.pick(6)
   for peak in [into_a, then_into_b] {
     expect attempt.launch(peak) is not none and attempt.land() is not none
@@ -23,7 +23,7 @@ test "with every weight in a cup, there's nothing to throw" {
 }
 
 test "doing as the hints say wins each counterweight mobile in its par" {
-  exhibit = counterweights[each(0..counterweights.size)]
+  exhibit = counterweight_exhibits[each(0..counterweight_exhibits.size)]
   var attempt = Attempt(exhibit)
   while attempt.take_hint() is some(hint) {
     expect hint.mistake is none
@@ -40,7 +40,7 @@ test "doing as the hints say wins each counterweight mobile in its par" {
 }
 
 test "there's still a hint when too few throws are left to follow it" {
-  var attempt = Attempt(counterweights[0])
+  var attempt = Attempt(counterweight_exhibits[0])
   for _ in 0..10 {
     expect attempt.launch(at_nothing)?.landing == :missed and attempt.land() is not none
   }

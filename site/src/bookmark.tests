@@ -1,12 +1,12 @@
 import ./commission { finish, surprise }
-import ./gallery { counterweights, exhibits, showpiece }
+import ./gallery { counterweight_exhibits, showpiece, straight_exhibits }
 import ./helpers { at_nothing, into_a, then_into_b }
 import ./plan { toggle_mark }
 import ./shelter { clear_lob }
 import ./vector { Vector }
 
 fn first_pair_after(peaks: [Vector]) -> Attempt {
-  var attempt = Attempt(exhibits[0])
+  var attempt = Attempt(straight_exhibits[0])
   for peak in peaks {
     expect attempt.launch(peak) is not none and attempt.land() is not none
   }
@@ -90,7 +90,7 @@ test "a bookmark that doesn't fit its mobile, or whose game isn't half played, r
     Bookmark { ..intact, marks: [4, 0, 0, 0, 0] },
     Bookmark { ..intact, marks: [9, 0, 0, 0] },
     Bookmark { ..intact, marks: [4, 4, 0, 0] },
-    Bookmark { ..intact, loads: counterweights[0].rig.mobile.answer, throws_left: 6 },
+    Bookmark { ..intact, loads: counterweight_exhibits[0].rig.mobile.answer, throws_left: 6 },
     Bookmark { ..intact, loads: [0, 0, 0, 0], marks: [0, 0, 0, 0], throws_left: 11 },
   ] {
     expect spoiled.resume() is none

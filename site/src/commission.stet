@@ -1,11 +1,11 @@
 // Mobiles that are made to order: one for each day, and as many surprises as anyone wants.
 import json { Json }
 import time
-import ./fairness { fair_draft }
 import ./gallery { Exhibit }
 import ./mobile { with_load }
 import ./rig { Rig }
 import ./route { find_route }
+import ./screening { screened_draft }
 import ./shelter { sheltered_cups }
 import ./workshop { CupCount }
 
@@ -66,7 +66,7 @@ pub fn Commission.work(edit self) -> Exhibit? {
 }
 
 fn Commission.exhibit_at(self, seed: Int) -> Exhibit? {
-  rig = try fair_draft(@cups, seed)
+  rig = try screened_draft(@cups, seed)
   if not needs_an_order(rig) { return none }
   Exhibit {
     title: @title,

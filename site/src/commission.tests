@@ -1,7 +1,7 @@
-import ./fairness { is_fair }
-import ./gallery { exhibits, tour }
+import ./gallery { straight_exhibits, tour }
 import ./rig { blueprint }
 import ./route { after_throwing_route }
+import ./screening { has_room_and_route }
 
 pub fn finish(take order: Commission) -> Exhibit {
   for _ in 0..1000 {
@@ -11,19 +11,19 @@ pub fn finish(take order: Commission) -> Exhibit {
   panic("{order.title} took too long to find")
 }
 
-test "a surprise of each size is found, is fair, and is won by really throwing its route" {
+test "a surprise of each size is found, has room, and is won by really throwing its route" {
   set_time_limit(120s)
   scale = Scale.all[each(0..3)]
   rig = finish(surprise(scale, each(1, 2, 9999))).rig
-  expect rig.mobile.cup_count() == scale.cups and is_fair(rig)
+  expect rig.mobile.cup_count() == scale.cups and has_room_and_route(rig)
   expect needs_an_order(rig) and after_throwing_route(rig).stars() == 3
 }
 
-test "any day's mobile is found, is fair, and is won by really throwing its route" (days: u16) {
+test "any day's mobile is found, has room, and is won by really throwing its route" (days: u16) {
   set_time_limit(120s)
   date = time.Date.of(2027, 1, 1)?.plus_days(days) else panic("that's a date")
   rig = finish(daily(date)).rig
-  expect rig.mobile.cup_count() == 5 and is_fair(rig)
+  expect rig.mobile.cup_count() == 5 and has_room_and_route(rig)
   expect needs_an_order(rig) and after_throwing_route(rig).stars() == 3
 }
 
@@ -56,7 +56,7 @@ fn daily_blueprint(date: Str) -> Text {
   blueprint(finish(daily(time.Date.parse(date) else panic("{date} isn't a date"))).rig)
 }
 
-// A day's mobile is the first fair draft from its seed, so a change to the workshop, the flight or
+// A day's mobile is the first good draft from its seed, so a change to the workshop, the flight or
 // the shelter could swap it. People with the old page and the new would then see different ones.
 test "each day's mobile stays as it is" {
   expect daily_blueprint("2027-01-09") == """
@@ -99,7 +99,7 @@ test "each day's mobile stays as it is" {
 }
 
 test "a mobile with every cup always open needs no order" {
-  expect not needs_an_order(exhibits[0].rig) and needs_an_order(exhibits[2].rig)
+  expect not needs_an_order(straight_exhibits[0].rig) and needs_an_order(straight_exhibits[2].rig)
 }
 
 fn recipe_of(exhibit: Exhibit) -> Recipe { exhibit.recipe else panic("it was made to order") }

@@ -1,5 +1,5 @@
 import random
-import ./gallery { exhibits, tour }
+import ./gallery { straight_exhibits, tour }
 import ./rig { three_cup_rig }
 
 // The thrower is at (480, 655). While the mobile is level, its cups are at (200, 300), (350, 310)
@@ -29,7 +29,7 @@ test "a weight can rattle in off the rim" {
 }
 
 test "a weight that clears the rim and strikes the inside of the bowl is caught" {
-  flight = Course.through(exhibits[0].rig, [0, 0]).throw(Vector { x: 536.0, y: 247.0 })
+  flight = Course.through(straight_exhibits[0].rig, [0, 0]).throw(Vector { x: 536.0, y: 247.0 })
   expect flight.landing == :caught(1) and flight.knocks.size == 1
 }
 
@@ -55,7 +55,7 @@ pub fn is_inside(at: Vector, mouth: Vector) -> Bool {
 }
 
 test "a weight that has rattled off First Pair's A doesn't fall through it" {
-  rig = exhibits[0].rig
+  rig = straight_exhibits[0].rig
   (level, mouth) = (Course.through(rig, [0, 0]), rig.at_rest([0, 0]).cups[0].mouth)
   expect level.throw(Vector { x: 390.0, y: 286.0 }).landing == :caught(0)
   flight = level.throw(Vector { x: 390.0, y: each(287.0, 288.0, 291.0) })
@@ -64,7 +64,7 @@ test "a weight that has rattled off First Pair's A doesn't fall through it" {
 
 test "at its fifth knock on First Pair's A, a weight leaps to the right and comes down clear" {
   (y, comes_down_at) = each((287.0, 520.0), (288.0, 523.0), (291.0, 536.0))
-  flight = Course.through(exhibits[0].rig, [0, 0]).throw(Vector { x: 390.0, y })
+  flight = Course.through(straight_exhibits[0].rig, [0, 0]).throw(Vector { x: 390.0, y })
   expect flight.knocks.size == 5 and flight.knockout?.step == flight.knocks[4]
   (leap, end) = (flight.path[flight.knocks[4]..], flight.path[flight.path.size - 1])
   expect leap[1].x > leap[0].x and leap[1].y < leap[0].y
@@ -148,7 +148,7 @@ fn just_touches(weight: Vector, point: Vector) -> Bool {
 
 test "a weight is caught, or knocked out of play, just when it's seen to be" (seed: u16) {
   var rng = random.new(seed)
-  for exhibit in exhibits {
+  for exhibit in straight_exhibits {
     rig = exhibit.rig
     loads = rng.sample(rig.mobile.answer + [0; 9], rig.mobile.cup_count())
     (pose, at_rest) = (rig.at_rest(loads), Course.through(rig, loads))

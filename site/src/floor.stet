@@ -36,7 +36,7 @@ view Tray() {
       </button>
     }
     <div class="counts">
-      <p class="throws" class.tight={play.game.throws_to_spare() <= 1}>
+      <p class="throws" class.tight={play.game.throws_left_beyond_tray() <= 1}>
         <strong>"{play.game.throws_left}"</strong>
         if play.game.throws_left == 1 { " throw left" } else { " throws left" }
       </p>

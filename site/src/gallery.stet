@@ -11,7 +11,8 @@ pub data Exhibit { title: Text, caption: Text, rig: Rig, par: Int, recipe: Recip
 // Whether some weight has to be thrown more than once.
 pub fn Exhibit.needs_counterweight(self) -> Bool { @par > @rig.mobile.cup_count() }
 
-pub const exhibits: List<Exhibit> = [
+// Each of these has a straight order, which throws every weight once and into its own cup.
+pub const straight_exhibits: List<Exhibit> = [
   exhibit(
     "First Pair",
     2,
@@ -77,7 +78,7 @@ pub const exhibits: List<Exhibit> = [
 ]
 
 // No straight order works on these. A weight has to go in just to swing the mobile, and out again.
-pub const counterweights: List<Exhibit> = [
+pub const counterweight_exhibits: List<Exhibit> = [
   exhibit(
     "Helping Hand",
     4,
@@ -107,7 +108,7 @@ pub const counterweights: List<Exhibit> = [
 ]
 
 // Both collections, in the order that they're offered.
-pub const tour = exhibits + counterweights
+pub const tour = straight_exhibits + counterweight_exhibits
 
 // The mobile that the seal solves for newcomers. It isn't in a collection, so nothing is spoiled.
 pub const showpiece = exhibit(

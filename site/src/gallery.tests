@@ -1,19 +1,19 @@
 import random
 import ./clearance { swings_freely }
-import ./fairness { is_fair }
 import ./rig { blueprint }
 import ./route { after_hint, after_throwing_route, find_route, straight_hint }
+import ./screening { has_room_and_route }
 import ./shelter { sheltered_cups }
 
-test "every exhibit is fair, and its route wins three stars when it's really thrown" {
-  rig = exhibits[each(0..exhibits.size)].rig
-  expect is_fair(rig)
+test "each straight exhibit has room, and its route wins three stars when it's really thrown" {
+  rig = straight_exhibits[each(0..straight_exhibits.size)].rig
+  expect has_room_and_route(rig)
   expect after_throwing_route(rig).stars() == 3
 }
 
 // People's stars are saved by title, so a change to the workshop mustn't swap the mobiles.
-test "the exhibits stay as they are" {
-  blueprints = exhibits.map(exhibit => "{exhibit.title}\n{blueprint(exhibit.rig)}")
+test "the straight exhibits stay as they are" {
+  blueprints = straight_exhibits.map(exhibit => "{exhibit.title}\n{blueprint(exhibit.rig)}")
   expect blueprints.join("\n\n") == """
     First Pair
     answer 3 6, arms A 2:1 B
@@ -78,13 +78,13 @@ test "the exhibits stay as they are" {
 }
 
 test "each counterweight mobile has room to swing, and no straight order" {
-  rig = counterweights[each(0..counterweights.size)].rig
+  rig = counterweight_exhibits[each(0..counterweight_exhibits.size)].rig
   expect swings_freely(rig)
   expect find_route(rig, List.filled(rig.mobile.cup_count(), 0)) is none
 }
 
 test "the counterweight mobiles stay as they are" {
-  blueprints = counterweights.map(it => "{it.title}, par {it.par}\n{blueprint(it.rig)}")
+  blueprints = counterweight_exhibits.map(it => "{it.title}, par {it.par}\n{blueprint(it.rig)}")
   expect blueprints.join("\n\n") == """
     Helping Hand, par 5
     answer 4 2 5 3, arms AB 8:6 CD, A 1:2 B, C 3:5 D
@@ -129,23 +129,23 @@ test "the counterweight mobiles stay as they are" {
 }
 
 test "Shy Red begins sheltered, and a catch brings it out" {
-  rig = exhibits[2].rig
+  rig = straight_exhibits[2].rig
   expect sheltered_cups(rig, [0, 0, 0]) == [true, false, false]
   expect sheltered_cups(rig, [0, 6, 1]) == [false, false, false]
 }
 
 test "After You can be spoiled by a weight that's in its right cup" {
-  rig = exhibits[3].rig
+  rig = straight_exhibits[3].rig
   expect [[3, 0, 0], [0, 2, 0], [0, 0, 4]].any(loads => find_route(rig, loads) is none)
 }
 
 test "half of Monsoon's cups begin sheltered" {
-  expect sheltered_cups(exhibits[10].rig, [0; 6]).count(it => it) == 3
+  expect sheltered_cups(straight_exhibits[10].rig, [0; 6]).count(it => it) == 3
 }
 
 test "from any mess, doing as the hints say reaches the answer" {
   set_time_limit(120s)
-  rig = exhibits[each(0..exhibits.size)].rig
+  rig = straight_exhibits[each(0..straight_exhibits.size)].rig
   answer = rig.mobile.answer
   var rng = random.new(each(0..4))
   var loads = answer.map(weight => if rng.chance(0.6) { weight } else { 0 })
@@ -161,7 +161,7 @@ test "from any mess, doing as the hints say reaches the answer" {
 // A hint empties the wrong cups first, so every game comes down to one of these positions.
 test "the hints reach the answer from every position that has no weight in a wrong cup" {
   set_time_limit(120s)
-  rig = exhibits[each(0..exhibits.size)].rig
+  rig = straight_exhibits[each(0..straight_exhibits.size)].rig
   answer = rig.mobile.answer
   var next = Map<List<Int>, List<Int>>()
   for cups in 0..2.pow(answer.size) - 1 {
@@ -178,6 +178,8 @@ test "the hints reach the answer from every position that has no weight in a wro
 }
 
 test "the next mobile goes on from the twelve to the eight, and stops at the last" {
-  expect after(exhibits[11])?.title == "Helping Hand"
-  for i, exhibit in counterweights { expect after(exhibit) == counterweights.get(i + 1) }
+  expect after(straight_exhibits[11])?.title == "Helping Hand"
+  for i, exhibit in counterweight_exhibits {
+    expect after(exhibit) == counterweight_exhibits.get(i + 1)
+  }
 }

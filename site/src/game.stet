@@ -183,12 +183,13 @@ pub fn Game.note_hint(edit self) {
   @was_hinted = true
 }
 
-// How many more throws can go wrong. It's negative once there are too few to empty the tray.
-pub fn Game.throws_to_spare(self) -> Int { @throws_left - @tray.size }
+// How many throws would be left if each weight in the tray took just one. It's negative once there
+// are too few to empty the tray.
+pub fn Game.throws_left_beyond_tray(self) -> Int { @throws_left - @tray.size }
 
-// The fewest throws that could win, going only by what the player can see. A full mobile that isn't
-// level has a weight in the wrong cup, and so another in that one's.
-pub fn Game.fewest_throws_to_win(self) -> Int {
+// How many more throws the player can see that a win needs, though it may take more. A full mobile
+// that isn't level has a weight in the wrong cup, and so another in that one's.
+pub fn Game.throws_plainly_needed(self) -> Int {
   if @tray.is_empty() and @outcome() != :won { 2 } else { @tray.size }
 }
 

@@ -28,7 +28,7 @@ test "a weight can't be thrown twice, or into a full cup" {
 test "the last throw can still win" {
   var game = filled_with([1, 2])
   for _ in 0..6 { expect game.throw(6, :missed) }
-  expect game.throws_to_spare() == 0
+  expect game.throws_left_beyond_tray() == 0
   expect game.throw(6, :caught(2))
   expect game.outcome() == :won and game.throws_made() == 9
 }

@@ -4,7 +4,7 @@ import locale
 import widgets/dialog
 import ./commission { Commission, Scale }
 import ./figures { Line, bowl_outline, moved_to }
-import ./gallery { Exhibit, counterweights, exhibits }
+import ./gallery { Exhibit, counterweight_exhibits, straight_exhibits }
 import ./mobile { with_load }
 import ./play
 import ./progress
@@ -50,17 +50,17 @@ pub view Lobby() {
   <dialog.Dialog class="lobby" aria-label="Mobiles" on.close={close()}>
     <header>
       <h2>"The collection"</h2>
-      <Total collection={exhibits}/>
+      <Total collection={straight_exhibits}/>
       <button class="ghost icon" aria-label="Close" on.click={close()}>
         <Icon name={icons.x}/>
       </button>
     </header>
-    <Cards collection={exhibits}/>
+    <Cards collection={straight_exhibits}/>
     <header>
       <h2>"Counterweights"</h2>
-      <Total collection={counterweights}/>
+      <Total collection={counterweight_exhibits}/>
     </header>
-    <Cards collection={counterweights}/>
+    <Cards collection={counterweight_exhibits}/>
     <h2>"Made to order"</h2>
     <div class="orders">
       if @today is some(date) {

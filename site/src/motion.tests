@@ -1,6 +1,6 @@
 import test_tabs { css, wait }
 import ./flight { Course, as_seen, is_inside }
-import ./gallery { exhibits }
+import ./gallery { straight_exhibits }
 import ./helpers {
   at_nothing, cups, follow_hint, into_a, let_go, looks, news, open_after, open_with_sound, sighting,
   throws_left, watch_lob,
@@ -27,7 +27,7 @@ test "a weight that hits an arm fades and is told apart, and other lobs stay sol
 // One lob at Small Family for each way that a flight can go: caught or not, knocked out by an arm,
 // by a cup or by nothing, and after no rattle, some or too many.
 fn lobs_of_each_kind(loads: [Int]) -> List<Vector> {
-  rig = exhibits[1].rig
+  rig = straight_exhibits[1].rig
   (course, pose) = (Course.through(rig, loads), rig.at_rest(loads))
   var kinds = Map<(Bool, Bool, Bool, Int), Vector>()
   for x in 100..800 {
@@ -45,7 +45,7 @@ fn lobs_of_each_kind(loads: [Int]) -> List<Vector> {
 
 test "whatever it hits, a weight is faded in just the frames in which it's out of play" {
   set_time_limit(240s)
-  (rig, weight, loads) = (exhibits[1].rig, 2, [1, 0, 0])
+  (rig, weight, loads) = (straight_exhibits[1].rig, 2, [1, 0, 0])
   tab = open_after(1)
 
   // At this size a pixel is one of the picture's units, so the page throws exactly these lobs.
@@ -75,7 +75,7 @@ test "a weight that rattles once too often is seen to come down outside its cup"
   tab = open_after(0)
   tab.resize(1400, 936)
   tab.set_frame_rate(30)
-  mouth = exhibits[0].rig.at_rest([0, 0]).cups[0].mouth
+  mouth = straight_exhibits[0].rig.at_rest([0, 0]).cups[0].mouth
   for y in [287.0, 288.0, 291.0] {
     frames = watch_lob(tab, Vector { x: 390.0, y }, frame: 33ms)
     expect looks(frames) == "solid faded" and not frames.any(frame => is_inside(frame.at, mouth))

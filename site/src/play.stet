@@ -3,7 +3,7 @@ import ./aim
 import ./attempt { Attempt }
 import ./bookmark { Bookmark }
 import ./flight { Course }
-import ./gallery { Exhibit, exhibits }
+import ./gallery { Exhibit, straight_exhibits }
 import ./game { Throw }
 import ./keeper
 import ./motion
@@ -42,7 +42,7 @@ pub live is_ready = @current.is_ready()
 pub live is_first_throw = @is_ready
   and @game.throws_made() == 0
   and progress.is_newcomer
-  and @exhibit.title == exhibits[0].title
+  and @exhibit.title == straight_exhibits[0].title
 
 pub live sheltered = shelter.sheltered_cups(@exhibit.rig, @game.loads)
 pub live marks = plan.open_marks(@penciled, @game.loads)

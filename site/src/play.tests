@@ -1,6 +1,6 @@
 import test_tabs { BrowserTab, css, wait }
 import ./vector { Vector }
-import ./gallery { exhibits }
+import ./gallery { straight_exhibits }
 import ./helpers {
   cups, follow_hint, into_a, let_go, lob, lob_weight, news, open_after, open_with_sound,
   then_into_b, throws_left, tray,
@@ -10,9 +10,9 @@ with test_tabs
 
 test "following the hints wins every mobile in the collection, for two stars" {
   set_time_limit(120s)
-  index = each(0..exhibits.size)
+  index = each(0..straight_exhibits.size)
   tab = open_after(index)
-  answer = exhibits[index].rig.mobile.answer
+  answer = straight_exhibits[index].rig.mobile.answer
   for _ in answer { follow_hint(tab) }
   expect tab.texts(css(".cup .weight")) == answer.map(weight => "{weight}")
   expect news(tab) == "You won in {answer.size} throws, wasted none, and took a hint."

@@ -1,6 +1,6 @@
 import random
 import test_tabs { BrowserTab, css }
-import ./gallery { exhibits }
+import ./gallery { straight_exhibits }
 import ./helpers { another_tab, choose_mobile, follow_hint, open_after, open_with_sound }
 
 with test_tabs
@@ -59,7 +59,7 @@ test "every entry that can be read is shown, and outlasts the next win" {
   set_time_limit(120s)
   kind = each(0..damage.size)
   var rng = random.new(kind), entries = List<Text>(), intact = Map<Text, Int>()
-  for exhibit in exhibits {
+  for exhibit in straight_exhibits {
     stars = rng.between(1, 3)
     is_damaged = rng.chance(0.3)
     written = if is_damaged { damage[kind] } else { "{stars}" }
@@ -69,18 +69,20 @@ test "every entry that can be read is shown, and outlasts the next win" {
 
   tab = open_after(1)
   tab.store(:local, "progress", `{"stars":{` + entries.join(",") + "}}")
-  expect stars_after_reload(tab) == exhibits.map(exhibit => intact.get(exhibit.title) else 0)
+  expect stars_after_reload(tab)
+    == straight_exhibits.map(exhibit => intact.get(exhibit.title) else 0)
   tab.click("First Pair")
   for _ in 0..2 { follow_hint(tab) }
   intact["First Pair"] = max(2, intact.get("First Pair") else 0)
-  expect stars_after_reload(tab) == exhibits.map(exhibit => intact.get(exhibit.title) else 0)
+  expect stars_after_reload(tab)
+    == straight_exhibits.map(exhibit => intact.get(exhibit.title) else 0)
 }
 
 // What the lobby shows for each of the twelve.
 fn stars_after_reload(tab: BrowserTab) -> List<Int> {
   tab.reload()
   tab.click("Mobiles")
-  exhibits.map(exhibit => tab.count(css(".exhibit[aria-label='{exhibit.title}'] .earned")))
+  straight_exhibits.map(exhibit => tab.count(css(".exhibit[aria-label='{exhibit.title}'] .earned")))
 }
 
 // A browser has no lock on its storage, so another tab's save can be based on what was there
@@ -103,11 +105,11 @@ test "after overlapping saves, each mobile has the best that either tab won on i
     tab.click("Next mobile")
   }
 
-  (title, stars) = (exhibits[each(1, 2, 3)].title, each(1, 3))
+  (title, stars) = (straight_exhibits[each(1, 2, 3)].title, each(1, 3))
   var theirs = json.decode<Progress>(saves[each(0..3)])
   theirs.stars[title] = max(stars, theirs.stars.get(title) else 0)
   tab.store(:local, "progress", json.encode(theirs))
   expect stars_after_reload(tab)[..4] == List.filled_by(4, i => {
-    max([1, 2, 2, 0][i], if exhibits[i].title == title { stars } else { 0 })
+    max([1, 2, 2, 0][i], if straight_exhibits[i].title == title { stars } else { 0 })
   })
 }

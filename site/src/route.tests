@@ -9,7 +9,7 @@ fn landing_of(rig: Rig, loads: [Int], toss: Toss) -> Landing {
 // The game that comes of really throwing each lob on the route, wherever it lands.
 pub fn after_throwing_route(rig: Rig) -> Game {
   var game = Game(rig.mobile, rig.mobile.cup_count())
-  route = find_route(rig, game.loads) else panic("a fair mobile has a route")
+  route = find_route(rig, game.loads) else panic("this mobile has no route")
   for toss in route {
     expect game.throw(toss.weight, landing_of(rig, game.loads, toss))
   }

@@ -1,5 +1,5 @@
 import random
-import ./gallery { exhibits }
+import ./gallery { straight_exhibits }
 import ./room
 import ./rig { three_cup_rig }
 
@@ -74,15 +74,15 @@ fn check_bounce(flight: Flight, bare: Flight, cup: Size, mouth: Vector) {
 
 // The grids pass through (284, 151), (410, 355) and (125, 470), which would all get in.
 test "the lids of Shy Red, After You and Monsoon each turn some lobs away" {
-  expect check_lids(exhibits[2].rig, [0, 0, 0], Vector { x: 4.0, y: 11.0 }) > 0
-  expect check_lids(exhibits[3].rig, [3, 0, 4], Vector { x: 10.0, y: 15.0 }) > 0
-  expect check_lids(exhibits[10].rig, [0; 6], Vector { x: 5.0, y: 10.0 }) > 0
+  expect check_lids(straight_exhibits[2].rig, [0, 0, 0], Vector { x: 4.0, y: 11.0 }) > 0
+  expect check_lids(straight_exhibits[3].rig, [3, 0, 4], Vector { x: 10.0, y: 15.0 }) > 0
+  expect check_lids(straight_exhibits[10].rig, [0; 6], Vector { x: 5.0, y: 10.0 }) > 0
 }
 
 test "a lob that a sheltered cup would have caught bounces away, and no other changes" (seed: u16) {
   set_time_limit(120s)
   var rng = random.new(seed)
-  rig = exhibits[rng.between(2, exhibits.size - 1)].rig
+  rig = straight_exhibits[rng.between(2, straight_exhibits.size - 1)].rig
   loads = rng.sample(rig.mobile.answer + [0; 9], rig.mobile.cup_count())
   _ = check_lids(rig, loads, Vector { x: rng.float(), y: rng.float() } * 20.0)
 }

@@ -1,5 +1,5 @@
 import random
-import ./gallery { counterweights }
+import ./gallery { counterweight_exhibits }
 import ./shelter { flight_of, is_sheltered }
 import ./words { positions }
 
@@ -84,7 +84,7 @@ fn expect_the_best_way(rig: Rig, chart: Chart, loads: [Int], found: List<Move>?)
 
 test "each counterweight mobile can be won in its par, and never in fewer" {
   set_time_limit(120s)
-  exhibit = counterweights[each(0..counterweights.size)]
+  exhibit = counterweight_exhibits[each(0..counterweight_exhibits.size)]
   empty = List.filled(exhibit.rig.mobile.cup_count(), 0)
   expect Chart(exhibit.rig).fewest[empty] == exhibit.par
   expect find_way(exhibit.rig, empty, exhibit.par) is not none
@@ -95,8 +95,8 @@ test "each counterweight mobile can be won in its par, and never in fewer" {
 // is tried from a sample.
 test "from every position on the eight, the way that's found is the model's, and its lob is caught" {
   set_time_limit(120s)
-  index = each(0..counterweights.size)
-  (rig, par) = (counterweights[index].rig, counterweights[index].par)
+  index = each(0..counterweight_exhibits.size)
+  (rig, par) = (counterweight_exhibits[index].rig, counterweight_exhibits[index].par)
   (chart, all) = (Chart(rig), positions(rig.mobile.answer))
   expect all.size == if rig.mobile.cup_count() == 4 { 209 } else { 1546 }
 
@@ -115,7 +115,7 @@ test "from every position on the eight, the way that's found is the model's, and
 // sheltered cups, at under 1 ms each. A count of every position found these two to be the hardest.
 test "a hint looks for few lobs, even from the hardest positions" {
   (index, loads) = each((6, [2, 0, 0, 4, 0]), (7, [0, 0, 0, 2, 0]))
-  var search = Search { rig: counterweights[index].rig }
-  expect search.shortest(loads, counterweights[index].par) is not none
+  var search = Search { rig: counterweight_exhibits[index].rig }
+  expect search.shortest(loads, counterweight_exhibits[index].par) is not none
   expect search.lobs.size <= 300 and search.lobs.count((_, peak) => peak is none) <= 170
 }

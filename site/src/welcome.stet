@@ -18,7 +18,7 @@ task perform {
   loop {
     play.change_mobile(showpiece)
     if motion.prefers_stillness() { return }
-    route = find_route(showpiece.rig, play.game.loads) else panic("the showpiece is fair")
+    route = find_route(showpiece.rig, play.game.loads) else panic("the showpiece has a route")
     for toss in route {
       await sleep(900ms)
       play.pick(toss.weight)

@@ -40,7 +40,7 @@ pub fn hint(step: Hint, loads: [Int]) -> Text {
 
 // What stands in the player's way, or nothing.
 pub fn trouble(game: Game, sheltered: [Bool]) -> Str {
-  if game.throws_left < game.fewest_throws_to_win() { return "Too few throws are left to finish." }
+  if game.throws_left < game.throws_plainly_needed() { return "Too few throws are left to finish." }
   if game.tray.is_empty() { return "It isn't level yet. Tap a cup to tip it out." }
   if sheltered.count(it => it) == game.tray.size {
     return "Every empty cup is sheltered. Tap a full one to tip it out."

@@ -1,5 +1,5 @@
 import ./game { spare_throws }
-import ./gallery { exhibits }
+import ./gallery { straight_exhibits }
 import ./mobile { with_load }
 
 // Every way to have some of these weights in the cups.
@@ -24,7 +24,7 @@ fn throws_needed(loads: [Int], answer: [Int]) -> Int {
 // The warning mustn't give away which weights are wrong. So it goes by the luckiest game that's
 // still on, and has as many cups full.
 test "the player is told of too few throws just when no such game could be finished" {
-  mobile = exhibits[each(0, 1, 4)].rig.mobile
+  mobile = straight_exhibits[each(0, 1, 4)].rig.mobile
   (answer, all) = (mobile.answer, positions(mobile.answer))
   unsolved = all.filter(loads => loads != answer)
   for loads in unsolved {

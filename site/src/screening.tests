@@ -21,15 +21,15 @@ test "trying every arrangement of a draft finds its answer, and no other" {
   expect tried > 0
 }
 
-test "a mobile that can't be thrown in any order isn't fair" {
-  expect swings_freely(tight_rig()) and not is_fair(tight_rig())
-  expect is_fair(Rig { ..tight_rig(), thrower_x: 750.0 })
+test "a mobile that has no straight order is screened out" {
+  expect swings_freely(tight_rig()) and not has_room_and_route(tight_rig())
+  expect has_room_and_route(Rig { ..tight_rig(), thrower_x: 750.0 })
 }
 
-test "nothing clashes in a fair mobile, wherever the weights land" {
+test "nothing clashes in a screened draft, wherever the weights land" {
   var rng = random.new(1), tried = 0
   for seed in 0..1500 {
-    rig = fair_draft(5, seed) else continue
+    rig = screened_draft(5, seed) else continue
     tried += 1
     for _ in 0..200 {
       loads = rng.sample(rig.mobile.answer + [0, 0, 0, 0], 5)
