@@ -8,8 +8,8 @@
   --ceiling: light-dark(#23201d, #0e0f14);
   --wall: light-dark(#eadfcb, #1b1e29);
   --spotlight: light-dark(#fdf9f0, #343a4d);
-  --floor: light-dark(#4a3426, #231a15);
-  --floor-edge: light-dark(#6d4d36, #3a2b21);
+  --floor-strip: light-dark(#4a3426, #231a15);
+  --floor: light-dark(#6d4d36, #3a2b21);
   --ink: light-dark(#23201d, #ece5d6);
   --faint-ink: light-dark(#6b6257, #aaa59b);
   --chalk: #f6efe2;

@@ -59,9 +59,9 @@ function* faults() {
   }
 
   // A phone that's held sideways has the tray beside the picture.
-  const [edge, ground, floor] = [".floor-edge", ".ground", ".floor"].map(box)
-  const isFilled = ground.top <= edge.bottom && ground.bottom > floor.top - 1
-  if (floor.left == 0 && floor.top > edge.bottom + 1 && !isFilled) yield "the wall shows above the tray"
+  const [drawn, filler, strip] = [".floor-in-picture", ".floor-filler", ".floor-strip"].map(box)
+  const isFilled = filler.top <= drawn.bottom && filler.bottom > strip.top - 1
+  if (strip.left == 0 && strip.top > drawn.bottom + 1 && !isFilled) yield "the wall shows above the tray"
 }
 
 async function look() {

@@ -10,6 +10,7 @@ import ./ledger { Ledger }
 import ./lobby
 import ./play
 import ./progress
+import ./room
 import ./route
 import ./shortest
 import ./sound
@@ -37,14 +38,18 @@ view Page() {
 
   <div class="room" on.keydown={if not welcome.is_showing { keys.press(event) }}>
     <Ceiling on.help={@shows_help = true}/>
-    <main>
+    <main
+      style.--picture-width={room.width}
+      style.--picture-height={room.height}
+      style.--picture-floor={room.floor}
+    >
       <hgroup class="placard">
         <h2>{play.exhibit.title}</h2>
         <p>{play.exhibit.caption}</p>
       </hgroup>
-      <div class="ground"></div>
+      <div class="floor-filler"></div>
       <div class="wall" inert={welcome.is_showing}><Stage/></div>
-      <div class="floor">
+      <div class="floor-strip">
         if welcome.is_showing { <welcome.PlayButton/> } else { <Floor/> }
       </div>
       <div class="sidebar">

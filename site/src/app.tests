@@ -26,9 +26,9 @@ test "turning the sound off is remembered" {
 test "the largest mobile, its ending and the lobby all fit a small phone" {
   tab = open_after(11)
   tab.resize(340, 700)
-  expect not tab.overflows_horizontally(css(".ceiling, .floor, .sidebar"))
+  expect not tab.overflows_horizontally(css(".ceiling, .floor-strip, .sidebar"))
   for _ in 0..7 { follow_hint(tab) }
-  expect not tab.overflows_horizontally(css(".floor"))
+  expect not tab.overflows_horizontally(css(".floor-strip"))
   tab.click("Mobiles")
   expect not tab.overflows_horizontally(css("dialog"))
 }
@@ -91,13 +91,13 @@ const sideways = [
   (956, 440, 421.2),
 ]
 
-const floor_parts = ".news, .slot, .throws, .par, .floor button:not(.slot), .verdict > *"
+const floor_parts = ".news, .slot, .throws, .par, .floor-strip button:not(.slot), .verdict > *"
 
 fn expect_to_fit_sideways(tab: BrowserTab) {
   for (width, height, least_width) in sideways {
     tab.resize(width, height)
     expect is_in_window(tab, ".stage, {floor_parts}", width, height)
-    expect not tab.overflows_horizontally(css("html, .floor"))
+    expect not tab.overflows_horizontally(css("html, .floor-strip"))
     stage = tab.bounding_box(css(".stage"))
     expect stage.width >= least_width
     parts = tab.bounding_boxes(css("{floor_parts}, .ceiling, .placard, .sidebar"))
@@ -158,9 +158,9 @@ test "an upright phone, a tablet and a desktop have the floor below the mobile, 
     (390, 844, 390.0), (320, 480, 320.0), (800, 600, 459.0), (1280, 460, 468.0), (1280, 800, 747.0),
   ] {
     tab.resize(width, height)
-    (stage, floor) = (tab.bounding_box(css(".stage")), tab.bounding_box(css(".floor")))
+    (stage, strip) = (tab.bounding_box(css(".stage")), tab.bounding_box(css(".floor-strip")))
     expect stage.y == 52.0 and stage.width.is_near(stage_width, 0.1)
-    expect floor.width.is_near(F64(width), 0.1) and floor.y.is_near(stage.y + stage.height, 0.1)
+    expect strip.width.is_near(F64(width), 0.1) and strip.y.is_near(stage.y + stage.height, 0.1)
   }
 }
 
@@ -171,19 +171,20 @@ test "the floor runs unbroken from the seal down to the tray, and the sums stay 
     (870, 700), (960, 1000), (1024, 1366), (861, 2400), (1280, 800), (1280, 460), (2560, 1440),
   ] {
     tab.resize(width, height)
-    (edge, ground) = (tab.bounding_box(css(".floor-edge")), tab.bounding_box(css(".ground")))
-    (floor, sidebar) = (tab.bounding_box(css(".floor")), tab.bounding_box(css(".sidebar")))
-    expect edge.y < ground.y < edge.y + edge.height
-    expect (ground.y + ground.height).is_near(floor.y, 0.1)
-    expect ground.x == 0.0 and ground.width == floor.width
-    expect sidebar.y + sidebar.height < edge.y + 0.1
+    (drawn, filler) =
+      (tab.bounding_box(css(".floor-in-picture")), tab.bounding_box(css(".floor-filler")))
+    (strip, sidebar) = (tab.bounding_box(css(".floor-strip")), tab.bounding_box(css(".sidebar")))
+    expect drawn.y < filler.y < drawn.y + drawn.height
+    expect (filler.y + filler.height).is_near(strip.y, 0.1)
+    expect filler.x == 0.0 and filler.width == strip.width
+    expect sidebar.y + sidebar.height < drawn.y + 0.1
   }
 
   // A narrow window has the tray just under the picture, however tall it is.
   for (width, height) in [(390, 800), (860, 2400)] {
     tab.resize(width, height)
-    (stage, floor) = (tab.bounding_box(css(".stage")), tab.bounding_box(css(".floor")))
-    expect floor.y.is_near(stage.y + stage.height, 0.1)
+    (stage, strip) = (tab.bounding_box(css(".stage")), tab.bounding_box(css(".floor-strip")))
+    expect strip.y.is_near(stage.y + stage.height, 0.1)
   }
 }
 

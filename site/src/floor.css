@@ -1,3 +1,5 @@
+/* The narrow and sideways layouts change some of these rules, in app.css. */
+
 p { margin: 0 }
 
 .news { grid-area: news; font-size: 1rem; line-height: 1.3 }
@@ -35,7 +37,7 @@ p { margin: 0 }
   transition: translate 0.15s, box-shadow 0.15s;
 }
 
-.slot[aria-pressed="true"] { translate: 0 -0.3rem; box-shadow: 0 0 0 3px var(--floor), 0 0 0 5px var(--chalk) }
+.slot[aria-pressed="true"] { translate: 0 -0.3rem; box-shadow: 0 0 0 3px var(--floor-strip), 0 0 0 5px var(--chalk) }
 .slot:focus-visible { outline: 3px solid #8fc1ff; outline-offset: 5px }
 
 .slot:disabled {
@@ -45,20 +47,4 @@ p { margin: 0 }
   color: rgb(255 255 255 / 0.3);
   opacity: 1;
   cursor: default;
-}
-
-/* The sums are below the mobile, as in app.css. */
-@media (max-width: 860px), (max-width: 52.25em) {
-  .news { min-height: 2.6em; font-size: 0.9rem }
-  .counts { flex-direction: column; align-items: end }
-  .throws strong { font-size: 1.4rem }
-}
-
-/* A phone that's held sideways, as in app.css. */
-@media (orientation: landscape) and (560px <= width <= 960px) and (height <= 480px) {
-  .tray { flex-wrap: wrap; justify-content: center; gap: 0.5rem; border-radius: 1.9rem }
-  .slot { width: min(2.75rem, 7vw) }
-  .tally { min-height: 2.75rem }
-  .counts { order: -1; align-items: baseline; margin-right: auto }
-  .news { min-height: 3.9em; font-size: 0.9rem }
 }

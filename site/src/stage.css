@@ -7,7 +7,7 @@
   -webkit-user-select: none;
 }
 
-.floor-edge { fill: var(--floor-edge) }
+.floor-in-picture { fill: var(--floor) }
 .mobile { filter: drop-shadow(14px 20px 3px light-dark(rgb(80 55 20 / 0.13), rgb(0 0 0 / 0.3))) }
 
 .aiming-area { fill: transparent; pointer-events: all; cursor: crosshair }

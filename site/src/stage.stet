@@ -12,7 +12,7 @@ import ./vector { Vector }
 pub view Stage() {
   <svg class="stage" viewBox="0 0 {room.width} {room.height}" role="group" aria-label="The mobile">
     // The floor runs on past the picture, to the edges of the window.
-    <rect class="floor-edge" x="-3000" y={room.floor} width="7000" height="100"/>
+    <rect class="floor-in-picture" x="-3000" y={room.floor} width="7000" height="100"/>
     <rect
       class="aiming-area"
       width={room.width}

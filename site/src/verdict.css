@@ -1,3 +1,5 @@
+/* The narrow and sideways layouts change some of these rules, in app.css. */
+
 .verdict { grid-area: tray; display: flex; align-items: center; justify-content: center; gap: 0.75rem }
 .verdict .stars { font-size: 2.1rem }
 h3 { margin: 0; font: italic 500 clamp(1.5rem, 3vw, 2rem) var(--font-heading); white-space: nowrap }
@@ -15,14 +17,3 @@ h3 { margin: 0; font: italic 500 clamp(1.5rem, 3vw, 2rem) var(--font-heading); w
 }
 
 @keyframes pop { from { scale: 0 } }
-
-/* The sums are below the mobile, as in app.css. */
-@media (max-width: 860px), (max-width: 52.25em) {
-  .choices { grid-area: 3 / 1 / 4 / -1; justify-content: center }
-}
-
-/* A phone that's held sideways, as in app.css. */
-@media (orientation: landscape) and (560px <= width <= 960px) and (height <= 480px) {
-  .verdict, .choices { flex-wrap: wrap; justify-content: center }
-  .choices { grid-area: throws }
-}
