@@ -34,7 +34,8 @@ localStorage.clear()
 
 async function until(find) {
   for (let tries = 0; tries < 400 && !find(); tries++) await new Promise(go => setTimeout(go, 50))
-  return find() || Promise.reject(`it never came to ${find}`)
+  const seen = () => JSON.stringify({ page: document.body.innerText, stored: localStorage })
+  return find() || Promise.reject(`it never came to ${find}, and ended on ${seen()}`)
 }
 
 const button = label => [...document.querySelectorAll("button")].find(it => it.innerText.trim() == label)

@@ -31,8 +31,10 @@ def _serving(pages, posts):
             self.answer("text/javascript" if path.endswith(".js") else "text/html", pages[path])
 
         def do_POST(self):
-            posts.put(self.rfile.read(int(self.headers["Content-Length"])).decode())
+            text = self.rfile.read(int(self.headers["Content-Length"])).decode()
+            # The answer goes first, since the browser may be killed as soon as the text is queued.
             self.answer("text/plain", "")
+            posts.put(text)
 
         def answer(self, kind, text):
             self.send_response(200)
