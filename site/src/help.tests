@@ -1,5 +1,5 @@
 import test_tabs { css, wait }
-import ./helpers { cups, drag_to, open_with_sound, throws_left }
+import ./helpers { cups, drag_to, into_a, lob, news, open_with_sound, throws_left }
 import ./vector { Vector }
 
 with test_tabs
@@ -12,6 +12,17 @@ test "doing as the demonstration says makes a catch, and it then goes away" {
   tab.pointer_up()
   wait(4s)
   expect cups(tab) == "3A B" and tab.count(css(".demonstration")) == 0
+}
+
+test "the README's first game goes as it says" {
+  tab = open_with_sound()
+  lob(tab, into_a)
+  expect news(tab) == "Cup A caught the 3."
+  tab.click("Hint")
+  expect news(tab) == "The 6 goes in cup B next. It's aimed for you."
+  tab.click("Throw")
+  wait(4s)
+  expect tab.is_visible("Perfectly level") and tab.count(css(".earned")) == 2
 }
 
 test "the game's keys do nothing while the help is open" {
